@@ -1,0 +1,3 @@
+# Shared Wire Sensor Bus
+
+A TCP gateway to simulated sensors that share one wire.

@@ -1,0 +1,28 @@
+expect parse("  ") == :blank
+expect parse("GET / HTTP/1.1") == :not_a_command
+expect parse([0xff]) == :not_a_command
+expect parse("Unplug 00C0FFEE") == :command(:unplug(0xc0ffee))
+expect parse("SENSORS now") == :misused(:sensors)
+
+test "a span has a unit, and is an hour at most" {
+  expect parse_span("0us") == 0
+  expect parse_span("15ms") == 15_000
+  expect parse_span("3600s") == 3_600_000_000
+  expect parse_span(each("5", "ms", "-1s", "1.5s", "3600000001us", "9223372036854775807s")) is none
+}
+
+test "a sensor's settings are checked" {
+  arguments = each(
+    "c0ffee new 9600 1ms",
+    "00c0ffeg new 9600 1ms",
+    "00c0ffee 0 9600 1ms",
+    "00c0ffee 248 9600 1ms",
+    "00c0ffee new 9601 1ms",
+    "00c0ffee new 9600",
+  )
+  expect parse("PLUG {arguments}") == :misused(:plug)
+}
+
+test "no line makes the parser panic" (verb: Verb, rest: List<u8>) {
+  _ = parse(concat([verb.name, " ", rest]))
+}

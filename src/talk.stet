@@ -1,0 +1,41 @@
+// Handles one connection: it reads each line, runs it, and sends the reply.
+import net
+import tasks
+import server/listener
+import ./gateway
+import ./protocol { Command }
+import ./report
+
+const max_line_size = 1024
+
+pub const options: listener.Options = listener.Options {
+  idle_timeout: 30m,  // A driver may be stopped in a debugger.
+  read_timeout: 60s,
+  shutdown_timeout: 4s,
+  limits: tasks.Limits { cpu: :per_slice(10s), memory: 16 << 20 },
+}
+
+pub fn handle_connection(edit connection: listener.Connection) {
+  loop {
+    connection.mark_idle()  // A shutdown doesn't wait for a connection that is between requests.
+    match protocol.parse(connection.read_line(max_line_size)) {
+      :command(command) => connection.send(reply_to(command))
+      :blank => {}
+      :misused(verb) => connection.send("ERR usage {verb.usage}\n")
+      // The client may be speaking some other protocol, so the connection is closed.
+      :not_a_command => return connection.send("ERR unknown_command\n")
+    }
+  }
+}
+
+fn reply_to(command: Command) -> Text {
+  report.ok(gateway.run(command)) catch rejection { "ERR {rejection.name}\n" }
+}
+
+pub fn send_goodbye(socket: net.Conn, reason: listener.EndReason) {
+  match reason {
+    :full => _ = Net.write(socket, "ERR too_many_callers\n")
+    :too_long => _ = Net.write(socket, "ERR line_too_long\n")
+    :draining | :idle | :stopped(_) | :closed | :aborted => {}
+  }
+}

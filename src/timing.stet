@@ -1,0 +1,19 @@
+// Time on the wire. It's simulated, and counted in whole microseconds.
+
+pub const millisecond = 1000
+pub const second = 1_000_000
+pub const max_span = 3600 * second
+
+// A length of time that a caller can give.
+pub type Span = Int where 0 <= it <= max_span
+
+pub table Speed | baud: Int {
+  baud_1200     | 1200
+  baud_2400     | 2400
+  baud_4800     | 4800
+  baud_9600     | 9600
+  baud_19200    | 19_200
+  baud_38400    | 38_400
+  baud_57600    | 57_600
+  baud_115200   | 115_200
+}
