@@ -1,5 +1,6 @@
 // The string of sensors.
-import ./sensor { Address, Profile, Sensor, Serial }
+import ./frame { Address, Serial }
+import ./sensor { Profile, Sensor }
 
 pub const max_sensors = 247  // There's an address for each.
 

@@ -1,5 +1,6 @@
 // Parses the lines that callers send.
-import ./sensor { Address, Profile, Serial }
+import ./frame { Address, Serial }
+import ./sensor { Profile }
 import ./timing { Span, Speed, millisecond, second }
 
 pub type Command = plug(Profile, Address?) | unplug(Serial) | sensors

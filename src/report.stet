@@ -1,5 +1,6 @@
 // Writes the lines that callers receive.
-import ./sensor { Address, Sensor, Serial }
+import ./frame { Address, Serial }
+import ./sensor { Sensor }
 
 // Every command that works is answered with the number of lines that follow.
 pub fn ok(lines: [Text]) -> Text {

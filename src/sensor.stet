@@ -1,8 +1,6 @@
 // One simulated device.
+import ./frame { Address, Serial }
 import ./timing { Span, Speed }
-
-pub type Serial = u32
-pub type Address = u8 where 1 <= it <= 247
 
 // What a sensor is built with, and never changes.
 pub data Profile {

@@ -1,0 +1,25 @@
+fn request(body: [u8]) -> Request? { parse_request(checksum.seal(body)) }
+
+expect request([5, 0x01]) == :order(:unit(5), :identify)
+expect request([247, 0x02]) == :order(:unit(247), :read)
+expect request([5, 0x03, 9]) == :order(:unit(5), :sample(9))
+expect request([5, 0x03]) == :order(:unit(5), :malformed)
+expect request([5, 0x77]) == :order(:unit(5), :malformed)
+expect request([0, 0x01]) is none
+expect request([248, 0x01]) is none
+expect parse_request([5, 0x01, 0, 0]) is none
+
+test "replies have the documented layouts" {
+  expect Reply { from: none, answer: :identity(0x1a2b3c4d) }.encode()
+    == checksum.seal([0, 0x81, 0x1a, 0x2b, 0x3c, 0x4d])
+  expect Reply { from: 5, answer: :reading(Sample { tag: 9, value: 0x0102 }) }.encode()
+    == checksum.seal([5, 0x82, 9, 1, 2])
+  expect Reply { from: 5, answer: :refused(:no_sample) }.encode() == checksum.seal([5, 0xff, 2])
+}
+
+test "a reply reads back the same" (reply: Reply) { expect parse_reply(reply.encode()) == reply }
+
+test "no body makes the parsers panic" (body: List<u8>) {
+  _ = request(body)
+  _ = parse_reply(checksum.seal(body))
+}
