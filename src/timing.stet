@@ -17,3 +17,9 @@ pub table Speed | baud: Int {
   baud_57600    | 57_600
   baud_115200   | 115_200
 }
+
+// A byte is a start bit, eight data bits and a stop bit.
+pub const bits_per_byte = 10
+
+// How long this many bits take, rounded up.
+pub fn Speed.time_for_bits(self, bits: Size) -> Int { (bits * second).ceil_div(@baud) }
