@@ -1,0 +1,131 @@
+// The shared wire: its clock, the replies that are still to come, and what the gateway hears of
+// them. Nothing else can move the clock or make a Burst.
+import ./checksum
+import ./frame { Serial }
+import ./signal { Signal }
+import ./timing { Span, Speed, bits_per_byte }
+
+// A reply is late if it starts after the gateway has stopped waiting for it.
+pub data Responder { serial: Serial, delay: Span, is_late: Bool }
+
+pub type Sender = gateway | sensor(Responder)
+
+// It's on the wire from `start` until just before `end`.
+pub data Transmission { sender: Sender, speed: Speed, bytes: List<u8>, start: Int, end: Int }
+  where start < end
+
+pub fn Transmission.new(sender: Sender, speed: Speed, bytes: [u8], start: Int) -> Transmission {
+  require not bytes.is_empty()
+
+  end = start + speed.time_for_bits(bytes.size * bits_per_byte)
+  Transmission { sender, speed, bytes: copy bytes, start, end }
+}
+
+pub spec fn overlap(a: Transmission, b: Transmission) -> Bool {
+  a.start < b.end and b.start < a.end
+}
+
+pub type Fate = intact | collided | wrong_speed
+
+// One transmission, or several that are chained together by overlaps.
+pub type Burst {
+  pub readonly parts: List<Transmission>,
+  pub readonly start: Int,
+  pub readonly end: Int,
+  pub readonly fate: Fate,
+  pub readonly heard: List<u8>,  // what the gateway's receiver made of it
+}
+  // Garbage never passes for a frame.
+  claim if @fate is not :intact { not checksum.is_valid(@heard) }
+  claim if @fate is :intact { @parts.size == 1 and @heard == @parts[0].bytes }
+
+pub type Wire { pub readonly now: Int = 0, pub readonly pending: List<Transmission> = [] }
+  // The clock only stops between bursts, so nothing that's still to come can overlap what has
+  // been heard.
+  claim every each in @pending { @now <= each.start }
+  claim every i in 0..@pending.size {
+    every j in 0..i { @pending[j].start <= @pending[i].start }
+  }
+
+pub fn Wire.new() -> Wire { Wire {} }
+
+pub fn Wire.schedule(edit self, take reply: Transmission) {
+  require @now <= reply.start
+
+  at = @pending.find_where(each => reply.start < each.start) else @pending.size
+  @pending.insert(at, reply)
+}
+
+// Sends the gateway's frame now, and returns the burst that it's part of.
+pub fn Wire.send(edit self, speed: Speed, bytes: [u8]) -> Burst {
+  require not bytes.is_empty()
+
+  @pending.insert(0, Transmission(:gateway, speed, bytes, @now))
+  @next_burst(speed)
+}
+
+// Returns the bursts that start before the deadline. The last is heard to its end, even if that's
+// after the deadline.
+pub fn Wire.listen_until(edit self, deadline: Int, speed: Speed) -> List<Burst> {
+  // Whatever is due by the deadline is heard, and everything else is still to come.
+  claim result.flat_map(burst => burst.parts) + @pending == old @pending
+  claim deadline <= @now and old @now <= @now
+
+  var bursts = List<Burst>()
+  while @pending.first() is some(next) and next.start < deadline {
+    invariant bursts.flat_map(burst => burst.parts) + @pending == old @pending
+    invariant old @now <= @now
+
+    bursts.push(@next_burst(speed))
+  }
+
+  @now = max(@now, deadline)
+  bursts
+}
+
+// Moves the clock to the end of the next burst, which the gateway listens to at this speed.
+fn Wire.next_burst(edit self, speed: Speed) -> Burst {
+  require not @pending.is_empty()
+
+  spec first = old @pending[0]
+  spec is_alone = every i in 1..old @pending.size { not overlap(first, old @pending[i]) }
+
+  // **Collisions.** A valid frame is a transmission that overlaps no other.
+  claim if checksum.is_valid(result.heard) { is_alone and result.parts == [first] }
+
+  // **Clean replies.** One that overlaps no other is heard as it was sent, at its own speed.
+  claim (result.fate is :intact) == (is_alone and first.speed == speed)
+
+  // Nothing is lost or heard twice, and the clock is left after all that was heard.
+  claim result.parts + @pending == old @pending
+  claim every part in result.parts { old @now <= part.start and part.end <= @now }
+  claim result.start == first.start and result.end == @now and old @now < @now
+
+  var count = 1, end = @pending[0].end
+  while count < @pending.size and @pending[count].start < end {
+    invariant 1 <= count <= @pending.size
+    invariant every i in 0..count { @pending[i].end <= end }
+    invariant if count == 1 { end == first.end } else { overlap(first, @pending[1]) }
+
+    end = max(end, @pending[count].end)
+    count += 1
+  }
+
+  parts = copy @pending[..count]
+  @pending.remove_range(0, count)
+  @now = end
+
+  start = parts[0].start
+  if count == 1 and parts[0].speed == speed {
+    return Burst { start, end, fate: :intact, heard: parts[0].bytes, parts }
+  }
+
+  fate: Fate = if count == 1 { :wrong_speed } else { :collided }
+  Burst { start, end, fate, heard: checksum.spoil(mix(parts, speed)), parts }
+}
+
+fn mix(parts: [Transmission], listener: Speed) -> List<u8> {
+  var signal = Signal.new()
+  for part in parts { signal.add(part.start, part.speed, part.bytes) }
+  signal.decode(listener)
+}
