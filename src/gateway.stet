@@ -1,9 +1,10 @@
 // The state that all callers share, and the commands that they run on it. Each command is one
 // change, so no other caller's frame can get into the middle of it.
 import shared_state { SharedState }
-import ./bus { Bus, Rejection }
+import ./bus { Bus, Rejection, Settings }
 import ./protocol { Command }
 import ./report
+import ./wire { Burst }
 
 pub shared port Shared = SharedState<Gateway>
 
@@ -12,8 +13,18 @@ pub type Gateway { bus: Bus }
 pub fn new(take bus: Bus) -> SharedState<Gateway> { shared_state.new(Gateway { bus }) }
 
 // Returns the lines of the reply.
-pub fn run(command: Command) -> List<Text> fails Rejection {
+pub fn run(command: Command, edit settings: Settings) -> List<Text> fails Rejection {
   match command {
+    :set_speed(speed) => {
+      settings.speed = speed
+      []
+    }
+    :set_timeout(timeout) => {
+      settings.timeout = timeout
+      []
+    }
+    :send(bytes) => use_wire(bus => bus.exchange(bytes, settings))
+    :listen(span) => use_wire(bus => bus.listen(span, settings.speed))
     :plug(profile, address) => {
       shared_state.change(Shared, (gateway, _) => gateway.bus.plug(profile, address))
       []
@@ -24,4 +35,9 @@ pub fn run(command: Command) -> List<Text> fails Rejection {
     }
     :sensors => shared_state.read(Shared, gateway => gateway.bus.sensors.map(report.sensor_line))
   }
+}
+
+fn use_wire(action: pure fn(edit Bus) -> List<Burst>) -> List<Text> {
+  bursts = shared_state.change(Shared, (gateway, _) => action(edit gateway.bus))
+  bursts.map(report.burst_line)
 }

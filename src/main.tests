@@ -16,6 +16,91 @@ fn prepare(caller: Str, lines: [Str]) {
   for line in lines { expect ask(caller, line) == ["OK 0"] }
 }
 
+// Returns the bursts in a reply without their times and bytes, as in "REPLY from=5 tag=1 value=9".
+fn heard(caller: Str, line: Str) -> List<Text> {
+  lines = ask(caller, line)
+  expect lines[0] == "OK {lines.size - 1}"
+  lines[1..].map(each => {
+    words = each.words().list()
+    (words[..1] + words[4..]).join(" ")
+  })
+}
+
+test "a sensor answers its own address, after its delay" with scenarios {
+  with_server(() => {
+    prepare("a", ["PLUG 000000a1 5 9600 2ms", "PLUG 000000b2 6 9600 2ms"])
+    expect ask("a", "SEND 05 01") == [
+      "OK 2",
+      "SENT 0 4167 0501c320",
+      "REPLY 6167 14501 0581000000a1fde8 from=5 serial=000000a1",
+    ]
+    expect heard("a", "SEND 05 02") == ["SENT", "REPLY from=5 refused=no_sample"]
+    expect heard("a", "SEND 05 03 07") == ["SENT", "REPLY from=5 tag=7 value=1961"]
+    expect heard("a", "SEND 05 02") == ["SENT", "REPLY from=5 tag=7 value=1961"]
+    expect heard("a", "SEND 05 77") == ["SENT", "REPLY from=5 refused=malformed"]
+    expect heard("a", "SEND 07 01") == ["SENT"]
+    expect heard("a", "RAW 05 01 0000") == ["SENT"]
+  })
+}
+
+test "each caller has its own speed, and only sensors at that speed hear it" with scenarios {
+  with_server(() => {
+    prepare("fast", ["PLUG 000000a1 5 9600 2ms", "PLUG 000000b2 5 19200 2ms", "SPEED 19200"])
+    expect heard("fast", "SEND 05 01") == ["SENT", "REPLY from=5 serial=000000b2"]
+    expect heard("slow", "SEND 05 01") == ["SENT", "REPLY from=5 serial=000000a1"]
+  })
+}
+
+test "sensors with the same address garble each other" with scenarios {
+  with_server(() => {
+    prepare("a", ["PLUG 000000a1 5 9600 2ms", "PLUG 000000b2 5 9600 3ms"])
+    expect heard("a", "SEND 05 01") == ["SENT", "GARBLED"]
+  })
+}
+
+test "a late answer arrives during the retry, which its sensor is too busy for" with scenarios {
+  with_server(() => {
+    prepare("a", ["PLUG 000000a1 5 9600 150ms"])
+    expect heard("a", "SEND 05 01") == ["SENT"]
+    expect heard("a", "SEND 05 02") == ["SENT", "LATE from=5 serial=000000a1"]
+    expect heard("a", "LISTEN 1s") == []
+
+    prepare("a", ["TIMEOUT 151ms"])
+    expect heard("a", "SEND 05 01") == ["SENT", "REPLY from=5 serial=000000a1"]
+  })
+}
+
+test "a late answer can ruin the next request, or be heard at the wrong speed" with scenarios {
+  with_server(() => {
+    prepare("a", ["PLUG 000000a1 5 9600 101ms", "PLUG 000000b2 6 9600 2ms"])
+    expect heard("a", "SEND 05 01") == ["SENT"]
+    expect heard("a", "SEND 06 01") == ["CLASH"]
+
+    expect heard("a", "SEND 05 01") == ["SENT"]
+    prepare("a", ["SPEED 1200"])
+    expect heard("a", "LISTEN 1s") == ["GARBLED"]
+  })
+}
+
+test "an unplugged sensor takes its reply with it" with scenarios {
+  with_server(() => {
+    prepare("a", ["PLUG 000000a1 5 9600 150ms"])
+    expect heard("a", "SEND 05 01") == ["SENT"]
+    prepare("a", ["UNPLUG 000000a1", "LISTEN 1s"])
+  })
+}
+
+test "callers who ask at once each hear their own sensor" with scenarios {
+  with_server(() => {
+    for i in 1..=3 { prepare("a", ["PLUG 0000000{i} {i} 9600 2ms"]) }
+    replies =
+      simulate(only: [], () => tasks.map_index(3, i => heard("caller-{i}", "SEND 0{i + 1} 01")))
+    for i, reply in replies {
+      expect reply == ["SENT", "REPLY from={i + 1} serial=0000000{i + 1}"]
+    }
+  })
+}
+
 test "callers share one string of sensors" with scenarios {
   with_server(() => {
     prepare("a", ["PLUG 000000a1 5 9600 2ms", "PLUG 000000b2 new 1200 1s"])

@@ -1,11 +1,29 @@
 // Parses the lines that callers send.
+import codec
+import ./checksum
 import ./frame { Address, Serial }
 import ./sensor { Profile }
 import ./timing { Span, Speed, millisecond, second }
 
-pub type Command = plug(Profile, Address?) | unplug(Serial) | sensors
+const max_frame_size = 256
+
+pub type FrameBytes = List<u8> where 1 <= it.size <= max_frame_size
+
+pub type Command =
+  | set_speed(Speed)
+  | set_timeout(Span)
+  | send(FrameBytes)
+  | listen(Span)
+  | plug(Profile, Address?)
+  | unplug(Serial)
+  | sensors
 
 pub table Verb | usage: Str {
+  speed        | "SPEED baud"
+  timeout      | "TIMEOUT span"
+  send         | "SEND hex"
+  raw          | "RAW hex"
+  listen       | "LISTEN span"
   plug         | "PLUG serial address|new baud delay"
   unplug       | "UNPLUG serial"
   sensors      | "SENSORS"
@@ -22,6 +40,11 @@ pub fn parse(line: [u8]) -> Line {
 
 fn parse_command(verb: Verb, arguments: [Str]) -> Command? {
   match (verb, arguments) {
+    (:speed, [baud]) => :set_speed(try parse_speed(baud))
+    (:timeout, [span]) => :set_timeout(try parse_span(span))
+    (:send, [_, ..]) => :send(try FrameBytes.of(checksum.seal(try parse_hex(arguments))))
+    (:raw, [_, ..]) => :send(try FrameBytes.of(try parse_hex(arguments)))
+    (:listen, [span]) => :listen(try parse_span(span))
     (:plug, [serial, address, baud, delay]) => {
       profile = Profile {
         serial: try parse_serial(serial),
@@ -36,6 +59,13 @@ fn parse_command(verb: Verb, arguments: [Str]) -> Command? {
     (:sensors, []) => :sensors
     else => none
   }
+}
+
+// There may be spaces between bytes.
+fn parse_hex(words: [Str]) -> List<u8>? {
+  var bytes = List<u8>()
+  for word in words { bytes.append(try codec.from_hex(word)) }
+  bytes
 }
 
 fn parse_serial(word: Str) -> Serial? {

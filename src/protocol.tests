@@ -4,6 +4,15 @@ expect parse([0xff]) == :not_a_command
 expect parse("Unplug 00C0FFEE") == :command(:unplug(0xc0ffee))
 expect parse("SENSORS now") == :misused(:sensors)
 
+test "SEND adds the check and RAW doesn't, up to the largest frame" {
+  expect parse("SEND 01 03 0000 0001") == :command(:send([1, 3, 0, 0, 0, 1, 0x84, 0x0a]))
+  expect parse("RAW 0A0b") == :command(:send([0x0a, 0x0b]))
+  expect parse("SEND {"00".repeat(254)}") is :command(_)
+  expect parse("SEND {each("", "0 5", "xy", "00".repeat(255))}") == :misused(:send)
+  expect parse("RAW {"00".repeat(256)}") is :command(_)
+  expect parse("RAW {"00".repeat(257)}") == :misused(:raw)
+}
+
 test "a span has a unit, and is an hour at most" {
   expect parse_span("0us") == 0
   expect parse_span("15ms") == 15_000

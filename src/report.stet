@@ -1,12 +1,43 @@
 // Writes the lines that callers receive.
-import ./frame { Address, Serial }
+import codec
+import ./frame { Address, Reply, Serial }
 import ./sensor { Sensor }
+import ./wire { Burst }
 
 // Every command that works is answered with the number of lines that follow.
 pub fn ok(lines: [Text]) -> Text {
   var text = "OK {lines.size}\n"
   for line in lines { text.add("{line}\n") }
   text
+}
+
+pub fn burst_line(burst: Burst) -> Text {
+  line = "{burst_label(burst)} {burst.start} {burst.end} {codec.hex(burst.heard)}"
+  if burst.parts[0].sender is :sensor(_) and frame.parse_reply(burst.heard) is some(reply) {
+    return "{line} {reply_text(reply)}"
+  }
+
+  line
+}
+
+// The gateway only starts to send between bursts, so its frame is always the first part of one.
+fn burst_label(burst: Burst) -> Str {
+  match (burst.parts[0].sender, burst.fate) {
+    (:gateway, :intact) => "SENT"
+    (:gateway, :collided | :wrong_speed) => "CLASH"
+    (:sensor(responder), :intact) => if responder.is_late { "LATE" } else { "REPLY" }
+    (:sensor(_), :collided | :wrong_speed) => "GARBLED"
+  }
+}
+
+fn reply_text(reply: Reply) -> Text {
+  answer = match reply.answer {
+    :identity(serial) => "serial={serial_text(serial)}"
+    :reading(sample) => "tag={sample.tag} value={sample.value}"
+    :refused(refusal) => "refused={refusal.name}"
+  }
+
+  "from={address_text(reply.from)} {answer}"
 }
 
 pub fn sensor_line(sensor: Sensor) -> Text {

@@ -1,6 +1,6 @@
 // One simulated device.
-import ./frame { Address, Serial }
-import ./timing { Span, Speed }
+import ./frame { Address, Answer, Order, Reply, Request, Sample, Serial }
+import ./timing { Span, Speed, second }
 
 // What a sensor is built with, and never changes.
 pub data Profile {
@@ -12,6 +12,38 @@ pub data Profile {
 pub type Sensor {
   pub readonly profile: Profile,
   pub readonly address: Address?,  // A newcomer has none.
+  pub readonly sample: Sample? = none,
 }
 
 pub fn Sensor.new(profile: Profile, address: Address?) -> Sensor { Sensor { profile, address } }
+
+// Acts on a request that the sensor has heard, and returns its reply if it has one.
+pub fn Sensor.receive(edit self, request: Request, now: Int) -> Reply? {
+  match request {
+    :order(:unit(address), order) => {
+      if @address != address { return none }
+      answer = @obey(order, now)
+      Reply { from: @address, answer }
+    }
+  }
+}
+
+fn Sensor.obey(edit self, order: Order, now: Int) -> Answer {
+  match order {
+    :identify => :identity(@profile.serial)
+    :read => :reading(@sample else return :refused(:no_sample))
+    :sample(tag) => {
+      sample = Sample { tag, value: measure(@profile.serial, now) }
+      @sample = sample
+      :reading(sample)
+    }
+    :malformed => :refused(:malformed)
+  }
+}
+
+// A temperature in hundredths of a degree. Each sensor has its own level, and drifts up by three
+// degrees and back every ten minutes.
+fn measure(serial: Serial, now: Int) -> u16 {
+  drift = 300 - ((now / second).floor_mod(600) - 300).abs()
+  u16(1800 + Int(serial) % 700 + drift)
+}

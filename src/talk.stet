@@ -2,6 +2,7 @@
 import net
 import tasks
 import server/listener
+import ./bus { Settings }
 import ./gateway
 import ./protocol { Command }
 import ./report
@@ -16,10 +17,11 @@ pub const options: listener.Options = listener.Options {
 }
 
 pub fn handle_connection(edit connection: listener.Connection) {
+  var settings = Settings {}
   loop {
     connection.mark_idle()  // A shutdown doesn't wait for a connection that is between requests.
     match protocol.parse(connection.read_line(max_line_size)) {
-      :command(command) => connection.send(reply_to(command))
+      :command(command) => connection.send(reply_to(command, edit settings))
       :blank => {}
       :misused(verb) => connection.send("ERR usage {verb.usage}\n")
       // The client may be speaking some other protocol, so the connection is closed.
@@ -28,8 +30,8 @@ pub fn handle_connection(edit connection: listener.Connection) {
   }
 }
 
-fn reply_to(command: Command) -> Text {
-  report.ok(gateway.run(command)) catch rejection { "ERR {rejection.name}\n" }
+fn reply_to(command: Command, edit settings: Settings) -> Text {
+  report.ok(gateway.run(command, edit settings)) catch rejection { "ERR {rejection.name}\n" }
 }
 
 pub fn send_goodbye(socket: net.Conn, reason: listener.EndReason) {

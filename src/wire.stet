@@ -21,6 +21,10 @@ pub fn Transmission.new(sender: Sender, speed: Speed, bytes: [u8], start: Int) -
   Transmission { sender, speed, bytes: copy bytes, start, end }
 }
 
+fn Transmission.is_from(self, serial: Serial) -> Bool {
+  @sender is :sensor(responder) and responder.serial == serial
+}
+
 pub spec fn overlap(a: Transmission, b: Transmission) -> Bool {
   a.start < b.end and b.start < a.end
 }
@@ -54,6 +58,14 @@ pub fn Wire.schedule(edit self, take reply: Transmission) {
 
   at = @pending.find_where(each => reply.start < each.start) else @pending.size
   @pending.insert(at, reply)
+}
+
+pub fn Wire.is_owed_reply_by(self, serial: Serial) -> Bool {
+  @pending.any(each => each.is_from(serial))
+}
+
+pub fn Wire.cancel_reply(edit self, serial: Serial) {
+  @pending.retain(each => not each.is_from(serial))
 }
 
 // Sends the gateway's frame now, and returns the burst that it's part of.
