@@ -49,14 +49,29 @@ fn Bus.transmit(edit self, bytes: [u8], settings: Settings) -> Burst {
   require not bytes.is_empty()
 
   burst = @wire.send(settings.speed, bytes)
-  request = frame.parse_request(burst.heard) else return burst
-  for edit sensor in @sensors {
-    Profile { serial, speed, delay } = sensor.profile
-    if speed != settings.speed or @wire.is_owed_reply_by(serial) { continue }
-    reply = sensor.receive(request, burst.end) else continue
+  for reply in deliver(edit @sensors, @wire, burst, settings) { @wire.schedule(reply) }
+  burst
+}
+
+// Has each sensor that hears the gateway's frame act on it, and returns their replies.
+fn deliver(
+  edit sensors: [Sensor],
+  wire: Wire,
+  burst: Burst,
+  settings: Settings,
+) -> List<Transmission> {
+  request = frame.parse_request(burst.heard)
+  var replies = List<Transmission>()
+  for edit sensor in sensors {
+    Profile { serial, speed, delay, .. } = sensor.profile
+    is_listening =
+      speed == settings.speed and sensor.is_awake(burst.start) and not wire.is_owed_reply_by(serial)
+    sensor.notice_frame(burst.end)
+    if not is_listening { continue }
+    reply = sensor.receive(request else continue, burst.end) else continue
     responder = Responder { serial, delay, is_late: delay >= settings.timeout }
-    @wire.schedule(Transmission(:sensor(responder), speed, reply.encode(), burst.end + delay))
+    replies.push(Transmission(:sensor(responder), speed, reply.encode(), burst.end + delay))
   }
 
-  burst
+  replies
 }

@@ -33,11 +33,15 @@ pub fn run(command: Command, edit settings: Settings) -> List<Text> fails Reject
       shared_state.change(Shared, (gateway, _) => gateway.bus.unplug(serial))
       []
     }
-    :sensors => shared_state.read(Shared, gateway => gateway.bus.sensors.map(report.sensor_line))
+    :sensors => shared_state.read(Shared, gateway => list_sensors(gateway.bus))
   }
 }
 
 fn use_wire(action: pure fn(edit Bus) -> List<Burst>) -> List<Text> {
   bursts = shared_state.change(Shared, (gateway, _) => action(edit gateway.bus))
   bursts.map(report.burst_line)
+}
+
+fn list_sensors(bus: Bus) -> List<Text> {
+  bus.sensors.map(sensor => report.sensor_line(sensor, bus.wire.now))
 }

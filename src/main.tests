@@ -82,6 +82,24 @@ test "a late answer can ruin the next request, or be heard at the wrong speed" w
   })
 }
 
+test "a dozing sensor misses the frame that wakes it" with scenarios {
+  with_server(() => {
+    prepare("a", ["PLUG 000000a1 5 9600 2ms doze:1s"])
+    expect heard("a", "SEND 05 01") == ["SENT"]
+    expect heard("a", "SEND 05 01") == ["SENT", "REPLY from=5 serial=000000a1"]
+    prepare("a", ["LISTEN 900ms"])
+    expect heard("a", "SEND 05 01") == ["SENT"]
+  })
+}
+
+test "a cycling sensor answers a frame that starts while it's awake" with scenarios {
+  with_server(() => {
+    prepare("a", ["PLUG 000000a1 5 9600 2ms cycle:1ms/1s", "LISTEN 999us"])
+    expect heard("a", "SEND 05 01") == ["SENT", "REPLY from=5 serial=000000a1"]
+    expect heard("a", "SEND 05 01") == ["SENT"]
+  })
+}
+
 test "an unplugged sensor takes its reply with it" with scenarios {
   with_server(() => {
     prepare("a", ["PLUG 000000a1 5 9600 150ms"])
@@ -103,11 +121,12 @@ test "callers who ask at once each hear their own sensor" with scenarios {
 
 test "callers share one string of sensors" with scenarios {
   with_server(() => {
-    prepare("a", ["PLUG 000000a1 5 9600 2ms", "PLUG 000000b2 new 1200 1s"])
-    expect ask("b", "SENSORS") == ["OK 2", "000000a1 5 9600 2000us", "000000b2 new 1200 1000000us"]
+    prepare("a", ["PLUG 000000a1 5 9600 2ms", "PLUG 000000b2 new 1200 1s doze:2s"])
+    dozer = "000000b2 new 1200 1000000us doze:2000000us asleep"
+    expect ask("b", "SENSORS") == ["OK 2", "000000a1 5 9600 2000us always awake", dozer]
     prepare("b", ["UNPLUG 000000a1"])
     expect ask("a", "UNPLUG 000000a1") == ["ERR no_such_sensor"]
-    expect ask("a", "SENSORS") == ["OK 1", "000000b2 new 1200 1000000us"]
+    expect ask("a", "SENSORS") == ["OK 1", dozer]
   })
 }
 

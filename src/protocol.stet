@@ -2,7 +2,7 @@
 import codec
 import ./checksum
 import ./frame { Address, Serial }
-import ./sensor { Profile }
+import ./sensor { Cycle, Habit, Profile }
 import ./timing { Span, Speed, millisecond, second }
 
 const max_frame_size = 256
@@ -24,7 +24,7 @@ pub table Verb | usage: Str {
   send         | "SEND hex"
   raw          | "RAW hex"
   listen       | "LISTEN span"
-  plug         | "PLUG serial address|new baud delay"
+  plug         | "PLUG serial address|new baud delay [always|cycle:awake/period|doze:idle]"
   unplug       | "UNPLUG serial"
   sensors      | "SENSORS"
 }
@@ -45,20 +45,34 @@ fn parse_command(verb: Verb, arguments: [Str]) -> Command? {
     (:send, [_, ..]) => :send(try FrameBytes.of(checksum.seal(try parse_hex(arguments))))
     (:raw, [_, ..]) => :send(try FrameBytes.of(try parse_hex(arguments)))
     (:listen, [span]) => :listen(try parse_span(span))
-    (:plug, [serial, address, baud, delay]) => {
-      profile = Profile {
-        serial: try parse_serial(serial),
-        speed: try parse_speed(baud),
-        delay: try parse_span(delay),
-      }
-
-      if address == "new" { return :plug(profile, none) }
-      :plug(profile, try parse_address(address))
-    }
+    (:plug, [serial, address, baud, delay]) => parse_plug(serial, address, baud, delay, "always")
+    (:plug, [serial, address, baud, delay, habit]) =>
+      parse_plug(serial, address, baud, delay, habit)
     (:unplug, [serial]) => :unplug(try parse_serial(serial))
     (:sensors, []) => :sensors
     else => none
   }
+}
+
+fn parse_plug(serial: Str, address: Str, baud: Str, delay: Str, habit: Str) -> Command? {
+  profile = Profile {
+    serial: try parse_serial(serial),
+    speed: try parse_speed(baud),
+    delay: try parse_span(delay),
+    habit: try parse_habit(habit),
+  }
+
+  if address == "new" { return :plug(profile, none) }
+  :plug(profile, try parse_address(address))
+}
+
+fn parse_habit(word: Str) -> Habit? {
+  if word == "always" { return :always_awake }
+  if word.strip_prefix("doze:") is some(idle) { return :doze(try parse_span(idle)) }
+  (first, rest) = (try word.strip_prefix("cycle:")).cut('/')
+  awake = try parse_span(first)
+  period = try parse_span(try rest)
+  if 0 < awake <= period { :cycle(Cycle { awake, period }) } else { none }
 }
 
 // There may be spaces between bytes.

@@ -28,6 +28,11 @@ test "a sensor's settings are checked" {
     "00c0ffee 248 9600 1ms",
     "00c0ffee new 9601 1ms",
     "00c0ffee new 9600",
+    "00c0ffee new 9600 1ms never",
+    "00c0ffee new 9600 1ms doze:",
+    "00c0ffee new 9600 1ms cycle:1s",
+    "00c0ffee new 9600 1ms cycle:0s/0s",
+    "00c0ffee new 9600 1ms cycle:2s/1s",
   )
   expect parse("PLUG {arguments}") == :misused(:plug)
 }

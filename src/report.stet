@@ -1,7 +1,7 @@
 // Writes the lines that callers receive.
 import codec
 import ./frame { Address, Reply, Serial }
-import ./sensor { Sensor }
+import ./sensor { Habit, Sensor }
 import ./wire { Burst }
 
 // Every command that works is answered with the number of lines that follow.
@@ -40,10 +40,19 @@ fn reply_text(reply: Reply) -> Text {
   "from={address_text(reply.from)} {answer}"
 }
 
-pub fn sensor_line(sensor: Sensor) -> Text {
+pub fn sensor_line(sensor: Sensor, now: Int) -> Text {
   profile = sensor.profile
   "{serial_text(profile.serial)} {address_text(sensor.address)} {profile.speed.baud} "
-    + "{profile.delay}us"
+    + "{profile.delay}us {habit_text(profile.habit)} "
+    + if sensor.is_awake(now) { "awake" } else { "asleep" }
+}
+
+fn habit_text(habit: Habit) -> Text {
+  match habit {
+    :always_awake => "always"
+    :cycle(cycle) => "cycle:{cycle.awake}us/{cycle.period}us"
+    :doze(idle) => "doze:{idle}us"
+  }
 }
 
 fn serial_text(serial: Serial) -> Text { Int(serial).hex(8) }

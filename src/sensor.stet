@@ -2,20 +2,41 @@
 import ./frame { Address, Answer, Order, Reply, Request, Sample, Serial }
 import ./timing { Span, Speed, second }
 
+// The sensor is awake for the first part of each period, counting from time zero.
+pub data Cycle { awake: Span, period: Span } where 0 < awake <= period
+
+pub type Habit =
+  | always_awake
+  | cycle(Cycle)
+  | doze(idle: Span)  // It sleeps until a frame wakes it, and again when the gateway goes quiet.
+
 // What a sensor is built with, and never changes.
 pub data Profile {
   serial: Serial,
   speed: Speed,
   delay: Span,  // from the end of a request to the start of the reply
+  habit: Habit = :always_awake,
 }
 
 pub type Sensor {
   pub readonly profile: Profile,
   pub readonly address: Address?,  // A newcomer has none.
   pub readonly sample: Sample? = none,
+  last_frame_end: Int? = none,  // of any frame from the gateway, heard or not
 }
 
 pub fn Sensor.new(profile: Profile, address: Address?) -> Sensor { Sensor { profile, address } }
+
+pub fn Sensor.is_awake(self, now: Int) -> Bool {
+  match @profile.habit {
+    :always_awake => true
+    :cycle(cycle) => now.floor_mod(cycle.period) < cycle.awake
+    :doze(idle) => @last_frame_end is some(end) and now < end + idle
+  }
+}
+
+// Any frame wakes a dozing sensor, though too late for it to hear that one.
+pub fn Sensor.notice_frame(edit self, end: Int) { @last_frame_end = end }
 
 // Acts on a request that the sensor has heard, and returns its reply if it has one.
 pub fn Sensor.receive(edit self, request: Request, now: Int) -> Reply? {
