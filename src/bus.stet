@@ -1,4 +1,5 @@
 // The string of sensors on its wire. It decides who hears each frame, and when they reply.
+import ./checksum
 import ./frame { Address, Request, Serial }
 import ./sensor { Profile, Sensor }
 import ./timing { Span, Speed, millisecond }
@@ -32,12 +33,36 @@ pub fn Bus.unplug(edit self, serial: Serial) fails Rejection {
   @wire.cancel_reply(serial)
 }
 
+spec fn all_sampled(before: [Sensor], after: [Sensor], tag: u8, speed: Speed, now: Int) -> Bool {
+  after.size == before.size and every i, sensor in before {
+    if sensor.profile.speed == speed and sensor.is_awake(now) { after[i].sample?.tag == tag }
+  }
+}
+
 // Sends a frame and listens until the timeout. Returns all that was on the wire meanwhile.
 pub fn Bus.exchange(edit self, bytes: [u8], settings: Settings) -> List<Burst> {
   require not bytes.is_empty()
 
+  // **Broadcasts.** One always goes out intact. It draws no reply, either now or later: all that's
+  // heard besides it was owed before.
+  claim if frame.is_broadcast(bytes) {
+    result.last() is some(sent)
+      and sent.fate is :intact
+      and sent.heard == bytes
+      and result[..result.size - 1].flat_map(burst => burst.parts) == old @wire.pending
+      and @wire.pending.is_empty()
+  }
+
+  // Every sensor that's awake at that speed takes the sample that a broadcast asks for.
+  claim if checksum.body_of(bytes) is some([0xff, 0x03, tag]) and result.last() is some(sent) {
+    all_sampled(old @sensors, @sensors, tag, settings.speed, sent.start)
+  }
+
+  // Nothing acknowledges a broadcast, so a caller couldn't tell who had missed one. The gateway
+  // holds it until no reply can run into it, and no sensor is busy.
+  earlier = if frame.is_broadcast(bytes) { @wire.drain(settings.speed) } else { [] }
   sent = @transmit(bytes, settings)
-  [sent] + @wire.listen_until(sent.end + settings.timeout, settings.speed)
+  earlier + [sent] + @wire.listen_until(sent.end + settings.timeout, settings.speed)
 }
 
 pub fn Bus.listen(edit self, span: Span, speed: Speed) -> List<Burst> {
@@ -47,6 +72,14 @@ pub fn Bus.listen(edit self, span: Span, speed: Speed) -> List<Burst> {
 // Sends a frame, has the sensors that hear it act on it, and schedules their replies.
 fn Bus.transmit(edit self, bytes: [u8], settings: Settings) -> Burst {
   require not bytes.is_empty()
+
+  claim if old @wire.pending.is_empty() and frame.is_broadcast(bytes) {
+    result.fate is :intact and result.heard == bytes and @wire.pending.is_empty()
+  }
+
+  claim if old @wire.pending.is_empty() and checksum.body_of(bytes) is some([0xff, 0x03, tag]) {
+    all_sampled(old @sensors, @sensors, tag, settings.speed, result.start)
+  }
 
   burst = @wire.send(settings.speed, bytes)
   for reply in deliver(edit @sensors, @wire, burst, settings) { @wire.schedule(reply) }
@@ -60,14 +93,20 @@ fn deliver(
   burst: Burst,
   settings: Settings,
 ) -> List<Transmission> {
+  claim every i, sensor in sensors { sensor.profile == (old sensors)[i].profile }
+  claim if frame.is_broadcast(burst.heard) { result.is_empty() }
+  claim if wire.pending.is_empty() and checksum.body_of(burst.heard) is some([0xff, 0x03, tag]) {
+    all_sampled(old sensors, sensors, tag, settings.speed, burst.start)
+  }
+
   request = frame.parse_request(burst.heard)
   var replies = List<Transmission>()
   for edit sensor in sensors {
     Profile { serial, speed, delay, .. } = sensor.profile
-    is_listening =
-      speed == settings.speed and sensor.is_awake(burst.start) and not wire.is_owed_reply_by(serial)
+    can_hear =
+      sensor.is_listening(settings.speed, burst.start) and not wire.is_owed_reply_by(serial)
     sensor.notice_frame(burst.end)
-    if not is_listening { continue }
+    if not can_hear { continue }
     reply = sensor.receive(request else continue, burst.end) else continue
     responder = Responder { serial, delay, is_late: delay >= settings.timeout }
     replies.push(Transmission(:sensor(responder), speed, reply.encode(), burst.end + delay))

@@ -7,14 +7,23 @@ pub type Address = u8 where 1 <= it <= 247
 
 // ## Requests
 
-pub type Target = unit(Address)
+pub type Target = unit(Address) | everyone
 pub type Order = identify | read | sample(tag: u8) | malformed
 pub type Request = order(Target, Order)
 
 // Returns none for a frame that's damaged, or that isn't meant for any sensor.
 pub fn parse_request(frame: [u8]) -> Request? {
   body = try checksum.body_of(frame)
-  :order(:unit(try Address.of(body[0])), parse_order(body[1..]))
+  match body[0] {
+    0xff => :order(:everyone, parse_order(body[1..]))
+    else => :order(:unit(try Address.of(body[0])), parse_order(body[1..]))
+  }
+}
+
+pub fn is_broadcast(frame: [u8]) -> Bool {
+  claim result == (checksum.is_valid(frame) and frame[0] == 0xff)
+
+  parse_request(frame) is some(:order(:everyone, _))
 }
 
 fn parse_order(bytes: [u8]) -> Order {

@@ -5,6 +5,7 @@ expect request([247, 0x02]) == :order(:unit(247), :read)
 expect request([5, 0x03, 9]) == :order(:unit(5), :sample(9))
 expect request([5, 0x03]) == :order(:unit(5), :malformed)
 expect request([5, 0x77]) == :order(:unit(5), :malformed)
+expect request([0xff, 0x03, 9]) == :order(:everyone, :sample(9))
 expect request([0, 0x01]) is none
 expect request([248, 0x01]) is none
 expect parse_request([5, 0x01, 0, 0]) is none

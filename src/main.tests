@@ -100,6 +100,30 @@ test "a cycling sensor answers a frame that starts while it's awake" with scenar
   })
 }
 
+test "a broadcast reaches the awake sensors at its speed, and none replies" with scenarios {
+  with_server(() => {
+    prepare("a", ["PLUG 00000001 1 9600 2ms", "PLUG 00000002 2 9600 2ms"])
+    prepare("a", ["PLUG 00000003 3 9600 2ms doze:1s", "PLUG 00000004 4 19200 2ms"])
+    expect heard("a", "SEND ff 03 07") == ["SENT"]
+    expect heard("a", "SEND 01 02") == ["SENT", "REPLY from=1 tag=7 value=1801"]
+    expect heard("a", "SEND 02 02") == ["SENT", "REPLY from=2 tag=7 value=1802"]
+    expect heard("a", "SEND 03 02") == ["SENT", "REPLY from=3 refused=no_sample"]
+    for order in ["01", "02", "77"] { expect heard("a", "SEND ff {order}") == ["SENT"] }
+    prepare("a", ["LISTEN 3600s", "SPEED 19200"])
+    expect heard("a", "SEND 04 02") == ["SENT", "REPLY from=4 refused=no_sample"]
+  })
+}
+
+test "a broadcast waits for a late answer that would have ruined it" with scenarios {
+  with_server(() => {
+    prepare("a", ["PLUG 00000001 1 9600 101ms"])
+    expect heard("a", "SEND 01 01") == ["SENT"]
+    expect heard("a", "SEND ff 03 07") == ["LATE from=1 serial=00000001", "SENT"]
+    prepare("a", ["TIMEOUT 1s"])
+    expect heard("a", "SEND 01 02") == ["SENT", "REPLY from=1 tag=7 value=1801"]
+  })
+}
+
 test "an unplugged sensor takes its reply with it" with scenarios {
   with_server(() => {
     prepare("a", ["PLUG 000000a1 5 9600 150ms"])

@@ -35,6 +35,10 @@ pub fn Sensor.is_awake(self, now: Int) -> Bool {
   }
 }
 
+pub fn Sensor.is_listening(self, speed: Speed, now: Int) -> Bool {
+  @profile.speed == speed and @is_awake(now)
+}
+
 // Any frame wakes a dozing sensor, though too late for it to hear that one.
 pub fn Sensor.notice_frame(edit self, end: Int) { @last_frame_end = end }
 
@@ -45,6 +49,10 @@ pub fn Sensor.receive(edit self, request: Request, now: Int) -> Reply? {
       if @address != address { return none }
       answer = @obey(order, now)
       Reply { from: @address, answer }
+    }
+    :order(:everyone, order) => {
+      _ = @obey(order, now)
+      none
     }
   }
 }

@@ -72,6 +72,11 @@ pub fn Wire.cancel_reply(edit self, serial: Serial) {
 pub fn Wire.send(edit self, speed: Speed, bytes: [u8]) -> Burst {
   require not bytes.is_empty()
 
+  claim result.start == old @now and result.end == @now
+  claim if old @pending.is_empty() {
+    result.fate is :intact and result.heard == bytes and @pending.is_empty()
+  }
+
   @pending.insert(0, Transmission(:gateway, speed, bytes, @now))
   @next_burst(speed)
 }
@@ -93,6 +98,14 @@ pub fn Wire.listen_until(edit self, deadline: Int, speed: Speed) -> List<Burst> 
 
   @now = max(@now, deadline)
   bursts
+}
+
+// Listens until every reply that's owed has ended.
+pub fn Wire.drain(edit self, speed: Speed) -> List<Burst> {
+  claim @pending.is_empty() and result.flat_map(burst => burst.parts) == old @pending
+
+  last = @pending.last() else return []
+  @listen_until(last.start + 1, speed)
 }
 
 // Moves the clock to the end of the next burst, which the gateway listens to at this speed.
