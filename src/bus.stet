@@ -105,9 +105,7 @@ fn deliver(
     Profile { serial, speed, delay, .. } = sensor.profile
     can_hear =
       sensor.is_listening(settings.speed, burst.start) and not wire.is_owed_reply_by(serial)
-    sensor.notice_frame(burst.end)
-    if not can_hear { continue }
-    reply = sensor.receive(request else continue, burst.end) else continue
+    reply = sensor.receive(if can_hear { request } else { none }, burst.end) else continue
     responder = Responder { serial, delay, is_late: delay >= settings.timeout }
     replies.push(Transmission(:sensor(responder), speed, reply.encode(), burst.end + delay))
   }

@@ -7,23 +7,59 @@ pub type Address = u8 where 1 <= it <= 247
 
 // ## Requests
 
-pub type Target = unit(Address) | everyone
+const selected_address: u8 = 0xfd
+const search_address: u8 = 0xfe
+const broadcast_address: u8 = 0xff
+
+pub type Target = unit(Address) | selected | everyone
 pub type Order = identify | read | sample(tag: u8) | malformed
-pub type Request = order(Target, Order)
+pub type Request = order(Target, Order) | search(Search)
+
+pub table Scope | code: u8 {
+  newcomers     | 0x05
+  any_sensor    | 0x06
+}
+
+pub type PrefixBits = u8 where it <= 32
+
+// It asks for the serial numbers whose highest `bits` bits are the same as the prefix's.
+pub data Search { scope: Scope, bits: PrefixBits, prefix: Serial }
+
+pub fn Search.matches(self, serial: Serial) -> Bool {
+  ignored_bits = 32 - Int(@bits)
+  Int(serial) >> ignored_bits == Int(@prefix) >> ignored_bits
+}
+
+pub fn Search.encode(self) -> List<u8> {
+  checksum.seal(concat([[search_address, @scope.code, @bits], @prefix.be_bytes()]))
+}
 
 // Returns none for a frame that's damaged, or that isn't meant for any sensor.
 pub fn parse_request(frame: [u8]) -> Request? {
   body = try checksum.body_of(frame)
-  match body[0] {
-    0xff => :order(:everyone, parse_order(body[1..]))
-    else => :order(:unit(try Address.of(body[0])), parse_order(body[1..]))
-  }
+  if body[0] == search_address { return :search(try parse_search(body[1..])) }
+  :order(try parse_target(body[0]), parse_order(body[1..]))
 }
 
 pub fn is_broadcast(frame: [u8]) -> Bool {
   claim result == (checksum.is_valid(frame) and frame[0] == 0xff)
 
   parse_request(frame) is some(:order(:everyone, _))
+}
+
+fn parse_target(address: u8) -> Target? {
+  if address == broadcast_address { return :everyone }
+  if address == selected_address { return :selected }
+  :unit(try Address.of(address))
+}
+
+fn parse_search(bytes: [u8]) -> Search? {
+  [code, bits, _, _, _, _] = bytes else return none
+  Search {
+    scope: try Scope.all.first_where(scope => scope.code == code),
+    bits: try PrefixBits.of(bits),
+    prefix: try bytes.be32(2),
+  }
 }
 
 fn parse_order(bytes: [u8]) -> Order {

@@ -10,6 +10,25 @@ expect request([0, 0x01]) is none
 expect request([248, 0x01]) is none
 expect parse_request([5, 0x01, 0, 0]) is none
 
+expect request([0xfd, 0x01]) == :order(:selected, :identify)
+
+expect request([0xfe, 0x05, 9, 0x1a, 0x80, 0, 0])
+  == :search(Search { scope: :newcomers, bits: 9, prefix: 0x1a80_0000 })
+
+expect request([0xfe, 0x05, 33, 0, 0, 0, 0]) is none
+expect request([0xfe, 0x01]) is none
+
+test "a search reads back the same" (search: Search) {
+  expect parse_request(search.encode()) == :search(search)
+}
+
+test "a search looks at just the leading bits" (serial: Serial, bits: PrefixBits) {
+  for flipped in 0..32 {
+    search = Search { scope: :newcomers, bits, prefix: serial ^ (0x8000_0000 >> flipped) }
+    expect search.matches(serial) == (flipped >= bits)
+  }
+}
+
 test "replies have the documented layouts" {
   expect Reply { from: none, answer: :identity(0x1a2b3c4d) }.encode()
     == checksum.seal([0, 0x81, 0x1a, 0x2b, 0x3c, 0x4d])

@@ -124,6 +124,39 @@ test "a broadcast waits for a late answer that would have ruined it" with scenar
   })
 }
 
+fn selected() -> List<Text> {
+  ask("observer", "SENSORS").filter(line => line.ends_with(" selected")).map(line => copy line[..8])
+}
+
+test "narrowing a search separates newcomers whose replies collide" with scenarios {
+  with_server(() => {
+    prepare("a", ["PLUG 1a000001 new 9600 2ms", "PLUG 1a800001 new 9600 3ms"])
+    prepare("a", ["PLUG 1a800002 5 9600 20ms"])
+    expect heard("a", "SEARCH *") == ["SENT", "GARBLED"]
+    expect heard("a", "SEARCH 1a") == ["SENT", "GARBLED"]
+    expect selected() == ["1a000001", "1a800001"]
+    expect heard("a", "SEARCH 1a0/9") == ["SENT", "REPLY from=new serial=1a000001"]
+    expect heard("a", "SEARCH 1a8/9") == ["SENT", "REPLY from=new serial=1a800001"]
+    expect heard("a", "SEND fd 01") == ["SENT", "REPLY from=new serial=1a800001"]
+    expect heard("a", "SEARCH 1a8 all")
+      == ["SENT", "REPLY from=new serial=1a800001", "REPLY from=5 serial=1a800002"]
+    expect heard("a", "SEARCH 1b") == ["SENT"]
+    expect selected() == []
+  })
+}
+
+test "a sensor stays selected until it misses a frame" with scenarios {
+  with_server(() => {
+    prepare("a", ["PLUG 1a000001 new 9600 2ms"])
+    _ = heard("a", "SEARCH *")
+    _ = heard("a", "SEND 07 01")
+    expect selected() == ["1a000001"]
+    prepare("a", ["SPEED 19200"])
+    expect heard("a", "SEARCH *") == ["SENT"]
+    expect selected() == []
+  })
+}
+
 test "an unplugged sensor takes its reply with it" with scenarios {
   with_server(() => {
     prepare("a", ["PLUG 000000a1 5 9600 150ms"])

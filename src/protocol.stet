@@ -1,7 +1,7 @@
 // Parses the lines that callers send.
 import codec
 import ./checksum
-import ./frame { Address, Serial }
+import ./frame { Address, PrefixBits, Scope, Search, Serial }
 import ./sensor { Cycle, Habit, Profile }
 import ./timing { Span, Speed, millisecond, second }
 
@@ -13,6 +13,7 @@ pub type Command =
   | set_speed(Speed)
   | set_timeout(Span)
   | send(FrameBytes)
+  | search(Search)
   | listen(Span)
   | plug(Profile, Address?)
   | unplug(Serial)
@@ -23,6 +24,7 @@ pub table Verb | usage: Str {
   timeout      | "TIMEOUT span"
   send         | "SEND hex"
   raw          | "RAW hex"
+  search       | "SEARCH *|prefix[/bits] [all]"
   listen       | "LISTEN span"
   plug         | "PLUG serial address|new baud delay [always|cycle:awake/period|doze:idle]"
   unplug       | "UNPLUG serial"
@@ -44,6 +46,8 @@ fn parse_command(verb: Verb, arguments: [Str]) -> Command? {
     (:timeout, [span]) => :set_timeout(try parse_span(span))
     (:send, [_, ..]) => :send(try FrameBytes.of(checksum.seal(try parse_hex(arguments))))
     (:raw, [_, ..]) => :send(try FrameBytes.of(try parse_hex(arguments)))
+    (:search, [prefix]) => :search(try parse_search(prefix, :newcomers))
+    (:search, [prefix, "all"]) => :search(try parse_search(prefix, :any_sensor))
     (:listen, [span]) => :listen(try parse_span(span))
     (:plug, [serial, address, baud, delay]) => parse_plug(serial, address, baud, delay, "always")
     (:plug, [serial, address, baud, delay, habit]) =>
@@ -52,6 +56,17 @@ fn parse_command(verb: Verb, arguments: [Str]) -> Command? {
     (:sensors, []) => :sensors
     else => none
   }
+}
+
+// A prefix is the first hex digits of a serial number. With "/bits", only that many bits count.
+fn parse_search(word: Str, scope: Scope) -> Search? {
+  if word == "*" { return Search { scope, bits: 0, prefix: 0 } }
+  (digits, count) = word.cut('/')
+  if digits.is_empty() { return none }
+  prefix = try parse_serial(digits.pad_end(8, '0'))
+  bits = if count is some(text) { try text.parse_digits(10) } else { 4 * digits.size }
+  if bits > 4 * digits.size { return none }
+  Search { scope, bits: PrefixBits(u8(bits)), prefix }
 }
 
 fn parse_plug(serial: Str, address: Str, baud: Str, delay: Str, habit: Str) -> Command? {

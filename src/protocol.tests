@@ -13,6 +13,16 @@ test "SEND adds the check and RAW doesn't, up to the largest frame" {
   expect parse("RAW {"00".repeat(257)}") == :misused(:raw)
 }
 
+test "a prefix is hex digits, perhaps with a count of bits" {
+  expect parse("SEARCH *") == :command(:search(Search { scope: :newcomers, bits: 0, prefix: 0 }))
+  expect parse("SEARCH 1A2")
+    == :command(:search(Search { scope: :newcomers, bits: 12, prefix: 0x1a20_0000 }))
+  expect parse("SEARCH 1a8/9 ALL")
+    == :command(:search(Search { scope: :any_sensor, bits: 9, prefix: 0x1a80_0000 }))
+  expect parse("SEARCH {each("", "/0", "1a/", "1a/9", "123456789", "g", "é", "1a new")}")
+    == :misused(:search)
+}
+
 test "a span has a unit, and is an hour at most" {
   expect parse_span("0us") == 0
   expect parse_span("15ms") == 15_000

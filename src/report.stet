@@ -1,7 +1,7 @@
 // Writes the lines that callers receive.
 import codec
 import ./frame { Address, Reply, Serial }
-import ./sensor { Habit, Sensor }
+import ./sensor { Habit, Profile, Sensor }
 import ./wire { Burst }
 
 // Every command that works is answered with the number of lines that follow.
@@ -41,10 +41,11 @@ fn reply_text(reply: Reply) -> Text {
 }
 
 pub fn sensor_line(sensor: Sensor, now: Int) -> Text {
-  profile = sensor.profile
-  "{serial_text(profile.serial)} {address_text(sensor.address)} {profile.speed.baud} "
-    + "{profile.delay}us {habit_text(profile.habit)} "
-    + if sensor.is_awake(now) { "awake" } else { "asleep" }
+  Profile { serial, speed, delay, habit } = sensor.profile
+  state = if sensor.is_awake(now) { "awake" } else { "asleep" }
+  selection = if sensor.is_selected { " selected" } else { "" }
+  "{serial_text(serial)} {address_text(sensor.address)} {speed.baud} {delay}us "
+    + "{habit_text(habit)} {state}{selection}"
 }
 
 fn habit_text(habit: Habit) -> Text {

@@ -1,5 +1,5 @@
 // One simulated device.
-import ./frame { Address, Answer, Order, Reply, Request, Sample, Serial }
+import ./frame { Address, Answer, Order, Reply, Request, Sample, Search, Serial, Target }
 import ./timing { Span, Speed, second }
 
 // The sensor is awake for the first part of each period, counting from time zero.
@@ -21,6 +21,7 @@ pub data Profile {
 pub type Sensor {
   pub readonly profile: Profile,
   pub readonly address: Address?,  // A newcomer has none.
+  pub readonly is_selected: Bool = false,
   pub readonly sample: Sample? = none,
   last_frame_end: Int? = none,  // of any frame from the gateway, heard or not
 }
@@ -39,21 +40,38 @@ pub fn Sensor.is_listening(self, speed: Speed, now: Int) -> Bool {
   @profile.speed == speed and @is_awake(now)
 }
 
-// Any frame wakes a dozing sensor, though too late for it to hear that one.
-pub fn Sensor.notice_frame(edit self, end: Int) { @last_frame_end = end }
+pub fn Sensor.is_sought_by(self, search: Search) -> Bool {
+  search.matches(@profile.serial) and (search.scope is :any_sensor or @address is none)
+}
 
-// Acts on a request that the sensor has heard, and returns its reply if it has one.
-pub fn Sensor.receive(edit self, request: Request, now: Int) -> Reply? {
+// Every sensor is given every frame from the gateway, at its end. The request is none if this one
+// couldn't hear it or make sense of it. Returns the sensor's reply.
+pub fn Sensor.receive(edit self, request: Request?, now: Int) -> Reply? {
+  @last_frame_end = now  // This wakes a dozing sensor, though too late for it to hear the frame.
+
   match request {
-    :order(:unit(address), order) => {
-      if @address != address { return none }
-      answer = @obey(order, now)
-      Reply { from: @address, answer }
-    }
-    :order(:everyone, order) => {
-      _ = @obey(order, now)
+    none => {
+      // It may have missed a search. If it stayed selected, it'd be an unseen second choice.
+      @is_selected = false
       none
     }
+    some(:search(search)) => {
+      @is_selected = @is_sought_by(search)
+      if @is_selected { Reply { from: @address, answer: :identity(@profile.serial) } } else { none }
+    }
+    some(:order(target, order)) => {
+      if not @is_target(target) { return none }
+      answer = @obey(order, now)
+      if target is :everyone { none } else { Reply { from: @address, answer } }
+    }
+  }
+}
+
+fn Sensor.is_target(self, target: Target) -> Bool {
+  match target {
+    :unit(address) => @address == address
+    :selected => @is_selected
+    :everyone => true
   }
 }
 
