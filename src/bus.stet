@@ -1,6 +1,6 @@
 // The string of sensors on its wire. It decides who hears each frame, and when they reply.
 import ./checksum
-import ./frame { Address, Request, Serial }
+import ./frame { Address, Search, Serial }
 import ./sensor { Profile, Sensor }
 import ./timing { Span, Speed, millisecond }
 import ./wire { Burst, Responder, Transmission, Wire }
@@ -39,9 +39,21 @@ spec fn all_sampled(before: [Sensor], after: [Sensor], tag: u8, speed: Speed, no
   }
 }
 
+// Any sensor whose address changed was selected, and no other was.
+spec fn only_lone_choice_moved(before: [Sensor], after: [Sensor]) -> Bool {
+  after.size == before.size and every i, sensor in before {
+    if after[i].address != sensor.address {
+      every j, other in before { other.is_selected == (j == i) }
+    }
+  }
+}
+
 // Sends a frame and listens until the timeout. Returns all that was on the wire meanwhile.
 pub fn Bus.exchange(edit self, bytes: [u8], settings: Settings) -> List<Burst> {
   require not bytes.is_empty()
+
+  // **Addresses.** Whatever is sent, a sensor only takes an address while it alone is selected.
+  claim only_lone_choice_moved(old @sensors, @sensors)
 
   // **Broadcasts.** One always goes out intact. It draws no reply, either now or later: all that's
   // heard besides it was owed before.
@@ -65,6 +77,13 @@ pub fn Bus.exchange(edit self, bytes: [u8], settings: Settings) -> List<Burst> {
   earlier + [sent] + @wire.listen_until(sent.end + settings.timeout, settings.speed)
 }
 
+// Selects one sensor by its whole serial number, and tells it to take the address.
+pub fn Bus.assign(edit self, serial: Serial, address: Address?, settings: Settings) -> List<Burst> {
+  search = Search { scope: :any_sensor, bits: 32, prefix: serial }
+  selecting = @exchange(search.encode(), settings)
+  selecting + @exchange(frame.set_address_request(address), settings)
+}
+
 pub fn Bus.listen(edit self, span: Span, speed: Speed) -> List<Burst> {
   @wire.listen_until(@wire.now + span, speed)
 }
@@ -73,6 +92,7 @@ pub fn Bus.listen(edit self, span: Span, speed: Speed) -> List<Burst> {
 fn Bus.transmit(edit self, bytes: [u8], settings: Settings) -> Burst {
   require not bytes.is_empty()
 
+  claim only_lone_choice_moved(old @sensors, @sensors)
   claim if old @wire.pending.is_empty() and frame.is_broadcast(bytes) {
     result.fate is :intact and result.heard == bytes and @wire.pending.is_empty()
   }
@@ -94,18 +114,21 @@ fn deliver(
   settings: Settings,
 ) -> List<Transmission> {
   claim every i, sensor in sensors { sensor.profile == (old sensors)[i].profile }
+  claim only_lone_choice_moved(old sensors, sensors)
   claim if frame.is_broadcast(burst.heard) { result.is_empty() }
   claim if wire.pending.is_empty() and checksum.body_of(burst.heard) is some([0xff, 0x03, tag]) {
     all_sampled(old sensors, sensors, tag, settings.speed, burst.start)
   }
 
   request = frame.parse_request(burst.heard)
+  selected_count = sensors.count(sensor => sensor.is_selected)
   var replies = List<Transmission>()
   for edit sensor in sensors {
     Profile { serial, speed, delay, .. } = sensor.profile
     can_hear =
       sensor.is_listening(settings.speed, burst.start) and not wire.is_owed_reply_by(serial)
-    reply = sensor.receive(if can_hear { request } else { none }, burst.end) else continue
+    heard = if can_hear { request } else { none }
+    reply = sensor.receive(heard, burst.end, selected_count) else continue
     responder = Responder { serial, delay, is_late: delay >= settings.timeout }
     replies.push(Transmission(:sensor(responder), speed, reply.encode(), burst.end + delay))
   }

@@ -12,7 +12,7 @@ const search_address: u8 = 0xfe
 const broadcast_address: u8 = 0xff
 
 pub type Target = unit(Address) | selected | everyone
-pub type Order = identify | read | sample(tag: u8) | malformed
+pub type Order = identify | read | sample(tag: u8) | set_address(Address?) | malformed
 pub type Request = order(Target, Order) | search(Search)
 
 pub table Scope | code: u8 {
@@ -67,8 +67,19 @@ fn parse_order(bytes: [u8]) -> Order {
     [0x01] => :identify
     [0x02] => :read
     [0x03, tag] => :sample(tag)
+    [0x04, 0] => :set_address(none)
+    [0x04, address] => :set_address(Address.of(address) else return :malformed)
     else => :malformed
   }
+}
+
+// Tells the selected sensor to take an address, or with none to become a newcomer again.
+pub fn set_address_request(address: Address?) -> List<u8> {
+  checksum.seal([selected_address, 0x04, address_byte(address)])
+}
+
+fn address_byte(address: Address?) -> u8 {
+  if address is some(number) { number } else { 0 }
 }
 
 // ## Replies
@@ -79,14 +90,15 @@ pub data Sample { tag: u8, value: u16 }
 pub table Refusal | code: u8 {
   malformed       | 1
   no_sample       | 2
+  not_alone       | 3
 }
 
-pub type Answer = identity(Serial) | reading(Sample) | refused(Refusal)
+pub type Answer = identity(Serial) | reading(Sample) | assigned(Serial) | refused(Refusal)
 
 pub data Reply { from: Address?, answer: Answer }
 
 pub fn Reply.encode(self) -> List<u8> {
-  var body: List<u8> = [if @from is some(address) { address } else { 0 }]
+  var body: List<u8> = [address_byte(@from)]
   match @answer {
     :identity(serial) => {
       body.push(0x81)
@@ -95,6 +107,10 @@ pub fn Reply.encode(self) -> List<u8> {
     :reading(sample) => {
       body.extend([0x82, sample.tag])
       body.put_be16(sample.value)
+    }
+    :assigned(serial) => {
+      body.push(0x84)
+      body.put_be32(serial)
     }
     :refused(refusal) => body.extend([0xff, refusal.code])
   }
@@ -108,6 +124,7 @@ pub fn parse_reply(frame: [u8]) -> Reply? {
   answer: Answer = match body[1..] {
     [0x81, _, _, _, _] => :identity(try body.be32(2))
     [0x82, tag, _, _] => :reading(Sample { tag, value: try body.be16(3) })
+    [0x84, _, _, _, _] => :assigned(try body.be32(2))
     [0xff, code] => :refused(try Refusal.all.first_where(refusal => refusal.code == code))
     else => return none
   }

@@ -4,6 +4,9 @@ expect request([5, 0x01]) == :order(:unit(5), :identify)
 expect request([247, 0x02]) == :order(:unit(247), :read)
 expect request([5, 0x03, 9]) == :order(:unit(5), :sample(9))
 expect request([5, 0x03]) == :order(:unit(5), :malformed)
+expect request([5, 0x04, 6]) == :order(:unit(5), :set_address(6))
+expect request([5, 0x04, 0]) == :order(:unit(5), :set_address(none))
+expect request([5, 0x04, 248]) == :order(:unit(5), :malformed)
 expect request([5, 0x77]) == :order(:unit(5), :malformed)
 expect request([0xff, 0x03, 9]) == :order(:everyone, :sample(9))
 expect request([0, 0x01]) is none
@@ -34,6 +37,7 @@ test "replies have the documented layouts" {
     == checksum.seal([0, 0x81, 0x1a, 0x2b, 0x3c, 0x4d])
   expect Reply { from: 5, answer: :reading(Sample { tag: 9, value: 0x0102 }) }.encode()
     == checksum.seal([5, 0x82, 9, 1, 2])
+  expect Reply { from: 5, answer: :assigned(7) }.encode() == checksum.seal([5, 0x84, 0, 0, 0, 7])
   expect Reply { from: 5, answer: :refused(:no_sample) }.encode() == checksum.seal([5, 0xff, 2])
 }
 

@@ -25,6 +25,7 @@ pub fn run(command: Command, edit settings: Settings) -> List<Text> fails Reject
     }
     :send(bytes) => use_wire(bus => bus.exchange(bytes, settings))
     :search(search) => use_wire(bus => bus.exchange(search.encode(), settings))
+    :assign(serial, address) => use_wire(bus => bus.assign(serial, address, settings))
     :listen(span) => use_wire(bus => bus.listen(span, settings.speed))
     :plug(profile, address) => {
       shared_state.change(Shared, (gateway, _) => gateway.bus.plug(profile, address))

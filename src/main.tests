@@ -157,6 +157,58 @@ test "a sensor stays selected until it misses a frame" with scenarios {
   })
 }
 
+test "a sensor takes an address only while it alone is selected" with scenarios {
+  with_server(() => {
+    prepare("a", ["PLUG 1a000001 new 9600 2ms", "PLUG 1b000001 5 9600 20ms"])
+    expect heard("a", "SEND 05 04 09") == ["SENT", "REPLY from=5 refused=not_alone"]
+
+    _ = heard("a", "SEARCH 1 all")
+    expect heard("a", "SEND fd 04 09")
+      == ["SENT", "REPLY from=new refused=not_alone", "REPLY from=5 refused=not_alone"]
+    expect heard("a", "SEND ff 04 09") == ["SENT"]
+
+    _ = heard("a", "SEARCH 1a")
+    expect heard("a", "SEND 05 04 09") == ["SENT", "REPLY from=5 refused=not_alone"]
+    expect heard("a", "SEND fd 04 09") == ["SENT", "REPLY from=9 assigned=1a000001"]
+    expect heard("a", "SEND 09 01") == ["SENT", "REPLY from=9 serial=1a000001"]
+    expect heard("a", "SEARCH *") == ["SENT"]
+  })
+}
+
+test "ASSIGN selects a sensor, and gives it an address or takes it away" with scenarios {
+  with_server(() => {
+    prepare("a", ["PLUG 1a000001 new 9600 2ms"])
+    expect heard("a", "ASSIGN 1a000001 9")
+      == ["SENT", "REPLY from=new serial=1a000001", "SENT", "REPLY from=9 assigned=1a000001"]
+    expect heard("a", "ASSIGN 1a000001 new")
+      == ["SENT", "REPLY from=9 serial=1a000001", "SENT", "REPLY from=new assigned=1a000001"]
+  })
+}
+
+test "an ASSIGN whose search is ruined doesn't reach an earlier choice" with scenarios {
+  with_server(() => {
+    prepare("a", ["PLUG 1a000001 new 9600 2ms", "PLUG 1b000001 new 9600 2ms"])
+    prepare("a", ["PLUG 1c000001 5 9600 101ms"])
+    _ = heard("a", "SEARCH 1a")
+    _ = heard("a", "SEND 05 01")
+    expect heard("a", "ASSIGN 1b000001 9") == ["CLASH", "SENT"]
+    expect heard("a", "SEND 09 01") == ["SENT"]
+  })
+}
+
+test "callers who assign at once each reach their own sensor" with scenarios {
+  with_server(() => {
+    for i in 1..=3 { prepare("a", ["PLUG 0000000{i} new 9600 2ms"]) }
+    replies = simulate(
+      only: [],
+      () => tasks.map_index(3, i => heard("caller-{i}", "ASSIGN 0000000{i + 1} {i + 1}")),
+    )
+    for i, reply in replies {
+      expect reply[3] == "REPLY from={i + 1} assigned=0000000{i + 1}"
+    }
+  })
+}
+
 test "an unplugged sensor takes its reply with it" with scenarios {
   with_server(() => {
     prepare("a", ["PLUG 000000a1 5 9600 150ms"])

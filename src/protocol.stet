@@ -14,6 +14,7 @@ pub type Command =
   | set_timeout(Span)
   | send(FrameBytes)
   | search(Search)
+  | assign(Serial, Address?)
   | listen(Span)
   | plug(Profile, Address?)
   | unplug(Serial)
@@ -25,6 +26,7 @@ pub table Verb | usage: Str {
   send         | "SEND hex"
   raw          | "RAW hex"
   search       | "SEARCH *|prefix[/bits] [all]"
+  assign       | "ASSIGN serial address|new"
   listen       | "LISTEN span"
   plug         | "PLUG serial address|new baud delay [always|cycle:awake/period|doze:idle]"
   unplug       | "UNPLUG serial"
@@ -48,6 +50,8 @@ fn parse_command(verb: Verb, arguments: [Str]) -> Command? {
     (:raw, [_, ..]) => :send(try FrameBytes.of(try parse_hex(arguments)))
     (:search, [prefix]) => :search(try parse_search(prefix, :newcomers))
     (:search, [prefix, "all"]) => :search(try parse_search(prefix, :any_sensor))
+    (:assign, [serial, "new"]) => :assign(try parse_serial(serial), none)
+    (:assign, [serial, address]) => :assign(try parse_serial(serial), try parse_address(address))
     (:listen, [span]) => :listen(try parse_span(span))
     (:plug, [serial, address, baud, delay]) => parse_plug(serial, address, baud, delay, "always")
     (:plug, [serial, address, baud, delay, habit]) =>

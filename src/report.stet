@@ -34,6 +34,7 @@ fn reply_text(reply: Reply) -> Text {
   answer = match reply.answer {
     :identity(serial) => "serial={serial_text(serial)}"
     :reading(sample) => "tag={sample.tag} value={sample.value}"
+    :assigned(serial) => "assigned={serial_text(serial)}"
     :refused(refusal) => "refused={refusal.name}"
   }
 

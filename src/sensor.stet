@@ -45,8 +45,9 @@ pub fn Sensor.is_sought_by(self, search: Search) -> Bool {
 }
 
 // Every sensor is given every frame from the gateway, at its end. The request is none if this one
-// couldn't hear it or make sense of it. Returns the sensor's reply.
-pub fn Sensor.receive(edit self, request: Request?, now: Int) -> Reply? {
+// couldn't hear it or make sense of it. The count is of the whole wire, as the frame began.
+// Returns the sensor's reply.
+pub fn Sensor.receive(edit self, request: Request?, now: Int, selected_count: Size) -> Reply? {
   @last_frame_end = now  // This wakes a dozing sensor, though too late for it to hear the frame.
 
   match request {
@@ -61,7 +62,7 @@ pub fn Sensor.receive(edit self, request: Request?, now: Int) -> Reply? {
     }
     some(:order(target, order)) => {
       if not @is_target(target) { return none }
-      answer = @obey(order, now)
+      answer = @obey(order, now, selected_count)
       if target is :everyone { none } else { Reply { from: @address, answer } }
     }
   }
@@ -75,7 +76,7 @@ fn Sensor.is_target(self, target: Target) -> Bool {
   }
 }
 
-fn Sensor.obey(edit self, order: Order, now: Int) -> Answer {
+fn Sensor.obey(edit self, order: Order, now: Int, selected_count: Size) -> Answer {
   match order {
     :identify => :identity(@profile.serial)
     :read => :reading(@sample else return :refused(:no_sample))
@@ -83,6 +84,11 @@ fn Sensor.obey(edit self, order: Order, now: Int) -> Answer {
       sample = Sample { tag, value: measure(@profile.serial, now) }
       @sample = sample
       :reading(sample)
+    }
+    :set_address(address) => {
+      if not @is_selected or selected_count != 1 { return :refused(:not_alone) }
+      @address = address
+      :assigned(@profile.serial)
     }
     :malformed => :refused(:malformed)
   }

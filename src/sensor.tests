@@ -11,6 +11,6 @@ test "a cycle is awake for the start of each period" {
 test "a dozer starts asleep, and stays awake for its idle time after a frame" {
   var sensor = sensor_with(:doze(10))
   expect not sensor.is_awake(0)
-  _ = sensor.receive(none, 50)
+  _ = sensor.receive(none, 50, 0)
   expect sensor.is_awake(50) and sensor.is_awake(59) and not sensor.is_awake(60)
 }
