@@ -48,12 +48,24 @@ spec fn only_lone_choice_moved(before: [Sensor], after: [Sensor]) -> Bool {
   }
 }
 
+// A search, even one that was garbled, changes no address and leaves only its matches selected.
+spec fn only_narrowed(before: [Sensor], after: [Sensor], search: Search) -> Bool {
+  after.size == before.size and every i, sensor in before {
+    after[i].address == sensor.address
+      and (not after[i].is_selected or search.matches(sensor.profile.serial))
+  }
+}
+
 // Sends a frame and listens until the timeout. Returns all that was on the wire meanwhile.
 pub fn Bus.exchange(edit self, bytes: [u8], settings: Settings) -> List<Burst> {
   require not bytes.is_empty()
 
   // **Addresses.** Whatever is sent, a sensor only takes an address while it alone is selected.
   claim only_lone_choice_moved(old @sensors, @sensors)
+
+  claim if frame.parse_request(bytes) is some(:search(search)) {
+    only_narrowed(old @sensors, @sensors, search)
+  }
 
   // **Broadcasts.** One always goes out intact. It draws no reply, either now or later: all that's
   // heard besides it was owed before.
@@ -79,6 +91,11 @@ pub fn Bus.exchange(edit self, bytes: [u8], settings: Settings) -> List<Burst> {
 
 // Selects one sensor by its whole serial number, and tells it to take the address.
 pub fn Bus.assign(edit self, serial: Serial, address: Address?, settings: Settings) -> List<Burst> {
+  // No other sensor's address changes, whatever was selected before and whatever is lost.
+  claim every i, before in old @sensors {
+    if before.profile.serial != serial { @sensors[i].address == before.address }
+  }
+
   search = Search { scope: :any_sensor, bits: 32, prefix: serial }
   selecting = @exchange(search.encode(), settings)
   selecting + @exchange(frame.set_address_request(address), settings)
@@ -93,6 +110,10 @@ fn Bus.transmit(edit self, bytes: [u8], settings: Settings) -> Burst {
   require not bytes.is_empty()
 
   claim only_lone_choice_moved(old @sensors, @sensors)
+  claim if frame.parse_request(bytes) is some(:search(search)) {
+    only_narrowed(old @sensors, @sensors, search)
+  }
+
   claim if old @wire.pending.is_empty() and frame.is_broadcast(bytes) {
     result.fate is :intact and result.heard == bytes and @wire.pending.is_empty()
   }
@@ -113,8 +134,41 @@ fn deliver(
   burst: Burst,
   settings: Settings,
 ) -> List<Transmission> {
+  // **Deaf sensors.** One that's asleep or at another speed neither obeys nor answers.
+  claim every i, before in old sensors {
+    if not before.is_listening(settings.speed, burst.start) {
+      sensors[i].address == before.address and sensors[i].sample == before.sample
+    }
+  }
+
+  claim every reply in result {
+    any before in old sensors {
+      reply.is_from(before.profile.serial) and before.is_listening(settings.speed, burst.start)
+    }
+  }
+
+  // **Searches.** One selects just the sensors that hear it and are sought by it.
+  claim if frame.parse_request(burst.heard) is some(:search(search)) {
+    every i, before in old sensors {
+      sensors[i].is_selected
+        == (before.is_listening(settings.speed, burst.start)
+          and not wire.is_owed_reply_by(before.profile.serial)
+          and before.is_sought_by(search))
+    }
+  }
+
   claim every i, sensor in sensors { sensor.profile == (old sensors)[i].profile }
   claim only_lone_choice_moved(old sensors, sensors)
+  claim if frame.parse_request(burst.heard) is none {
+    every i, sensor in sensors {
+      not sensor.is_selected and sensor.address == (old sensors)[i].address
+    }
+  }
+
+  claim if frame.parse_request(burst.heard) is some(:search(search)) {
+    only_narrowed(old sensors, sensors, search)
+  }
+
   claim if frame.is_broadcast(burst.heard) { result.is_empty() }
   claim if wire.pending.is_empty() and checksum.body_of(burst.heard) is some([0xff, 0x03, tag]) {
     all_sampled(old sensors, sensors, tag, settings.speed, burst.start)

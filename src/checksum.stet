@@ -17,6 +17,8 @@ fn crc(bytes: [u8]) -> u16 {
 
 // Makes a frame by adding the check.
 pub fn seal(body: [u8]) -> List<u8> {
+  claim if body.size >= min_body_size { body_of(result) == body }
+
   var frame = copy body
   frame.put_le16(crc(body))
   frame

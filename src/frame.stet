@@ -31,6 +31,8 @@ pub fn Search.matches(self, serial: Serial) -> Bool {
 }
 
 pub fn Search.encode(self) -> List<u8> {
+  claim parse_request(result) == :search(self)
+
   checksum.seal(concat([[search_address, @scope.code, @bits], @prefix.be_bytes()]))
 }
 

@@ -21,7 +21,7 @@ pub fn Transmission.new(sender: Sender, speed: Speed, bytes: [u8], start: Int) -
   Transmission { sender, speed, bytes: copy bytes, start, end }
 }
 
-fn Transmission.is_from(self, serial: Serial) -> Bool {
+pub fn Transmission.is_from(self, serial: Serial) -> Bool {
   @sender is :sensor(responder) and responder.serial == serial
 }
 
@@ -72,6 +72,7 @@ pub fn Wire.cancel_reply(edit self, serial: Serial) {
 pub fn Wire.send(edit self, speed: Speed, bytes: [u8]) -> Burst {
   require not bytes.is_empty()
 
+  claim result.heard == bytes or not checksum.is_valid(result.heard)
   claim result.start == old @now and result.end == @now
   claim if old @pending.is_empty() {
     result.fate is :intact and result.heard == bytes and @pending.is_empty()
