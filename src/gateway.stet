@@ -1,16 +1,21 @@
 // The state that all callers share, and the commands that they run on it. Each command is one
 // change, so no other caller's frame can get into the middle of it.
-import shared_state { SharedState }
+import shared_state { SharedState, Visitor }
 import ./bus { Bus, Rejection, Settings }
 import ./protocol { Command }
 import ./report
+import ./trace { Trace }
 import ./wire { Burst }
 
 pub shared port Shared = SharedState<Gateway>
 
-pub type Gateway { bus: Bus }
+pub type Gateway { bus: Bus, trace: Trace = Trace.new() }
 
-pub fn new(take bus: Bus) -> SharedState<Gateway> { shared_state.new(Gateway { bus }) }
+fn Gateway.visit_tables(edit self, edit visitor: Visitor) { @trace.visit_tables(edit visitor) }
+
+pub fn new(take bus: Bus) -> SharedState<Gateway> {
+  shared_state.new(Gateway { bus }, Gateway.visit_tables)
+}
 
 // Returns the lines of the reply.
 pub fn run(command: Command, edit settings: Settings) -> List<Text> fails Rejection {
@@ -27,6 +32,9 @@ pub fn run(command: Command, edit settings: Settings) -> List<Text> fails Reject
     :search(search) => use_wire(bus => bus.exchange(search.encode(), settings))
     :assign(serial, address) => use_wire(bus => bus.assign(serial, address, settings))
     :listen(span) => use_wire(bus => bus.listen(span, settings.speed))
+    :trace(after) => {
+      shared_state.read(Shared, gateway => gateway.trace.page(after)).map(report.trace_line)
+    }
     :plug(profile, address) => {
       shared_state.change(Shared, (gateway, _) => gateway.bus.plug(profile, address))
       []
@@ -39,9 +47,13 @@ pub fn run(command: Command, edit settings: Settings) -> List<Text> fails Reject
   }
 }
 
+// Every use of the wire goes through here, so that the trace has all of it.
 fn use_wire(action: pure fn(edit Bus) -> List<Burst>) -> List<Text> {
-  bursts = shared_state.change(Shared, (gateway, _) => action(edit gateway.bus))
-  bursts.map(report.burst_line)
+  shared_state.change(Shared, (gateway, _) => {
+    bursts = action(edit gateway.bus)
+    for burst in bursts { gateway.trace.record(burst) }
+    bursts.map(report.burst_line)
+  })
 }
 
 fn list_sensors(bus: Bus) -> List<Text> {

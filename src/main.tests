@@ -209,6 +209,25 @@ test "callers who assign at once each reach their own sensor" with scenarios {
   })
 }
 
+test "the trace shows every caller what was inside a garbled burst" with scenarios {
+  with_server(() => {
+    prepare("a", ["PLUG 000000a1 5 9600 2ms", "PLUG 000000b2 5 9600 3ms"])
+    prepare("a", ["PLUG 000000c3 5 9600 150ms"])
+    expect heard("a", "SEND 05 01") == ["SENT", "GARBLED"]
+    expect ask("b", "TRACE") == [
+      "OK 3",
+      "1 0 4167 9600 intact 0501c320 gateway",
+      "2 6167 14501 9600 collided 0581000000a1fde8 000000a1 delay=2000",
+      "3 7167 15501 9600 collided 0581000000b2bc25 000000b2 delay=3000",
+    ]
+
+    prepare("b", ["SPEED 19200"])
+    expect heard("b", "LISTEN 1s") == ["GARBLED"]
+    expect ask("b", "TRACE 3")
+      == ["OK 1", "4 154167 162501 9600 wrong_speed 0581000000c37c01 000000c3 delay=150000 late"]
+  })
+}
+
 test "an unplugged sensor takes its reply with it" with scenarios {
   with_server(() => {
     prepare("a", ["PLUG 000000a1 5 9600 150ms"])

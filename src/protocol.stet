@@ -16,6 +16,7 @@ pub type Command =
   | search(Search)
   | assign(Serial, Address?)
   | listen(Span)
+  | trace(after: Int)
   | plug(Profile, Address?)
   | unplug(Serial)
   | sensors
@@ -28,6 +29,7 @@ pub table Verb | usage: Str {
   search       | "SEARCH *|prefix[/bits] [all]"
   assign       | "ASSIGN serial address|new"
   listen       | "LISTEN span"
+  trace        | "TRACE [after]"
   plug         | "PLUG serial address|new baud delay [always|cycle:awake/period|doze:idle]"
   unplug       | "UNPLUG serial"
   sensors      | "SENSORS"
@@ -56,6 +58,8 @@ fn parse_command(verb: Verb, arguments: [Str]) -> Command? {
     (:plug, [serial, address, baud, delay]) => parse_plug(serial, address, baud, delay, "always")
     (:plug, [serial, address, baud, delay, habit]) =>
       parse_plug(serial, address, baud, delay, habit)
+    (:trace, []) => :trace(0)
+    (:trace, [after]) => :trace(try after.parse_digits(10))
     (:unplug, [serial]) => :unplug(try parse_serial(serial))
     (:sensors, []) => :sensors
     else => none

@@ -3,6 +3,7 @@ expect parse("GET / HTTP/1.1") == :not_a_command
 expect parse([0xff]) == :not_a_command
 expect parse("Unplug 00C0FFEE") == :command(:unplug(0xc0ffee))
 expect parse("ASSIGN 00c0ffee 248") == :misused(:assign)
+expect parse("TRACE -1") == :misused(:trace)
 expect parse("SENSORS now") == :misused(:sensors)
 
 test "SEND adds the check and RAW doesn't, up to the largest frame" {

@@ -2,7 +2,8 @@
 import codec
 import ./frame { Address, Reply, Serial }
 import ./sensor { Habit, Profile, Sensor }
-import ./wire { Burst }
+import ./trace { Entry }
+import ./wire { Burst, Transmission }
 
 // Every command that works is answered with the number of lines that follow.
 pub fn ok(lines: [Text]) -> Text {
@@ -39,6 +40,18 @@ fn reply_text(reply: Reply) -> Text {
   }
 
   "from={address_text(reply.from)} {answer}"
+}
+
+pub fn trace_line(entry: Entry) -> Text {
+  Transmission { sender, speed, bytes, start, end } = entry.transmission
+  line = "{entry.number} {start} {end} {speed.baud} {entry.fate.name} {codec.hex(bytes)}"
+  match sender {
+    :gateway => "{line} gateway"
+    :sensor(responder) => {
+      lateness = if responder.is_late { " late" } else { "" }
+      "{line} {serial_text(responder.serial)} delay={responder.delay}{lateness}"
+    }
+  }
 }
 
 pub fn sensor_line(sensor: Sensor, now: Int) -> Text {
