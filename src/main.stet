@@ -1,4 +1,4 @@
-// sensor-bus --listen HOST:PORT
+// sensor-bus --listen HOST:PORT [--sensors N] [--seed N]
 //
 // A gateway to simulated sensors on one wire. README.md describes its protocol.
 
@@ -6,18 +6,20 @@ import cli
 import net
 import tasks
 import server/listener
-import ./bus { Bus }
 import ./gateway { Shared }
+import ./stock
 import ./talk
 
 data Options is cli.Cli {
-  listen: net.Address,  // where callers connect
+  listen: net.Address,        // where callers connect
+  sensors: stock.Count = 36,  // how many sensors to start with
+  seed: Int = 1,              // which made-up string they are
 }
 
 // The exit code is 2 for a bad option, and 1 for any other failure.
 fn main() {
-  Options { listen: address } = cli.read<Options>("sensor-bus")
-  with Shared = gateway.new(Bus.new()) {
+  Options { listen: address, sensors, seed } = cli.read<Options>("sensor-bus")
+  with Shared = gateway.new(stock.build(sensors, seed)) {
     has_listened = listener.serve(
       address.host,
       address.port,

@@ -2,8 +2,9 @@
 import tasks
 import server/scenarios { checkpoint, send_sigterm, write_bytes }
 
+// The server starts with no sensors, so that each test can plug in its own.
 fn with_server(scenario: fn()) {
-  scenarios.run(main, settings: ["--listen", "127.0.0.1:8090"], scenario)
+  scenarios.run(main, settings: ["--listen", "127.0.0.1:8090", "--sensors", "0"], scenario)
 }
 
 // Sends a line on the named connection, which stays open, and returns the reply's lines.
@@ -277,6 +278,12 @@ test "a misused command keeps the connection, and a line that isn't one closes i
 
     long = write_bytes("b", "SENSORS{" ".repeat(1024)}\n", 1s)
     expect long.bytes() == "ERR line_too_long\n" and long.is_closed()
+  })
+}
+
+test "by default, the server starts with three dozen sensors" with scenarios {
+  scenarios.run(main, settings: ["--listen", "127.0.0.1:8090"], () => {
+    expect ask("a", "SENSORS")[0] == "OK 36"
   })
 }
 
