@@ -86,7 +86,10 @@ pub fn Bus.exchange(edit self, bytes: [u8], settings: Settings) -> List<Burst> {
   // holds it until no reply can run into it, and no sensor is busy.
   earlier = if frame.is_broadcast(bytes) { @wire.drain(settings.speed) } else { [] }
   sent = @transmit(bytes, settings)
-  earlier + [sent] + @wire.listen_until(sent.end + settings.timeout, settings.speed)
+
+  // The timeout counts from the end of the frame itself, even if a clash went on for longer.
+  deadline = sent.parts[0].end + settings.timeout
+  earlier + [sent] + @wire.listen_until(deadline, settings.speed)
 }
 
 // Selects one sensor by its whole serial number, and tells it to take the address.
@@ -175,6 +178,7 @@ fn deliver(
   }
 
   request = frame.parse_request(burst.heard)
+  frame_end = burst.parts[0].end
   selected_count = sensors.count(sensor => sensor.is_selected)
   var replies = List<Transmission>()
   for edit sensor in sensors {
@@ -182,9 +186,9 @@ fn deliver(
     can_hear =
       sensor.is_listening(settings.speed, burst.start) and not wire.is_owed_reply_by(serial)
     heard = if can_hear { request } else { none }
-    reply = sensor.receive(heard, burst.end, selected_count) else continue
+    reply = sensor.receive(heard, frame_end, selected_count) else continue
     responder = Responder { serial, delay, is_late: delay >= settings.timeout }
-    replies.push(Transmission(:sensor(responder), speed, reply.encode(), burst.end + delay))
+    replies.push(Transmission(:sensor(responder), speed, reply.encode(), frame_end + delay))
   }
 
   replies
