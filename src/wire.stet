@@ -85,9 +85,10 @@ pub fn Wire.send(edit self, speed: Speed, bytes: [u8]) -> Burst {
 // Returns the bursts that start before the deadline. The last is heard to its end, even if that's
 // after the deadline.
 pub fn Wire.listen_until(edit self, deadline: Int, speed: Speed) -> List<Burst> {
-  // Whatever is due by the deadline is heard, and everything else is still to come.
+  // Every transmission is either heard, once, or still to come after the deadline.
   claim result.flat_map(burst => burst.parts) + @pending == old @pending
   claim deadline <= @now and old @now <= @now
+  claim if old @pending.is_empty() { result.is_empty() and @pending.is_empty() }
 
   var bursts = List<Burst>()
   while @pending.first() is some(next) and next.start < deadline {
