@@ -9,6 +9,9 @@ import ./report
 
 const max_line_size = 1024
 
+// A page of the trace is the only reply that can be large. This is enough to build the largest.
+const trace_page_memory = 2 << 20
+
 pub const options: listener.Options = listener.Options {
   idle_timeout: 30m,  // A driver may be stopped in a debugger.
   read_timeout: 60s,
@@ -21,7 +24,10 @@ pub fn handle_connection(edit connection: listener.Connection) {
   loop {
     connection.mark_idle()  // A shutdown doesn't wait for a connection that is between requests.
     match protocol.parse(connection.read_line(max_line_size)) {
-      :command(command) => connection.send(reply_to(command, edit settings))
+      :command(command) => {
+        if command is :trace(_) { connection.reserve_memory(trace_page_memory) }
+        connection.send(reply_to(command, edit settings))
+      }
       :blank => {}
       :misused(verb) => connection.send("ERR usage {verb.usage}\n")
       // The client may be speaking some other protocol, so the connection is closed.
