@@ -17,3 +17,17 @@ SPEC.md is a short brief. These are the choices that its owner is likeliest to w
 5. A device that's asleep, or at another speed, neither obeys nor answers.
 6. A search selects just the devices that hear it and match its prefix, so narrowing finds every newcomer.
 7. The trace tells me what really happened on the wire, in order.
+
+## Other rules
+- The gateway listens for the whole timeout, counted from the end of its own frame, even once a reply has come. A burst that has started by then is heard to its end.
+- Transmissions that only touch don't overlap. No gap is needed between frames.
+- Sensors don't listen before they talk, and ignore each other's replies, which don't wake them either.
+- A late answer goes to whichever caller is using the wire when it arrives.
+- Selection belongs to the wire, not to a caller, so another caller's search changes it.
+- A frame that's damaged, a malformed search, or a frame to `00` or `f8` to `fc`, counts as missed: it gets no reply, and deselects everybody.
+- A selected sensor that has since fallen asleep still counts against another being alone, for the one frame that it then misses.
+- A sensor that heard a request replies even if it falls asleep first. One that's unplugged doesn't.
+- Cycles count from time zero, and a dozer is asleep when it's plugged in. Any frame from the gateway wakes a dozer, at any speed, even a garbled one.
+- `ASSIGN` always sends both its frames, a timeout apart, and doesn't retry. A sensor that's asleep for either, or slower than the timeout, keeps its old address.
+- A transmission enters the trace once it has been on the wire, so a reply that's still owed isn't there yet.
+- A blank line is ignored, and a connection that's idle for 30 minutes is closed.

@@ -1,3 +1,109 @@
 # Shared Wire Sensor Bus
 
-A TCP gateway to simulated sensors that share one wire.
+A TCP gateway to simulated sensors that share one wire, for trying out a bus driver. The sensors have different speeds, reply delays and sleep habits. You send frames, and the server tells you what would be heard, including garbled overlaps and late answers.
+
+    stet build
+    tmp/main --listen 127.0.0.1:9000
+
+It starts with 36 made-up sensors, two thirds of them newcomers with no address. `--sensors N` (0 to 247) and `--seed N` choose another string. All callers share the one wire. There's no sign-in, and nothing is saved.
+
+## A session
+Start it with `--sensors 0`, connect with any line client, and type the lines marked `>`. Two newcomers collide, a narrower search finds one, and it's given an address, told by broadcast to take a sample, and read.
+
+    > PLUG 1a000001 new 9600 2ms
+    OK 0
+    > PLUG 1a800002 new 9600 3ms
+    OK 0
+    > SEARCH 1a
+    OK 2
+    SENT 0 9375 fe05081a000000e243
+    GARBLED 11375 20709 000000000000029934
+    > SEARCH 1a8
+    OK 2
+    SENT 109375 118750 fe050c1a800000126b
+    REPLY 121750 130084 00811a800002bb34 from=new serial=1a800002
+    > ASSIGN 1a800002 5
+    OK 4
+    SENT 218750 228125 fe06201a800002025f
+    REPLY 231125 239459 00811a800002bb34 from=new serial=1a800002
+    SENT 328125 333334 fd040522f3
+    REPLY 336334 344668 05841a8000027761 from=5 assigned=1a800002
+    > SEND ff 03 07
+    OK 1
+    SENT 433334 438543 ff030700c2
+    > SEND 05 02
+    OK 2
+    SENT 538543 542710 05028321
+    REPLY 545710 553002 058207084ef64d from=5 tag=7 value=2126
+    > TRACE 10
+    OK 2
+    11 538543 542710 9600 intact 05028321 gateway
+    12 545710 553002 9600 intact 058207084ef64d 1a800002 delay=3000
+
+test/discover.stet is a whole driver, which finds and addresses every newcomer on a full bus.
+
+## Commands
+A command is one line, in either case. The reply is `OK n` followed by n lines, or `ERR word`. A serial number is 8 hex digits, an address is 1 to 247, and a span is like `500us`, `15ms` or `2s`, up to an hour.
+
+| Command | What it does |
+|-|-|
+| `SPEED baud` | Sets this connection's speed: 1200, 2400, 4800, 9600 (the default), 19200, 38400, 57600 or 115200 |
+| `TIMEOUT span` | Sets how long this connection listens after each frame (100ms by default) |
+| `SEND hex` | Adds the check to these bytes, sends the frame and listens |
+| `RAW hex` | The same, with no check added |
+| `SEARCH prefix [all]` | Selects the newcomers, or all sensors, whose serial numbers begin so. A prefix is `*`, hex digits such as `1a8`, or only some of their bits, as in `1a8/9` |
+| `ASSIGN serial address` | Selects that sensor and tells it to take the address, or `new` for none, with no other caller in between. `assigned=` in a reply confirms it |
+| `LISTEN span` | Lets time pass, and listens |
+| `TRACE [after]` | Lists up to 1,000 transmissions with numbers above `after`, of the last 10,000 |
+| `SENSORS` | Lists the truth about each sensor: what `PLUG` takes, then `awake` or `asleep`, and `selected` if it is |
+| `PLUG serial address baud delay [habit]` | Adds a sensor. Its address may be `new` |
+| `UNPLUG serial` | Removes one |
+
+A habit is `always` (the default), `cycle:1s/4s` for a sensor that's awake for the first second of every four, or `doze:2s` for one that sleeps until a frame wakes it, misses that frame, and sleeps again 2s after the gateway's last.
+
+What's heard comes as `LABEL start end hex`, in microseconds on the wire's simulated clock. A valid reply is also spelled out.
+
+| Label | Meaning |
+|-|-|
+| `SENT` | Your frame went out intact |
+| `CLASH` | A late answer ran into your frame, so no sensor heard it |
+| `REPLY` | An intact reply |
+| `LATE` | An intact reply that started after its own request's timeout |
+| `GARBLED` | Replies that overlapped, or one at another speed, as a UART would read them |
+
+A trace line is `number start end baud fate hex sender`, with the bytes as they were sent. The fate is `intact`, `collided` or `wrong_speed`. The sender is `gateway`, or a serial number with its `delay=` and perhaps `late`.
+
+The errors are `usage`, `duplicate_serial`, `bus_full` and `no_such_sensor`, and three that close the connection: `unknown_command`, `line_too_long` (over 1,024 bytes) and `too_many_callers`.
+
+## Frames
+A frame is an address, a code, its data, and a CRC-16/MODBUS with the low byte first, 256 bytes at most. Other numbers have the high byte first. A byte takes 10 bits on the wire.
+
+| Address | Who acts |
+|-|-|
+| `01` to `f7` | Each sensor with that address |
+| `fd` | Each selected sensor |
+| `fe` | A search, which has code `05` for newcomers or `06` for all, then a count of bits and a 4-byte prefix. Each match is selected and replies `81 serial`, and the rest are deselected |
+| `ff` | A broadcast. Everyone acts, and nobody replies |
+
+| Request | Reply, after the sensor's address (`00` for a newcomer) |
+|-|-|
+| `01` identify | `81 serial` |
+| `02` read the last sample | `82 tag value`, where the value is two bytes, in hundredths of a degree |
+| `03 tag` take a sample | The same. The tag is any byte, and shows later who heard the request |
+| `04 address` take an address, or `00` to drop it | `84 serial`, from the new address |
+| Anything refused | `ff`, then `01` malformed, `02` no sample yet, or `03` not alone selected |
+
+A sensor hears a frame if it's awake as the frame starts, is at that speed, and isn't busy with a reply that it still owes. One that misses a frame stops being selected. NOTES.md has the finer rules.
+
+## What's proved
+- Transmissions that overlap are never heard as a valid frame. Each garbled burst is checked for that as it's made, and spoiled if it would pass.
+- A transmission that overlaps no other is heard unchanged at its own speed, and listening never loses or repeats one.
+- Whatever bytes are sent, a sensor's address only changes while it alone is selected. `ASSIGN` never changes another sensor's.
+- A broadcast goes out intact and draws no reply, then or later. A broadcast request for a sample is obeyed by every awake sensor at that speed.
+- When a frame is delivered, a sensor that isn't listening doesn't reply, and keeps its address and sample. A search selects just the listening sensors that aren't busy and that match it.
+- No two sensors have the same serial number.
+
+The rest is only tested, partly against a plain model of the bus. That includes the CRC, when a sensor counts as awake, listening or busy, which serial numbers match a prefix, that a sensor does answer and does take its address, all timings, the bytes of a garbled burst, the trace, and reading and writing the lines above.
+
+## The code
+In src/, **talk** handles a connection, **protocol** and **report** read and write its lines, and **gateway** runs each command on the shared state. **bus** decides who hears a frame, **sensor** what each does about it, and **wire** what overlaps. **signal** is the UART, **frame** and **checksum** are the byte layouts, and **stock** makes up the first sensors.
