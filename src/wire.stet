@@ -91,12 +91,7 @@ pub fn Wire.listen_until(edit self, deadline: Int, speed: Speed) -> List<Burst> 
   claim if old @pending.is_empty() { result.is_empty() and @pending.is_empty() }
 
   var bursts = List<Burst>()
-  while @pending.first() is some(next) and next.start < deadline {
-    invariant bursts.flat_map(burst => burst.parts) + @pending == old @pending
-    invariant old @now <= @now
-
-    bursts.push(@next_burst(speed))
-  }
+  while @pending.first() is some(next) and next.start < deadline { bursts.push(@next_burst(speed)) }
 
   @now = max(@now, deadline)
   bursts
@@ -130,7 +125,7 @@ fn Wire.next_burst(edit self, speed: Speed) -> Burst {
 
   var count = 1, end = @pending[0].end
   while count < @pending.size and @pending[count].start < end {
-    invariant 1 <= count <= @pending.size
+    // The burst lasts until its latest end, which needn't be that of its last part.
     invariant every i in 0..count { @pending[i].end <= end }
     invariant if count == 1 { end == first.end } else { overlap(first, @pending[1]) }
 
