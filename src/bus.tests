@@ -1,5 +1,6 @@
 // Compares the bus with a plain model, which is written from README.md. The model has no bursts
 // and no bytes. It keeps one list of all that was ever sent, and looks through it for overlaps.
+import ./driver
 import ./sensor { Cycle, Habit }
 
 // ## What's generated
@@ -201,6 +202,7 @@ test "the bus agrees with the model" (plans: [Plan; 4], steps: List<Step>) {
         .filter(burst => checksum.is_valid(burst.heard))
         .map(burst => (burst.start, burst.end))
       == talks.filter(talk => model.is_clean(talk)).map(talk => (talk.start, talk.end))
+    expect bursts.all(burst => burst.fate is :intact or not driver.finds_frame(burst.heard))
     expect bus.sensors.map(sensor => (sensor.address, sensor.is_selected, sensor.sample?.tag))
       == model.devices.map(device => (address_of(device.number), device.is_chosen, device.tag))
   }

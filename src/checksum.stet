@@ -33,6 +33,16 @@ pub fn body_of(frame: [u8]) -> [u8]? {
   if is_valid(frame) { frame[..frame.size - 2] } else { none }
 }
 
+// Wherever a receiver starts and stops reading these bytes, it finds no frame. Nor do they pass as
+// a whole, even if there are too many for a frame.
+pub spec fn holds_no_frame(bytes: [u8]) -> Bool {
+  not is_valid(bytes) and every end in 0..=bytes.size {
+    every start in 0..end {
+      if 4 <= end - start <= 256 { not is_valid(bytes[start..end]) }
+    }
+  }
+}
+
 // Noise can pass the check by luck, and two identical replies at the same instant always would.
 // This changes the last byte of such noise, and leaves any other alone.
 pub fn spoil(take noise: List<u8>) -> List<u8> {

@@ -39,8 +39,8 @@ pub type Burst {
   pub readonly fate: Fate,
   pub readonly heard: List<u8>,  // what the gateway's receiver made of it
 }
-  // Garbage never passes for a frame.
-  claim if @fate is not :intact { not checksum.is_valid(@heard) }
+  // Garbage never passes for a frame, in whole or in part.
+  claim if @fate is not :intact { checksum.holds_no_frame(@heard) }
   claim if @fate is :intact { @parts.size == 1 and @heard == @parts[0].bytes }
 
 pub type Wire { pub readonly now: Int = 0, pub readonly pending: List<Transmission> = [] }

@@ -1,3 +1,5 @@
+import ./driver
+
 const valid = checksum.seal([5, 0x81])
 const airtime = 4167  // Four bytes are 40 bits, at 9600 baud.
 
@@ -61,4 +63,17 @@ test "just the replies that overlap no other are valid" (plans: List<(u16, Speed
   expect bursts.filter(burst => checksum.is_valid(burst.heard)).map(burst => burst.start)
     == clean.map(reply => reply.start).sorted()
   expect bursts.sum(burst => burst.parts.size) == replies.size
+}
+
+// A short overlap leaves most of each reply readable.
+type Overlap = Int where 1 <= it <= airtime
+type Overlaps = List<Overlap> where 1 <= it.size <= 8
+
+test "a driver finds no frame in a chain of replies" (overlaps: Overlaps, listener: Speed) {
+  var starts: List<Int> = [0]
+  for overlap in overlaps { starts.push(starts[starts.size - 1] + airtime - overlap) }
+  for speed in [:baud_9600, listener] {
+    var wire = wire_with(starts)
+    expect not driver.finds_frame(wire.listen_until(1, speed)[0].heard)
+  }
 }
