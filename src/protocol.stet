@@ -1,11 +1,9 @@
 // Parses the lines that callers send.
 import codec
-import ./checksum
+import ./checksum { max_frame_size }
 import ./frame { Address, PrefixBits, Scope, Search, Serial }
 import ./sensor { Cycle, Habit, Profile }
 import ./timing { Span, Speed, millisecond, second }
-
-const max_frame_size = 256
 
 pub type FrameBytes = List<u8> where 1 <= it.size <= max_frame_size
 
