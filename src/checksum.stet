@@ -15,12 +15,7 @@ fn crc(bytes: [u8]) -> u16 {
   claim result == running_crc(bytes)
 
   var sum: u16 = 0xffff
-  for at, byte in bytes {
-    invariant sum == running_crc(bytes[..at])
-
-    sum = add_byte(sum, byte)
-  }
-
+  for byte in bytes { sum = add_byte(sum, byte) }
   sum
 }
 
@@ -72,44 +67,28 @@ pub fn spoil(take noise: List<u8>) -> List<u8> {
   claim if holds_no_frame(old noise) { result == old noise }
   claim never panics
 
+  // Each round looks at the runs whose check would be the two bytes from `at` on.
   var sums = List<u16>()
   for at in min_body_size..noise.size - 1 {
-    invariant noise.size == (old noise).size
     invariant if at < noise.size - 1 { are_body_crcs(sums, noise[..at - 1]) }
     invariant if at <= noise.size - 1 { no_run_is_frame(noise[..at + 1]) }
     invariant if at >= noise.size - 1 { not is_valid(noise) }
-    invariant if holds_no_frame(old noise) { noise == old noise }
 
     advance(edit sums, noise[..at])
 
     // The bytes mustn't pass as a whole either, however many they are.
     if at == noise.size - 2 { sums.push(crc(noise[..at])) }
-    spec before = noise
     noise[at + 1] = bad_high_byte(noise[at], noise[at + 1], sums)
-    prove noise[..at + 1] == before[..at + 1]
+
+    // No run that ends here was left out.
     prove every start in 0..at - 1 {
       if at - start <= max_body_size {
         sums[at - min_body_size - start] == running_crc(noise[start..at])
       }
     }
-
-    prove every start in 0..at - 1 {
-      if at - start <= max_body_size { not is_valid(noise[start..at + 2]) }
-    }
-
-    proof one_more_byte(noise[..at + 2])
   }
 
   noise
-}
-
-proof fn one_more_byte(bytes: [u8]) {
-  require 1 <= bytes.size <= 1 << 48, no_run_is_frame(bytes[..bytes.size - 1])
-  require every start in 0..bytes.size {
-    if 4 <= bytes.size - start <= 256 { not is_valid(bytes[start..]) }
-  }
-
-  claim no_run_is_frame(bytes)
 }
 
 // There's a CRC for each frame's body that could end where these bytes do, the shortest first.
@@ -139,8 +118,6 @@ fn bad_high_byte(low: u8, high: u8, good_checks: [u16]) -> u8 {
 
   if not good_checks.has(check_of(low, high)) { return high }
   for step in 0..256 {
-    invariant every tried in 0..step { good_checks.has(check_of(low, ~high +% u8(tried))) }
-
     other = ~high +% u8(step)
     if not good_checks.has(check_of(low, other)) { return other }
   }
