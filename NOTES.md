@@ -10,7 +10,7 @@ SPEC.md is a short brief. These are the choices that its owner is likeliest to w
 - **May two devices have the same address?** Yes. It's a fault that a driver has to cope with, so both answer.
 
 ## Rules that must always hold
-1. Two replies that overlap in time never reach me as a valid frame.
+1. Two replies that overlap in time never reach me as a valid frame. Wherever my driver starts and stops reading in a garbled burst or a clash, it never finds one.
 2. A reply that overlaps nothing reaches me unchanged if I'm listening at its speed, however late it is. No reply is lost or heard twice.
 3. A device takes a new address only while it alone is selected.
 4. A broadcast reaches every awake device at that speed, and draws no reply.

@@ -71,6 +71,8 @@ What's heard comes as `LABEL start end hex`, in microseconds on the wire's simul
 | `LATE` | An intact reply that started after its own request's timeout |
 | `GARBLED` | Replies that overlapped, or one at another speed, as a UART would read them |
 
+Wherever you start and stop reading in a `GARBLED` or `CLASH` line, you never find a valid frame. No run of 4 to 256 consecutive bytes ends in the correct check for the rest of that run, and the line's bytes never pass as a whole, however many they are. Where what the UART read would pass, the last byte of that run is changed. The other bytes, and their number, are kept.
+
 A trace line is `number start end baud fate hex sender`, with the bytes as they were sent. The fate is `intact`, `collided` or `wrong_speed`. The sender is `gateway`, or a serial number with its `delay=` and perhaps `late`.
 
 The errors are `usage`, `duplicate_serial`, `bus_full` and `no_such_sensor`, and three that close the connection: `unknown_command`, `line_too_long` (over 1,024 bytes) and `too_many_callers`.
@@ -96,14 +98,15 @@ A frame is an address, a code, its data, and a CRC-16/MODBUS with the low byte f
 A sensor hears a frame if it's awake as the frame starts, is at that speed, and isn't busy with a reply that it still owes. One that misses a frame stops being selected. NOTES.md has the finer rules.
 
 ## What's proved
-- Transmissions that overlap are never heard as a valid frame. Each garbled burst is checked for that as it's made, and spoiled if it would pass.
+- Transmissions that overlap, or one at another speed, are never heard as a valid frame: neither as a whole, nor in any run of 4 to 256 bytes.
+- Spoiling a burst for that never panics, keeps its number of bytes, and changes nothing in one that holds no frame.
 - A transmission that overlaps no other is heard unchanged at its own speed, and listening never loses or repeats one.
 - Whatever bytes are sent, a sensor's address only changes while it alone is selected. `ASSIGN` never changes another sensor's.
 - A broadcast goes out intact and draws no reply, then or later. A broadcast request for a sample is obeyed by every awake sensor at that speed.
 - When a frame is delivered, a sensor that isn't listening doesn't reply, and keeps its address and sample. A search selects just the listening sensors that aren't busy and that match it.
 - No two sensors have the same serial number.
 
-The rest is only tested, partly against a plain model of the bus. That includes the CRC, when a sensor counts as awake, listening or busy, which serial numbers match a prefix, that a sensor does answer and does take its address, all timings, the bytes of a garbled burst, the trace, and reading and writing the lines above.
+The rest is only tested, partly against a plain model of the bus. That includes the CRC, when a sensor counts as awake, listening or busy, which serial numbers match a prefix, that a sensor does answer and does take its address, all timings, what the UART reads of a garbled burst and which of those bytes are spoiled, the trace, and reading and writing the lines above.
 
 ## The code
-In src/, **talk** handles a connection, **protocol** and **report** read and write its lines, and **gateway** runs each command on the shared state. **bus** decides who hears a frame, **sensor** what each does about it, and **wire** what overlaps. **signal** is the UART, **frame** and **checksum** are the byte layouts, and **stock** makes up the first sensors.
+In src/, **talk** handles a connection, **protocol** and **report** read and write its lines, and **gateway** runs each command on the shared state. **bus** decides who hears a frame, **sensor** what each does about it, and **wire** what overlaps. **signal** is the UART, **frame** has the byte layouts, **checksum** checks frames and spoils noise, and **stock** makes up the first sensors.
