@@ -1,13 +1,7 @@
 # Notes
 
 ## Open questions
-SPEC.md is a short brief. These are the choices that its owner is likeliest to want changed.
-
-- **Is time real?** No. The wire has its own clock, which only moves while a caller sends or listens. So the same commands always give the same results, and an hour's wait costs nothing.
-- **Does each caller get a wire?** No, there's one for everybody, and no sign-in. Commands take turns on it, each one whole.
-- **What if a late reply would garble a broadcast?** SPEC.md says that a broadcast reaches every awake device, with no exception. So the gateway holds a broadcast until every reply that's owed has ended. Any other frame goes out at once, and can be garbled.
-- **How does a device know that it alone is selected?** A real one couldn't. The simulation counts for it, over the whole wire, and it refuses the address otherwise.
-- **May two devices have the same address?** Yes. It's a fault that a driver has to cope with, so both answer.
+None.
 
 ## Rules that must always hold
 1. Two replies that overlap in time never reach me as a valid frame. Wherever my driver starts and stops reading in a garbled burst or a clash, it never finds one.
@@ -31,3 +25,10 @@ SPEC.md is a short brief. These are the choices that its owner is likeliest to w
 - `ASSIGN` always sends both its frames, a timeout apart, and doesn't retry. A sensor that's asleep for either, or slower than the timeout, keeps its old address.
 - A transmission enters the trace once it has been on the wire, so a reply that's still owed isn't there yet.
 - A blank line is ignored, and a connection that's idle for 30 minutes is closed.
+
+### Decided by the owner
+- **Time is simulated.** The wire has its own clock, which only moves while a caller sends or listens. So the same commands always give the same results, and an hour's wait costs nothing.
+- **Callers share one wire,** with no sign-in. Commands take turns on it, each one whole.
+- **A broadcast waits for owed replies.** It has to reach every awake device, so the gateway holds it until every reply that's owed has ended. Any other frame goes out at once, and can be garbled.
+- **The simulation knows who alone is selected,** which a real device couldn't. It counts over the whole wire, and a device that isn't alone refuses the address.
+- **Two devices may have one address.** It's a fault that a driver has to cope with, so both answer.
