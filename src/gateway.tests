@@ -12,7 +12,7 @@ type Number = Int where 0 <= it <= 2  // An address, or 0 for none.
 type Bits = Int where 0 <= it <= 2 or it == 32
 type Sleeper = never_sleeps | cycles | dozes
 type Audience = numbered(Number) | chosen | all
-type Ask = who | measure(tag: u8) | renumber(Number)
+type Ask = who | recall | measure(tag: u8) | renumber(Number) | nonsense
 
 table Pause | micros: Int {
   instant   | 0
@@ -33,10 +33,21 @@ type Step =
 
 // ## The model
 
-data Device { plan: Plan, number: Int, is_chosen: Bool = false, tag: u8? = none }
+data Reading { tag: u8, value: Int }
+data Device { plan: Plan, number: Int, is_chosen: Bool = false, reading: Reading? = none }
 
-// The gateway's slot is -1.
-data Talk { slot: Int, is_fast: Bool, start: Int, end: Int }
+// A reply's code and data, and the words that spell them out.
+data Answer { bytes: List<u8>, words: Text }
+
+data Talk {
+  slot: Int,  // The gateway's is -1.
+  is_fast: Bool,
+  bytes: List<u8>,
+  start: Int,
+  words: Text = "",
+  delay: Int = 0,
+  is_late: Bool = false,
+}
 
 data Model { devices: List<Device>, talks: List<Talk> = [], now: Int = 0, is_fast: Bool = false }
 
@@ -44,85 +55,115 @@ fn baud_of(is_fast: Bool) -> Int {
   if is_fast { 19_200 } else { 9600 }
 }
 
-fn Model.add_talk(edit self, slot: Int, size: Int, start: Int) -> Talk {
-  baud = baud_of(@is_fast)
-  talk = Talk { slot, is_fast: @is_fast, start, end: start + (size * 10_000_000 + baud - 1) / baud }
-  @talks.push(talk)
-  talk
+fn Talk.end(self) -> Int {
+  @start + (@bytes.size * 10_000_000).ceil_div(baud_of(@is_fast))
 }
 
 fn Model.is_clean(self, talk: Talk) -> Bool {
   talk.is_fast == @is_fast
-    and @talks.count(other => other.start < talk.end and talk.start < other.end) == 1
+    and @talks.count(other => other.start < talk.end() and talk.start < other.end()) == 1
 }
 
 fn Model.pass_time(edit self, until: Int) {
   @now = max(@now, until)
-  while @talks.first_where(talk => talk.start < @now < talk.end) is some(talk) { @now = talk.end }
+  while @talks.first_where(talk => talk.start < @now < talk.end()) is some(talk) {
+    @now = talk.end()
+  }
 }
 
 fn Model.is_awake(self, slot: Int, time: Int) -> Bool {
   match @devices[slot].plan.sleeper {
     :never_sleeps => true
     :cycles => time % 50_000 < 30_000
-    :dozes => @talks.any(talk => talk.slot == -1 and 0 <= time - talk.end < 20_000)
+    :dozes => @talks.any(talk => talk.slot == -1 and 0 <= time - talk.end() < 20_000)
   }
 }
 
 fn Model.hears(self, slot: Int, request: Talk) -> Bool {
-  is_busy = @talks.any(talk => talk.slot == slot and talk.end > request.start)
+  is_busy = @talks.any(talk => talk.slot == slot and talk.end() > request.start)
   @is_awake(slot, request.start)
     and not is_busy
     and @devices[slot].plan.is_fast == @is_fast
     and @is_clean(request)
 }
 
-// Returns the size of the device's answer.
-fn Device.carry_out(edit self, ask: Ask, is_only_choice: Bool) -> Int {
-  match ask {
-    :who => {}
-    :measure(tag) => {
-      @tag = tag
-      return 7
-    }
-    :renumber(number) => if is_only_choice { @number = number } else { return 5 }
-  }
+fn naming(slot: Int, code: u8, word: Str) -> Answer {
+  Answer { bytes: [code, u8(slot << 6), 0, 0, 0], words: "{word}={serial_of(slot)}" }
+}
 
-  8
+fn refusal(code: u8, word: Str) -> Answer {
+  Answer { bytes: [0xff, code], words: "refused={word}" }
+}
+
+fn Device.last_reading(self) -> Answer {
+  Reading { tag, value } = @reading else return refusal(2, "no_sample")
+  Answer { bytes: [0x82, tag, u8(value / 256), u8(value % 256)], words: "tag={tag} value={value}" }
+}
+
+// README.md doesn't give the temperatures. Each sensor's climbs for five minutes, and then falls.
+fn temperature(slot: Int, time: Int) -> Int {
+  seconds = time / 1_000_000 % 600
+  1800 + (slot << 30) % 700 + min(seconds, 600 - seconds)
+}
+
+fn Device.carry_out(edit self, slot: Int, ask: Ask, is_only_choice: Bool, time: Int) -> Answer {
+  match ask {
+    :who => naming(slot, 0x81, "serial")
+    :recall => @last_reading()
+    :measure(tag) => {
+      @reading = Reading { tag, value: temperature(slot, time) }
+      @last_reading()
+    }
+    :renumber(number) => {
+      if not is_only_choice { return refusal(3, "not_alone") }
+      @number = number
+      naming(slot, 0x84, "assigned")
+    }
+    :nonsense => refusal(1, "malformed")
+  }
 }
 
 fn Model.send(edit self, message: Message, timeout: Pause) {
-  if message is :tell(:all, _) { @pass_time(@talks.map(talk => talk.end).max() else 0) }
-  request = @add_talk(-1, bytes_of(message).size, @now)
+  if message is :tell(:all, _) { @pass_time(@talks.map(talk => talk.end()).max() else 0) }
+  request = Talk { slot: -1, is_fast: @is_fast, bytes: bytes_of(message), start: @now }
+  @talks.push(request)
+  deadline = request.end() + timeout.micros
   chosen = [0, 1, 2, 3].filter(slot => @devices[slot].is_chosen)
   listeners = [0, 1, 2, 3].filter(slot => @hears(slot, request))
-  for slot in 0..4 {
-    var device = @devices[slot], answer_size = 0
+  for slot, edit device in @devices {
+    var answer: Answer? = none
     match message {
       _ if not listeners.has(slot) => device.is_chosen = false
       :seek(wanted, bits, only_new) => {
         ignored = max(2 - bits, 0)
         device.is_chosen =
           slot >> ignored == wanted >> ignored and not (only_new and device.number != 0)
-        if device.is_chosen { answer_size = 8 }
+        if device.is_chosen { answer = naming(slot, 0x81, "serial") }
       }
       :tell(:numbered(0), _) => device.is_chosen = false  // It isn't a request.
-      :tell(:all, ask) => _ = device.carry_out(ask, chosen == [slot])
+      :tell(:all, ask) => _ = device.carry_out(slot, ask, chosen == [slot], request.end())
       :tell(audience, ask) => {
         if audience == :chosen and device.is_chosen
             or audience is :numbered(n) and n == device.number {
-          answer_size = device.carry_out(ask, chosen == [slot])
+          answer = device.carry_out(slot, ask, chosen == [slot], request.end())
         }
       }
     }
 
-    @devices[slot] = device
-    if answer_size > 0 {
-      _ = @add_talk(slot, answer_size, request.end + device.plan.delay.micros)
-    }
+    Answer { bytes, words } = answer else continue
+    delay = device.plan.delay.micros
+    @talks.push(Talk {
+      slot,
+      is_fast: device.plan.is_fast,
+      bytes: checksum.seal(concat([[u8(device.number)], bytes])),
+      start: request.end() + delay,
+      words: "from={address_of(device.number)} {words}",
+      delay,
+      is_late: request.end() + delay >= deadline,
+    })
   }
 
-  @pass_time(request.end + timeout.micros)
+  @pass_time(deadline)
 }
 
 fn bytes_of(message: Message) -> List<u8> {
@@ -139,8 +180,10 @@ fn bytes_of(message: Message) -> List<u8> {
 
       match ask {
         :who => checksum.seal([address, 1])
+        :recall => checksum.seal([address, 2])
         :measure(tag) => checksum.seal([address, 3, tag])
         :renumber(number) => checksum.seal([address, 4, u8(number)])
+        :nonsense => checksum.seal([address, 0x77])
       }
     }
   }
@@ -171,6 +214,13 @@ fn Model.sensor_line(self, slot: Int) -> Text {
   "{@devices[slot].description(slot)} {state}{selection}"
 }
 
+fn Talk.intact_line(self) -> Text {
+  heard = "{@start} {@end()} {codec.hex(@bytes)}"
+  if @slot == -1 { return "SENT {heard}" }
+  label = if @is_late { "LATE" } else { "REPLY" }
+  "{label} {heard} {@words}"
+}
+
 // All that has started since this time, in order. The gateway comes first in a tie.
 fn Model.talks_since(self, time: Int) -> List<Talk> {
   @talks.filter(talk => time <= talk.start < @now).sorted_by(talk => (talk.start, talk.slot != -1))
@@ -180,7 +230,7 @@ fn Model.talks_since(self, time: Int) -> List<Talk> {
 fn chains(talks: [Talk]) -> List<List<Talk>> {
   var found = List<List<Talk>>()
   for talk in talks {
-    if found.last() is some(chain) and chain.any(other => talk.start < other.end) {
+    if found.last() is some(chain) and chain.any(other => talk.start < other.end()) {
       found[found.size - 1].push(talk)
     } else {
       found.push([talk])
@@ -226,15 +276,16 @@ fn expect_heard(lines: [Text], model: Model, since: Int) {
   expected = chains(model.talks_since(since))
   expect lines.size == expected.size
   for i, chain in expected {
-    words = lines[i].words().list()
-    expect words[1..3].join(" ") == "{chain[0].start} {chain.map(talk => talk.end).max() else 0}"
-    bytes = codec.from_hex(words[3]) else panic("{lines[i]} has no bytes")
     if model.is_clean(chain[0]) {
-      expect checksum.is_valid(bytes)
-    } else {
-      expect words[0] == if chain[0].slot == -1 { "CLASH" } else { "GARBLED" }
-      expect words.size == 4 and not driver.finds_frame(bytes)
+      expect lines[i] == chain[0].intact_line()
+      continue
     }
+
+    // The model has no UART, so it doesn't know these bytes.
+    label = if chain[0].slot == -1 { "CLASH" } else { "GARBLED" }
+    (heading, hex) = lines[i].cut_last(' ')
+    expect heading == "{label} {chain[0].start} {chain.map(talk => talk.end()).max() else 0}"
+    expect codec.from_hex(hex else "") is some(bytes) and not driver.finds_frame(bytes)
   }
 }
 
@@ -259,6 +310,7 @@ test "the gateway agrees with the model" (plans: [Plan; 4], steps: List<Step>)
     // No line shows these.
     bus = shared_state.read(Shared, gateway => gateway.bus)
     expect bus.wire.now == model.now
-    expect bus.sensors.map(sensor => sensor.sample?.tag) == model.devices.map(device => device.tag)
+    expect bus.sensors.map(sensor => sensor.sample?.tag)
+      == model.devices.map(device => device.reading?.tag)
   }
 }
