@@ -30,11 +30,21 @@ type Step =
   | renumber_slot(Slot, Number, timeout: Pause)
   | wait(Pause)
   | switch_speed
+  | plug(Slot, Plan)
+  | unplug(Slot)
 
 // ## The model
 
 data Reading { tag: u8, value: Int }
-data Device { plan: Plan, number: Int, is_chosen: Bool = false, reading: Reading? = none }
+
+data Device {
+  slot: Slot,
+  plan: Plan,
+  plugged_at: Int,
+  number: Int,
+  is_chosen: Bool = false,
+  reading: Reading? = none,
+}
 
 // A reply's code and data, and the words that spell them out.
 data Answer { bytes: List<u8>, words: Text }
@@ -49,7 +59,12 @@ data Talk {
   is_late: Bool = false,
 }
 
-data Model { devices: List<Device>, talks: List<Talk> = [], now: Int = 0, is_fast: Bool = false }
+data Model {
+  devices: List<Device> = [],
+  talks: List<Talk> = [],
+  now: Int = 0,
+  is_fast: Bool = false,
+}
 
 fn baud_of(is_fast: Bool) -> Int {
   if is_fast { 19_200 } else { 9600 }
@@ -71,20 +86,37 @@ fn Model.pass_time(edit self, until: Int) {
   }
 }
 
-fn Model.is_awake(self, slot: Int, time: Int) -> Bool {
-  match @devices[slot].plan.sleeper {
+fn Model.is_awake(self, device: Device, time: Int) -> Bool {
+  match device.plan.sleeper {
     :never_sleeps => true
     :cycles => time % 50_000 < 30_000
-    :dozes => @talks.any(talk => talk.slot == -1 and 0 <= time - talk.end() < 20_000)
+    :dozes => @talks.any(talk => {
+      talk.slot == -1 and device.plugged_at <= talk.start and 0 <= time - talk.end() < 20_000
+    })
   }
 }
 
-fn Model.hears(self, slot: Int, request: Talk) -> Bool {
-  is_busy = @talks.any(talk => talk.slot == slot and talk.end() > request.start)
-  @is_awake(slot, request.start)
+fn Model.hears(self, device: Device, request: Talk) -> Bool {
+  is_busy = @talks.any(talk => talk.slot == device.slot and talk.end() > request.start)
+  @is_awake(device, request.start)
     and not is_busy
-    and @devices[slot].plan.is_fast == @is_fast
+    and device.plan.is_fast == @is_fast
     and @is_clean(request)
+}
+
+// These two return the refusal, if there is one.
+fn Model.plug(edit self, device: Device) -> List<Text> {
+  if @devices.any(other => other.slot == device.slot) { return ["ERR duplicate_serial"] }
+  @devices.push(device)
+  []
+}
+
+fn Model.unplug(edit self, slot: Slot) -> List<Text> {
+  if @devices.all(device => device.slot != slot) { return ["ERR no_such_sensor"] }
+  @devices.retain(device => device.slot != slot)
+  now = @now
+  @talks.retain(talk => talk.slot != slot or talk.start < now)
+  []
 }
 
 fn naming(slot: Int, code: u8, word: Str) -> Answer {
@@ -106,18 +138,18 @@ fn temperature(slot: Int, time: Int) -> Int {
   1800 + (slot << 30) % 700 + min(seconds, 600 - seconds)
 }
 
-fn Device.carry_out(edit self, slot: Int, ask: Ask, is_only_choice: Bool, time: Int) -> Answer {
+fn Device.carry_out(edit self, ask: Ask, is_only_choice: Bool, time: Int) -> Answer {
   match ask {
-    :who => naming(slot, 0x81, "serial")
+    :who => naming(@slot, 0x81, "serial")
     :recall => @last_reading()
     :measure(tag) => {
-      @reading = Reading { tag, value: temperature(slot, time) }
+      @reading = Reading { tag, value: temperature(@slot, time) }
       @last_reading()
     }
     :renumber(number) => {
       if not is_only_choice { return refusal(3, "not_alone") }
       @number = number
-      naming(slot, 0x84, "assigned")
+      naming(@slot, 0x84, "assigned")
     }
     :nonsense => refusal(1, "malformed")
   }
@@ -128,9 +160,10 @@ fn Model.send(edit self, message: Message, timeout: Pause) {
   request = Talk { slot: -1, is_fast: @is_fast, bytes: bytes_of(message), start: @now }
   @talks.push(request)
   deadline = request.end() + timeout.micros
-  chosen = [0, 1, 2, 3].filter(slot => @devices[slot].is_chosen)
-  listeners = [0, 1, 2, 3].filter(slot => @hears(slot, request))
-  for slot, edit device in @devices {
+  chosen = @devices.filter(device => device.is_chosen).map(device => device.slot)
+  listeners = @devices.filter(device => @hears(device, request)).map(device => device.slot)
+  for edit device in @devices {
+    slot = device.slot
     var answer: Answer? = none
     match message {
       _ if not listeners.has(slot) => device.is_chosen = false
@@ -141,11 +174,11 @@ fn Model.send(edit self, message: Message, timeout: Pause) {
         if device.is_chosen { answer = naming(slot, 0x81, "serial") }
       }
       :tell(:numbered(0), _) => device.is_chosen = false  // It isn't a request.
-      :tell(:all, ask) => _ = device.carry_out(slot, ask, chosen == [slot], request.end())
+      :tell(:all, ask) => _ = device.carry_out(ask, chosen == [slot], request.end())
       :tell(audience, ask) => {
         if audience == :chosen and device.is_chosen
             or audience is :numbered(n) and n == device.number {
-          answer = device.carry_out(slot, ask, chosen == [slot], request.end())
+          answer = device.carry_out(ask, chosen == [slot], request.end())
         }
       }
     }
@@ -198,20 +231,20 @@ fn address_of(number: Int) -> Text {
 }
 
 // What PLUG takes, and SENSORS begins with.
-fn Device.description(self, slot: Int) -> Text {
+fn Device.description(self) -> Text {
   habit = match @plan.sleeper {
     :never_sleeps => "always"
     :cycles => "cycle:30000us/50000us"
     :dozes => "doze:20000us"
   }
 
-  "{serial_of(slot)} {address_of(@number)} {baud_of(@plan.is_fast)} {@plan.delay.micros}us {habit}"
+  "{serial_of(@slot)} {address_of(@number)} {baud_of(@plan.is_fast)} {@plan.delay.micros}us {habit}"
 }
 
-fn Model.sensor_line(self, slot: Int) -> Text {
-  state = if @is_awake(slot, @now) { "awake" } else { "asleep" }
-  selection = if @devices[slot].is_chosen { " selected" } else { "" }
-  "{@devices[slot].description(slot)} {state}{selection}"
+fn Model.sensor_line(self, device: Device) -> Text {
+  state = if @is_awake(device, @now) { "awake" } else { "asleep" }
+  selection = if device.is_chosen { " selected" } else { "" }
+  "{device.description()} {state}{selection}"
 }
 
 fn Talk.intact_line(self) -> Text {
@@ -244,31 +277,38 @@ fn chains(talks: [Talk]) -> List<List<Talk>> {
 
 fn ask(edit settings: Settings, line: Str) -> List<Text> {
   :command(command) = protocol.parse(line) else panic("{line} isn't a command")
-  run(command, edit settings)
+  run(command, edit settings) catch rejection { ["ERR {rejection.name}"] }
 }
 
-// Returns the gateway's lines.
-fn take_step(edit settings: Settings, edit model: Model, step: Step) -> List<Text> {
+// Takes the step in both, and compares what it's answered with.
+fn take_step(edit settings: Settings, edit model: Model, step: Step) {
+  began = model.now
   match step {
     :send(message, timeout) => {
       model.send(message, timeout)
-      _ = ask(edit settings, "TIMEOUT {timeout.micros}us")
-      ask(edit settings, "RAW {codec.hex(bytes_of(message))}")
+      expect ask(edit settings, "TIMEOUT {timeout.micros}us") == []
+      expect_heard(ask(edit settings, "RAW {codec.hex(bytes_of(message))}"), model, began)
     }
     :renumber_slot(slot, number, timeout) => {
       model.send(:seek(slot, 32, false), timeout)
       model.send(:tell(:chosen, :renumber(number)), timeout)
-      _ = ask(edit settings, "TIMEOUT {timeout.micros}us")
-      ask(edit settings, "ASSIGN {serial_of(slot)} {address_of(number)}")
+      expect ask(edit settings, "TIMEOUT {timeout.micros}us") == []
+      lines = ask(edit settings, "ASSIGN {serial_of(slot)} {address_of(number)}")
+      expect_heard(lines, model, began)
     }
     :wait(pause) => {
       model.pass_time(model.now + pause.micros)
-      ask(edit settings, "LISTEN {pause.micros}us")
+      expect_heard(ask(edit settings, "LISTEN {pause.micros}us"), model, began)
     }
     :switch_speed => {
       model.is_fast = not model.is_fast
-      ask(edit settings, "SPEED {baud_of(model.is_fast)}")
+      expect ask(edit settings, "SPEED {baud_of(model.is_fast)}") == []
     }
+    :plug(slot, plan) => {
+      device = Device { slot, plan, plugged_at: model.now, number: plan.number }
+      expect ask(edit settings, "PLUG {device.description()}") == model.plug(device)
+    }
+    :unplug(slot) => expect ask(edit settings, "UNPLUG {serial_of(slot)}") == model.unplug(slot)
   }
 }
 
@@ -290,22 +330,22 @@ fn expect_heard(lines: [Text], model: Model, since: Int) {
 }
 
 // The trace has each transmission's start, where a line has only that of the first in its burst.
-fn traced_starts() -> List<Int> {
-  shared_state.read(Shared, gateway => gateway.trace.page(0).map(entry => entry.transmission.start))
+fn traced_starts(after: Int) -> List<Int> {
+  page = shared_state.read(Shared, gateway => gateway.trace.page(after))
+  page.map(entry => entry.transmission.start)
 }
 
-test "the gateway agrees with the model" (plans: [Plan; 4], steps: List<Step>)
-    with Shared = new(Bus.new()) {
-  var settings = Settings {}
-  var model = Model { devices: plans.map(plan => Device { plan, number: plan.number }) }
-  for slot, device in model.devices { _ = ask(edit settings, "PLUG {device.description(slot)}") }
+fn expect_agreement(plans: [Plan], steps: [Step]) {
+  var settings = Settings {}, model = Model {}
+  for slot, plan in plans { take_step(edit settings, edit model, :plug(slot, plan)) }
 
-  for step in steps {
+  // The last waits bring out every reply that's still owed.
+  for step in steps + [:wait(:long), :wait(:long)] {
     began = model.now
-    lines = take_step(edit settings, edit model, step)
-    expect_heard(lines, model, began)
-    expect ask(edit settings, "SENSORS") == [0, 1, 2, 3].map(slot => model.sensor_line(slot))
-    expect traced_starts() == model.talks_since(0).map(talk => talk.start)
+    take_step(edit settings, edit model, step)
+    expect ask(edit settings, "SENSORS") == model.devices.map(device => model.sensor_line(device))
+    earlier = model.talks.count(talk => talk.start < began)
+    expect traced_starts(earlier) == model.talks_since(began).map(talk => talk.start)
 
     // No line shows these.
     bus = shared_state.read(Shared, gateway => gateway.bus)
@@ -313,4 +353,18 @@ test "the gateway agrees with the model" (plans: [Plan; 4], steps: List<Step>)
     expect bus.sensors.map(sensor => sensor.sample?.tag)
       == model.devices.map(device => device.reading?.tag)
   }
+}
+
+with Shared = new(Bus.new())
+
+test "the gateway agrees with the model" (plans: [Plan; 4], steps: List<Step>) {
+  expect_agreement(plans, steps)
+}
+
+// Generated steps seldom find several replies owed, so here every step is tried just then.
+test "the gateway agrees with the model while replies are owed" (steps: List<Step>) {
+  plan = Plan { is_fast: false, delay: :instant, sleeper: :never_sleeps, number: 1 }
+  plans = Pause.all.map(delay => Plan { ..plan, delay })
+  everyone: Step = :send(:seek(0, 0, false), :instant)
+  expect_agreement(plans, steps.flat_map(step => [everyone, step, :wait(:long), :wait(:long)]))
 }

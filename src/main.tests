@@ -309,6 +309,16 @@ test "an unplugged sensor takes its reply with it" with scenarios {
   })
 }
 
+test "unplugging a sensor leaves the others' replies to come" with scenarios {
+  with_server(() => {
+    prepare("a", ["PLUG 000000a1 5 9600 150ms", "PLUG 000000b2 5 9600 155ms"])
+    prepare("a", ["PLUG 000000c3 5 9600 200ms"])
+    expect heard("a", "SEND 05 01") == ["SENT"]
+    prepare("b", ["UNPLUG 000000b2"])
+    expect heard("a", "LISTEN 1s") == ["LATE from=5 serial=000000a1", "LATE from=5 serial=000000c3"]
+  })
+}
+
 test "callers who ask at once each hear their own sensor" with scenarios {
   with_server(() => {
     for i in 1..=3 { prepare("a", ["PLUG 0000000{i} {i} 9600 2ms"]) }
