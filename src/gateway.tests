@@ -74,10 +74,11 @@ fn Talk.end(self) -> Int {
   @start + (@bytes.size * 10_000_000).ceil_div(baud_of(@is_fast))
 }
 
-fn Model.is_clean(self, talk: Talk) -> Bool {
-  talk.is_fast == @is_fast
-    and @talks.count(other => other.start < talk.end() and talk.start < other.end()) == 1
+fn Model.is_alone(self, talk: Talk) -> Bool {
+  @talks.count(other => other.start < talk.end() and talk.start < other.end()) == 1
 }
+
+fn Model.is_clean(self, talk: Talk) -> Bool { talk.is_fast == @is_fast and @is_alone(talk) }
 
 fn Model.pass_time(edit self, until: Int) {
   @now = max(@now, until)
@@ -254,6 +255,25 @@ fn Talk.intact_line(self) -> Text {
   "{label} {heard} {@words}"
 }
 
+fn Model.trace_line(self, number: Int, talk: Talk) -> Text {
+  fate = if @is_clean(talk) {
+    "intact"
+  } else if @is_alone(talk) {
+    "wrong_speed"
+  } else {
+    "collided"
+  }
+
+  lateness = if talk.is_late { " late" } else { "" }
+  sender = if talk.slot == -1 {
+    "gateway"
+  } else {
+    "{serial_of(talk.slot)} delay={talk.delay}{lateness}"
+  }
+
+  "{number} {talk.start} {talk.end()} {baud_of(talk.is_fast)} {fate} {codec.hex(talk.bytes)} {sender}"
+}
+
 // All that has started since this time, in order. The gateway comes first in a tie.
 fn Model.talks_since(self, time: Int) -> List<Talk> {
   @talks.filter(talk => time <= talk.start < @now).sorted_by(talk => (talk.start, talk.slot != -1))
@@ -329,10 +349,11 @@ fn expect_heard(lines: [Text], model: Model, since: Int) {
   }
 }
 
-// The trace has each transmission's start, where a line has only that of the first in its burst.
-fn traced_starts(after: Int) -> List<Int> {
-  page = shared_state.read(Shared, gateway => gateway.trace.page(after))
-  page.map(entry => entry.transmission.start)
+fn expect_traced(edit settings: Settings, model: Model, since: Int) {
+  earlier = model.talks.count(talk => talk.start < since)
+  talks = model.talks_since(since)
+  expect ask(edit settings, "TRACE {earlier}")
+    == List.filled_by(talks.size, i => model.trace_line(earlier + 1 + i, talks[i]))
 }
 
 fn expect_agreement(plans: [Plan], steps: [Step]) {
@@ -344,8 +365,7 @@ fn expect_agreement(plans: [Plan], steps: [Step]) {
     began = model.now
     take_step(edit settings, edit model, step)
     expect ask(edit settings, "SENSORS") == model.devices.map(device => model.sensor_line(device))
-    earlier = model.talks.count(talk => talk.start < began)
-    expect traced_starts(earlier) == model.talks_since(began).map(talk => talk.start)
+    expect_traced(edit settings, model, began)
 
     // No line shows these.
     bus = shared_state.read(Shared, gateway => gateway.bus)

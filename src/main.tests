@@ -301,6 +301,20 @@ test "the trace shows every caller what was inside a garbled burst" with scenari
   })
 }
 
+test "the trace has both of ASSIGN's frames, and their replies" with scenarios {
+  with_server(() => {
+    prepare("a", ["PLUG 1a800002 new 9600 3ms"])
+    _ = heard("a", "ASSIGN 1a800002 5")
+    expect ask("b", "TRACE") == [
+      "OK 4",
+      "1 0 9375 9600 intact fe06201a800002025f gateway",
+      "2 12375 20709 9600 intact 00811a800002bb34 1a800002 delay=3000",
+      "3 109375 114584 9600 intact fd040522f3 gateway",
+      "4 117584 125918 9600 intact 05841a8000027761 1a800002 delay=3000",
+    ]
+  })
+}
+
 test "an unplugged sensor takes its reply with it" with scenarios {
   with_server(() => {
     prepare("a", ["PLUG 000000a1 5 9600 150ms"])
