@@ -20,13 +20,32 @@ pub type Bus { pub readonly sensors: List<Sensor> = [], pub readonly wire: Wire 
 
 pub fn Bus.new() -> Bus { Bus {} }
 
+spec fn Bus.has(self, serial: Serial) -> Bool {
+  any sensor in @sensors { sensor.profile.serial == serial }
+}
+
 pub fn Bus.plug(edit self, profile: Profile, address: Address?) fails Rejection {
+  claim succeeds == (not (old self).has(profile.serial) and old @sensors.size < 247)
+  claim if succeeds { @sensors == old @sensors + [Sensor.new(profile, address)] }
+  claim if fails { identical(self, old self) }
+  claim identical(@wire, old @wire)
+
   if @sensors.any(each => each.profile.serial == profile.serial) { fail Rejection.duplicate_serial }
   if @sensors.size >= max_sensors { fail Rejection.bus_full }
   @sensors.push(Sensor.new(profile, address))
 }
 
 pub fn Bus.unplug(edit self, serial: Serial) fails Rejection {
+  claim succeeds == (old self).has(serial)
+  claim if fails { identical(self, old self) }
+
+  // The sensor takes its own reply with it, and every other sensor and reply stays as it was.
+  claim if succeeds {
+    @sensors == (old @sensors).filter(sensor => sensor.profile.serial != serial)
+      and @wire.pending == (old @wire.pending).filter(reply => not reply.is_from(serial))
+      and @wire.now == old @wire.now
+  }
+
   index =
     @sensors.find_where(each => each.profile.serial == serial) else fail Rejection.no_such_sensor
   _ = @sensors.remove(index)
@@ -105,6 +124,11 @@ pub fn Bus.assign(edit self, serial: Serial, address: Address?, settings: Settin
 }
 
 pub fn Bus.listen(edit self, span: Span, speed: Speed) -> List<Burst> {
+  // Each reply that's owed is either heard, once, or still to come after that long.
+  claim result.flat_map(burst => burst.parts) + @wire.pending == old @wire.pending
+  claim every reply in @wire.pending { old @wire.now + span <= reply.start }
+  claim identical(@sensors, old @sensors)
+
   @wire.listen_until(@wire.now + span, speed)
 }
 
