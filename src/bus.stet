@@ -3,7 +3,7 @@ import ./checksum
 import ./frame { Address, Search, Serial }
 import ./sensor { Profile, Sensor }
 import ./timing { Span, Speed, millisecond }
-import ./wire { Burst, Responder, Transmission, Wire }
+import ./wire { Burst, Responder, Transmission, Wire, events_of, parts_of }
 
 pub const max_sensors = 247  // There's an address for each.
 
@@ -44,6 +44,7 @@ pub fn Bus.unplug(edit self, serial: Serial) fails Rejection {
     @sensors == (old @sensors).filter(sensor => sensor.profile.serial != serial)
       and @wire.pending == (old @wire.pending).filter(reply => not reply.is_from(serial))
       and @wire.now == old @wire.now
+      and @wire.history == old @wire.history
   }
 
   index =
@@ -79,6 +80,8 @@ spec fn only_narrowed(before: [Sensor], after: [Sensor], search: Search) -> Bool
 pub fn Bus.exchange(edit self, bytes: [u8], settings: Settings) -> List<Burst> {
   require not bytes.is_empty()
 
+  claim @wire.history == old @wire.history + events_of(result)
+
   // **Addresses.** Whatever is sent, a sensor only takes an address while it alone is selected.
   claim only_lone_choice_moved(old @sensors, @sensors)
 
@@ -92,7 +95,7 @@ pub fn Bus.exchange(edit self, bytes: [u8], settings: Settings) -> List<Burst> {
     result.last() is some(sent)
       and sent.fate is :intact
       and sent.heard == bytes
-      and result[..result.size - 1].flat_map(burst => burst.parts) == old @wire.pending
+      and parts_of(result[..result.size - 1]) == old @wire.pending
       and @wire.pending.is_empty()
   }
 
@@ -113,6 +116,8 @@ pub fn Bus.exchange(edit self, bytes: [u8], settings: Settings) -> List<Burst> {
 
 // Selects one sensor by its whole serial number, and tells it to take the address.
 pub fn Bus.assign(edit self, serial: Serial, address: Address?, settings: Settings) -> List<Burst> {
+  claim @wire.history == old @wire.history + events_of(result)
+
   // No other sensor's address changes, whatever was selected before and whatever is lost.
   claim every i, before in old @sensors {
     if before.profile.serial != serial { @sensors[i].address == before.address }
@@ -125,8 +130,9 @@ pub fn Bus.assign(edit self, serial: Serial, address: Address?, settings: Settin
 
 pub fn Bus.listen(edit self, span: Span, speed: Speed) -> List<Burst> {
   // Each reply that's owed is either heard, once, or still to come after that long.
-  claim result.flat_map(burst => burst.parts) + @wire.pending == old @wire.pending
+  claim parts_of(result) + @wire.pending == old @wire.pending
   claim every reply in @wire.pending { old @wire.now + span <= reply.start }
+  claim @wire.history == old @wire.history + events_of(result)
   claim identical(@sensors, old @sensors)
 
   @wire.listen_until(@wire.now + span, speed)
@@ -136,6 +142,7 @@ pub fn Bus.listen(edit self, span: Span, speed: Speed) -> List<Burst> {
 fn Bus.transmit(edit self, bytes: [u8], settings: Settings) -> Burst {
   require not bytes.is_empty()
 
+  claim @wire.history == old @wire.history + result.events()
   claim only_lone_choice_moved(old @sensors, @sensors)
   claim if frame.parse_request(bytes) is some(:search(search)) {
     only_narrowed(old @sensors, @sensors, search)

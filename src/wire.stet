@@ -43,12 +43,44 @@ pub type Burst {
   claim if @fate is not :intact { checksum.holds_no_frame(@heard) }
   claim if @fate is :intact { @parts.size == 1 and @heard == @parts[0].bytes }
 
-pub type Wire { pub readonly now: Int = 0, pub readonly pending: List<Transmission> = [] }
+pub spec fn parts_of(bursts: [Burst]) -> [Transmission] { bursts.flat_map(burst => burst.parts) }
+
+// A transmission that has been on the wire, and what became of it.
+pub spec data Event { transmission: Transmission, fate: Fate }
+
+pub spec fn Burst.events(self) -> [Event] {
+  @parts.map(transmission => Event { transmission, fate: @fate })
+}
+
+pub spec fn events_of(bursts: [Burst]) -> [Event] { bursts.flat_map(burst => burst.events()) }
+
+// If the transmission is one of the events, it counts itself.
+spec fn count_overlaps(events: [Event], transmission: Transmission) -> Int {
+  events.count(event => overlap(event.transmission, transmission))
+}
+
+pub type Wire {
+  pub readonly now: Int = 0,
+  pub readonly pending: List<Transmission> = [],
+  pub readonly history: ProofOnly<List<Event>> = proof_only([]),
+}
   // The clock only stops between bursts, so nothing that's still to come can overlap what has
   // been heard.
   claim every each in @pending { @now <= each.start }
+  claim every event in @history { event.transmission.end <= @now }
   claim every i in 0..@pending.size {
     every j in 0..i { @pending[j].start <= @pending[i].start }
+  }
+
+  // **History.** It's in order, and just the transmissions that overlap another have collided.
+  claim every i in 0..@history.size {
+    every j in 0..i {
+      @history[j].transmission.start <= @history[i].transmission.start
+    }
+  }
+
+  claim every event in @history {
+    (event.fate is :collided) == (count_overlaps(@history, event.transmission) != 1)
   }
 
 pub fn Wire.new() -> Wire { Wire {} }
@@ -74,6 +106,7 @@ pub fn Wire.send(edit self, speed: Speed, bytes: [u8]) -> Burst {
 
   claim result.heard == bytes or not checksum.is_valid(result.heard)
   claim result.start == old @now and result.end == @now
+  claim @history == old @history + result.events()
   claim if old @pending.is_empty() {
     result.fate is :intact and result.heard == bytes and @pending.is_empty()
   }
@@ -86,7 +119,8 @@ pub fn Wire.send(edit self, speed: Speed, bytes: [u8]) -> Burst {
 // after the deadline.
 pub fn Wire.listen_until(edit self, deadline: Int, speed: Speed) -> List<Burst> {
   // Every transmission is either heard, once, or still to come after the deadline.
-  claim result.flat_map(burst => burst.parts) + @pending == old @pending
+  claim parts_of(result) + @pending == old @pending
+  claim @history == old @history + events_of(result)
   claim deadline <= @now and old @now <= @now
   claim if old @pending.is_empty() { result.is_empty() and @pending.is_empty() }
 
@@ -99,7 +133,8 @@ pub fn Wire.listen_until(edit self, deadline: Int, speed: Speed) -> List<Burst> 
 
 // Listens until every reply that's owed has ended.
 pub fn Wire.drain(edit self, speed: Speed) -> List<Burst> {
-  claim @pending.is_empty() and result.flat_map(burst => burst.parts) == old @pending
+  claim @pending.is_empty() and parts_of(result) == old @pending
+  claim @history == old @history + events_of(result)
 
   last = @pending.last() else return []
   @listen_until(last.start + 1, speed)
@@ -120,6 +155,7 @@ fn Wire.next_burst(edit self, speed: Speed) -> Burst {
 
   // Nothing is lost or heard twice, and the clock is left after all that was heard.
   claim result.parts + @pending == old @pending
+  claim @history == old @history + result.events()
   claim every part in result.parts { old @now <= part.start and part.end <= @now }
   claim result.start == first.start and result.end == @now and old @now < @now
 
@@ -128,6 +164,10 @@ fn Wire.next_burst(edit self, speed: Speed) -> Burst {
     // The burst lasts until its latest end, which needn't be that of its last part.
     invariant every i in 0..count { @pending[i].end <= end }
     invariant if count == 1 { end == first.end } else { overlap(first, @pending[1]) }
+    invariant any i in 0..count { @pending[i].end == end }
+    invariant every i in 1..count {
+      any j in 0..i { overlap(@pending[j], @pending[i]) }
+    }
 
     end = max(end, @pending[count].end)
     count += 1
@@ -137,13 +177,57 @@ fn Wire.next_burst(edit self, speed: Speed) -> Burst {
   @pending.remove_range(0, count)
   @now = end
 
+  burst = receive(parts, end, speed)
+  proof chain_overlaps(burst.events())
+  proof counts_overlaps(@history, burst.events(), old @now)
+  @history = proof_only(@history + burst.events())
+  burst
+}
+
+fn receive(take parts: List<Transmission>, end: Int, speed: Speed) -> Burst {
+  claim result.parts == old parts
+  claim (result.fate is :collided) == ((old parts).size != 1)
+
   start = parts[0].start
-  if count == 1 and parts[0].speed == speed {
+  if parts.size == 1 and parts[0].speed == speed {
     return Burst { start, end, fate: :intact, heard: parts[0].bytes, parts }
   }
 
-  fate: Fate = if count == 1 { :wrong_speed } else { :collided }
+  fate: Fate = if parts.size == 1 { :wrong_speed } else { :collided }
   Burst { start, end, fate, heard: checksum.spoil(mix(parts, speed)), parts }
+}
+
+// In a chain of several events, each overlaps another.
+proof fn chain_overlaps(events: [Event]) {
+  require every i in 1..events.size {
+    any j in 0..i { overlap(events[j].transmission, events[i].transmission) }
+  }
+
+  claim every event in events {
+    (count_overlaps(events, event.transmission) == 1) == (events.size == 1)
+  }
+
+  if events.size > 1 {
+    prove every i, event in events { count_overlaps(events, event.transmission) >= 2 } by {
+      at = max(i, 1)
+      prove count_overlaps(events[..at], event.transmission) >= 1
+      prove count_overlaps(events[at..], event.transmission) >= 1
+    }
+  }
+}
+
+// Events on either side of a moment don't overlap each other.
+proof fn counts_overlaps(before: [Event], after: [Event], moment: Int) {
+  require every event in before { event.transmission.end <= moment }
+  require every event in after { moment <= event.transmission.start }
+
+  claim every event in before {
+    count_overlaps(before + after, event.transmission) == count_overlaps(before, event.transmission)
+  }
+
+  claim every event in after {
+    count_overlaps(before + after, event.transmission) == count_overlaps(after, event.transmission)
+  }
 }
 
 fn mix(parts: [Transmission], listener: Speed) -> List<u8> {
