@@ -3,7 +3,7 @@ import ./checksum
 import ./frame { Address, Search, Serial }
 import ./sensor { Profile, Sensor }
 import ./timing { Span, Speed, millisecond }
-import ./wire { Burst, Responder, Transmission, Wire, events_of, parts_of }
+import ./wire { Burst, Responder, Transmission, Wire, events_of, history_bears_out, parts_of }
 
 pub const max_sensors = 247  // There's an address for each.
 
@@ -82,6 +82,12 @@ pub fn Bus.exchange(edit self, bytes: [u8], settings: Settings) -> List<Burst> {
 
   claim @wire.history == old @wire.history + events_of(result)
 
+  // **Collisions.** Just what overlaps nothing else, and is at the caller's speed, is a frame.
+  claim every burst in result { burst.was_heard_at(settings.speed) }
+  claim @wire.bears_out(result, settings.speed) by {
+    history_bears_out(@wire, old @wire.history, result, settings.speed)
+  }
+
   // **Addresses.** Whatever is sent, a sensor only takes an address while it alone is selected.
   claim only_lone_choice_moved(old @sensors, @sensors)
 
@@ -118,6 +124,10 @@ pub fn Bus.exchange(edit self, bytes: [u8], settings: Settings) -> List<Burst> {
 pub fn Bus.assign(edit self, serial: Serial, address: Address?, settings: Settings) -> List<Burst> {
   claim @wire.history == old @wire.history + events_of(result)
 
+  claim @wire.bears_out(result, settings.speed) by {
+    history_bears_out(@wire, old @wire.history, result, settings.speed)
+  }
+
   // No other sensor's address changes, whatever was selected before and whatever is lost.
   claim every i, before in old @sensors {
     if before.profile.serial != serial { @sensors[i].address == before.address }
@@ -134,6 +144,9 @@ pub fn Bus.listen(edit self, span: Span, speed: Speed) -> List<Burst> {
   claim every reply in @wire.pending { old @wire.now + span <= reply.start }
   claim @wire.history == old @wire.history + events_of(result)
   claim identical(@sensors, old @sensors)
+  claim @wire.bears_out(result, speed) by {
+    history_bears_out(@wire, old @wire.history, result, speed)
+  }
 
   @wire.listen_until(@wire.now + span, speed)
 }
@@ -143,6 +156,7 @@ fn Bus.transmit(edit self, bytes: [u8], settings: Settings) -> Burst {
   require not bytes.is_empty()
 
   claim @wire.history == old @wire.history + result.events()
+  claim result.was_heard_at(settings.speed)
   claim only_lone_choice_moved(old @sensors, @sensors)
   claim if frame.parse_request(bytes) is some(:search(search)) {
     only_narrowed(old @sensors, @sensors, search)

@@ -43,6 +43,11 @@ pub type Burst {
   claim if @fate is not :intact { checksum.holds_no_frame(@heard) }
   claim if @fate is :intact { @parts.size == 1 and @heard == @parts[0].bytes }
 
+// Where nothing collided, it's the listener's speed that decided the fate.
+pub spec fn Burst.was_heard_at(self, speed: Speed) -> Bool {
+  @fate is :collided or every part in @parts { (@fate is :intact) == (part.speed == speed) }
+}
+
 pub spec fn parts_of(bursts: [Burst]) -> [Transmission] { bursts.flat_map(burst => burst.parts) }
 
 // A transmission that has been on the wire, and what became of it.
@@ -85,6 +90,39 @@ pub type Wire {
 
 pub fn Wire.new() -> Wire { Wire {} }
 
+// This transmission of the history overlaps no other, whether past or still to come.
+pub spec fn Wire.is_alone(self, transmission: Transmission) -> Bool {
+  count_overlaps(@history, transmission) == 1
+    and every reply in @pending { not overlap(reply, transmission) }
+}
+
+// A transmission that's alone and at the listener's speed is heard as it was sent. No frame is
+// heard in any other.
+pub spec fn Wire.bears_out(self, bursts: [Burst], speed: Speed) -> Bool {
+  every burst in bursts {
+    every part in burst.parts {
+      if @is_alone(part) and part.speed == speed {
+        burst.fate is :intact and burst.heard == part.bytes
+      } else {
+        burst.fate is not :intact and checksum.holds_no_frame(burst.heard)
+      }
+    }
+  }
+}
+
+pub proof fn history_bears_out(wire: Wire, earlier: [Event], bursts: [Burst], speed: Speed) {
+  require wire.history == earlier + events_of(bursts)
+  require every burst in bursts { burst.was_heard_at(speed) }
+
+  claim wire.bears_out(bursts, speed)
+
+  prove every burst in bursts {
+    every part in burst.parts {
+      wire.history.has(Event { transmission: part, fate: burst.fate })
+    }
+  }
+}
+
 pub fn Wire.schedule(edit self, take reply: Transmission) {
   require @now <= reply.start
 
@@ -105,7 +143,7 @@ pub fn Wire.send(edit self, speed: Speed, bytes: [u8]) -> Burst {
   require not bytes.is_empty()
 
   claim result.heard == bytes or not checksum.is_valid(result.heard)
-  claim result.start == old @now and result.end == @now
+  claim result.start == old @now and result.end == @now and result.was_heard_at(speed)
   claim @history == old @history + result.events()
   claim if old @pending.is_empty() {
     result.fate is :intact and result.heard == bytes and @pending.is_empty()
@@ -121,6 +159,7 @@ pub fn Wire.listen_until(edit self, deadline: Int, speed: Speed) -> List<Burst> 
   // Every transmission is either heard, once, or still to come after the deadline.
   claim parts_of(result) + @pending == old @pending
   claim @history == old @history + events_of(result)
+  claim every burst in result { burst.was_heard_at(speed) }
   claim deadline <= @now and old @now <= @now
   claim if old @pending.is_empty() { result.is_empty() and @pending.is_empty() }
 
@@ -135,6 +174,7 @@ pub fn Wire.listen_until(edit self, deadline: Int, speed: Speed) -> List<Burst> 
 pub fn Wire.drain(edit self, speed: Speed) -> List<Burst> {
   claim @pending.is_empty() and parts_of(result) == old @pending
   claim @history == old @history + events_of(result)
+  claim every burst in result { burst.was_heard_at(speed) }
 
   last = @pending.last() else return []
   @listen_until(last.start + 1, speed)
@@ -152,6 +192,7 @@ fn Wire.next_burst(edit self, speed: Speed) -> Burst {
 
   // **Clean replies.** One that overlaps no other is heard as it was sent, at its own speed.
   claim (result.fate is :intact) == (is_alone and first.speed == speed)
+  claim result.was_heard_at(speed)
 
   // Nothing is lost or heard twice, and the clock is left after all that was heard.
   claim result.parts + @pending == old @pending
@@ -185,7 +226,7 @@ fn Wire.next_burst(edit self, speed: Speed) -> Burst {
 }
 
 fn receive(take parts: List<Transmission>, end: Int, speed: Speed) -> Burst {
-  claim result.parts == old parts
+  claim result.parts == old parts and result.was_heard_at(speed)
   claim (result.fate is :collided) == ((old parts).size != 1)
 
   start = parts[0].start
