@@ -10,10 +10,14 @@ import ./wire { Burst }
 pub shared port Shared = SharedState<Gateway>
 
 pub type Gateway { bus: Bus, trace: Trace = Trace.new() }
+  // **The trace.** Whatever the commands, it has been given all that was on the wire, in order.
+  claim @trace.recorded == @bus.wire.history
 
 fn Gateway.visit_tables(edit self, edit visitor: Visitor) { @trace.visit_tables(edit visitor) }
 
 pub fn new(take bus: Bus) -> SharedState<Gateway> {
+  proved require bus.wire.history.is_empty()
+
   shared_state.new(Gateway { bus }, Gateway.visit_tables)
 }
 
@@ -51,7 +55,7 @@ pub fn run(command: Command, edit settings: Settings) -> List<Text> fails Reject
 fn use_wire(action: pure fn(edit Bus) -> List<Burst>) -> List<Text> {
   shared_state.change(Shared, (gateway, _) => {
     bursts = action(edit gateway.bus)
-    for burst in bursts { gateway.trace.record(burst) }
+    gateway.trace.record_all(bursts)
     bursts.map(report.burst_line)
   })
 }

@@ -14,6 +14,8 @@ const batch_size = 0x1000
 
 // The same seed always gives the same string. Every third sensor already has an address.
 pub fn build(count: Count, seed: Int) -> Bus {
+  claim result.wire.history.is_empty()
+
   var rng = random.new(seed), bus = Bus.new()
   batches = List.filled_by(batch_count, _ => rng.below((1 << 32) / batch_size) * batch_size)
   while bus.sensors.size < count {

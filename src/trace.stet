@@ -1,6 +1,6 @@
 // The timing trace: who really sent what, and when. It shows what was inside a garbled burst.
 import shared_state { Table, Visitor }
-import ./wire { Burst, Event, Fate, Transmission }
+import ./wire { Burst, Event, Fate, Transmission, events_of }
 
 const max_entries = 10_000
 const page_size = 1000
@@ -36,8 +36,14 @@ pub fn Trace.new() -> Trace { Trace {} }
 
 pub fn Trace.visit_tables(edit self, edit visitor: Visitor) { @entries.visit(edit visitor) }
 
+pub fn Trace.record_all(edit self, bursts: [Burst]) {
+  claim @recorded == old @recorded + events_of(bursts)
+
+  for burst in bursts { @record(burst) }
+}
+
 // Drops the oldest entries to make room.
-pub fn Trace.record(edit self, burst: Burst) {
+fn Trace.record(edit self, burst: Burst) {
   claim @recorded == old @recorded + burst.events()
 
   for transmission in burst.parts {
