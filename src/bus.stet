@@ -1,7 +1,7 @@
 // The string of sensors on its wire. It decides who hears each frame, and when they reply.
 import ./checksum
-import ./frame { Address, Search, Serial }
-import ./sensor { Profile, Sensor }
+import ./frame { Address, Request, Search, Serial }
+import ./sensor { Profile, Sensor, has_acted }
 import ./timing { Span, Speed, millisecond }
 import ./wire { Burst, Responder, Transmission, Wire, events_of, history_bears_out, parts_of }
 
@@ -55,7 +55,7 @@ pub fn Bus.unplug(edit self, serial: Serial) fails Rejection {
 
 spec fn all_sampled(before: [Sensor], after: [Sensor], tag: u8, speed: Speed, now: Int) -> Bool {
   after.size == before.size and every i, sensor in before {
-    if sensor.profile.speed == speed and sensor.is_awake(now) { after[i].sample?.tag == tag }
+    if sensor.can_hear(speed, now) { after[i].sample?.tag == tag }
   }
 }
 
@@ -72,7 +72,43 @@ spec fn only_lone_choice_moved(before: [Sensor], after: [Sensor]) -> Bool {
 spec fn only_narrowed(before: [Sensor], after: [Sensor], search: Search) -> Bool {
   after.size == before.size and every i, sensor in before {
     after[i].address == sensor.address
-      and (not after[i].is_selected or search.matches(sensor.profile.serial))
+      and (not after[i].is_selected or search.is_prefix_of(sensor.profile.serial))
+  }
+}
+
+// The gateway's frame comes first in an exchange, except that a broadcast comes last.
+spec fn frame_in(bursts: [Burst], bytes: [u8]) -> Transmission? {
+  burst = try if frame.is_broadcast(bytes) { bursts.last() } else { bursts.first() }
+  burst.parts.first()
+}
+
+// A sensor hears a frame if it's awake and at that speed, no reply runs into the frame, and its own
+// isn't still to come. This is what it makes of it.
+spec fn request_heard(sensor: Sensor, owed: [Transmission], sent: Transmission) -> Request? {
+  is_undisturbed = every reply in owed {
+    reply.end <= sent.start
+      or (sent.end <= reply.start and not reply.is_from(sensor.profile.serial))
+  }
+
+  if sensor.can_hear(sent.speed, sent.start) and is_undisturbed {
+    frame.parse_request(sent.bytes)
+  } else {
+    none
+  }
+}
+
+spec fn is_lone_choice(sensors: [Sensor], sensor: Sensor) -> Bool {
+  sensor.is_selected and sensors.count(each => each.is_selected) == 1
+}
+
+spec fn all_acted(
+  before: [Sensor],
+  after: [Sensor],
+  owed: [Transmission],
+  sent: Transmission,
+) -> Bool {
+  after.size == before.size and every i, sensor in before {
+    has_acted(sensor, after[i], request_heard(sensor, owed, sent), is_lone_choice(before, sensor))
   }
 }
 
@@ -81,6 +117,13 @@ pub fn Bus.exchange(edit self, bytes: [u8], settings: Settings) -> List<Burst> {
   require not bytes.is_empty()
 
   claim @wire.history == old @wire.history + events_of(result)
+
+  spec outgoing = frame_in(result, bytes)
+  claim outgoing is some(ours) and ours.sender is :gateway and ours.carries(bytes, settings.speed)
+
+  // **Requests.** Each sensor that hears the frame does what it asks of that sensor. One that
+  // doesn't keeps its address and its sample, and isn't selected.
+  claim outgoing is some(ours) and all_acted(old @sensors, @sensors, old @wire.pending, ours)
 
   // **Collisions.** Just what overlaps nothing else, and is at the caller's speed, is a frame.
   claim every burst in result { burst.was_heard_at(settings.speed) }
@@ -157,6 +200,8 @@ fn Bus.transmit(edit self, bytes: [u8], settings: Settings) -> Burst {
 
   claim @wire.history == old @wire.history + result.events()
   claim result.was_heard_at(settings.speed)
+  claim result.begins_with_frame(bytes, settings.speed) and result.start == old @wire.now
+  claim all_acted(old @sensors, @sensors, old @wire.pending, result.parts[0])
   claim only_lone_choice_moved(old @sensors, @sensors)
   claim if frame.parse_request(bytes) is some(:search(search)) {
     only_narrowed(old @sensors, @sensors, search)
@@ -175,6 +220,15 @@ fn Bus.transmit(edit self, bytes: [u8], settings: Settings) -> Burst {
   burst
 }
 
+// The same as `request_heard`, in terms of the wire as the burst has left it.
+spec fn request_for(sensor: Sensor, wire: Wire, burst: Burst, speed: Speed) -> Request? {
+  if not sensor.can_hear(speed, burst.start) or wire.is_owed_reply_by(sensor.profile.serial) {
+    return none
+  }
+
+  frame.parse_request(burst.heard)
+}
+
 // Has each sensor that hears the gateway's frame act on it, and returns their replies.
 fn deliver(
   edit sensors: [Sensor],
@@ -182,26 +236,18 @@ fn deliver(
   burst: Burst,
   settings: Settings,
 ) -> List<Transmission> {
-  // **Deaf sensors.** One that's asleep or at another speed neither obeys nor answers.
   claim every i, before in old sensors {
-    if not before.is_listening(settings.speed, burst.start) {
-      sensors[i].address == before.address and sensors[i].sample == before.sample
-    }
+    has_acted(
+      before,
+      sensors[i],
+      request_for(before, wire, burst, settings.speed),
+      is_lone_choice(old sensors, before),
+    )
   }
 
   claim every reply in result {
     any before in old sensors {
-      reply.is_from(before.profile.serial) and before.is_listening(settings.speed, burst.start)
-    }
-  }
-
-  // **Searches.** One selects just the sensors that hear it and are sought by it.
-  claim if frame.parse_request(burst.heard) is some(:search(search)) {
-    every i, before in old sensors {
-      sensors[i].is_selected
-        == (before.is_listening(settings.speed, burst.start)
-          and not wire.is_owed_reply_by(before.profile.serial)
-          and before.is_sought_by(search))
+      reply.is_from(before.profile.serial) and before.can_hear(settings.speed, burst.start)
     }
   }
 

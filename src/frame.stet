@@ -25,7 +25,18 @@ pub type PrefixBits = u8 where it <= 32
 // It asks for the serial numbers whose highest `bits` bits are the same as the prefix's.
 pub data Search { scope: Scope, bits: PrefixBits, prefix: Serial }
 
+pub spec fn Search.is_prefix_of(self, serial: Serial) -> Bool {
+  opaque
+  every bit in 0..32 {
+    if bit < @bits {
+      (serial & (0x8000_0000 >> bit)) == (@prefix & (0x8000_0000 >> bit))
+    }
+  }
+}
+
 pub fn Search.matches(self, serial: Serial) -> Bool {
+  claim result == @is_prefix_of(serial) by { cases @bits }
+
   ignored_bits = 32 - Int(@bits)
   Int(serial) >> ignored_bits == Int(@prefix) >> ignored_bits
 }

@@ -28,6 +28,17 @@ pub type Sensor {
 
 pub fn Sensor.new(profile: Profile, address: Address?) -> Sensor { Sensor { profile, address } }
 
+// Claims use this, and not `is_awake`, so that a slip in the code can't change what they say.
+pub spec fn Sensor.can_hear(self, speed: Speed, time: Int) -> Bool {
+  is_asleep = match @profile.habit {
+    :always_awake => false
+    :cycle(cycle) => time.floor_mod(cycle.period) >= cycle.awake
+    :doze(idle) => @last_frame_end is not some(end) or time - end >= idle
+  }
+
+  @profile.speed == speed and not is_asleep
+}
+
 pub fn Sensor.is_awake(self, now: Int) -> Bool {
   match @profile.habit {
     :always_awake => true
@@ -37,6 +48,8 @@ pub fn Sensor.is_awake(self, now: Int) -> Bool {
 }
 
 pub fn Sensor.is_listening(self, speed: Speed, now: Int) -> Bool {
+  claim result == @can_hear(speed, now)
+
   @profile.speed == speed and @is_awake(now)
 }
 
@@ -44,10 +57,51 @@ pub fn Sensor.is_sought_by(self, search: Search) -> Bool {
   search.matches(@profile.serial) and (search.scope is :any_sensor or @address is none)
 }
 
+// The order that this sensor is to carry out, if the request has one for it.
+pub spec fn Sensor.order_in(self, request: Request?) -> Order? {
+  match request {
+    some(:order(:unit(address), order)) if @address == address => order
+    some(:order(:selected, order)) if @is_selected => order
+    some(:order(:everyone, order)) => order
+    else => none
+  }
+}
+
+// The sensor has done all that the order asks, and nothing else.
+pub spec fn has_obeyed(before: Sensor, after: Sensor, order: Order?, is_lone_choice: Bool) -> Bool {
+  match order {
+    some(:set_address(address)) if is_lone_choice =>
+      after.address == address and after.sample == before.sample
+    some(:sample(tag)) => after.address == before.address and after.sample?.tag == tag
+    else => after.address == before.address and after.sample == before.sample
+  }
+}
+
+// The request is none if the sensor missed it.
+pub spec fn has_acted(
+  before: Sensor,
+  after: Sensor,
+  request: Request?,
+  is_lone_choice: Bool,
+) -> Bool {
+  should_be_selected = match request {
+    none => false
+    some(:search(search)) => search.is_prefix_of(before.profile.serial)
+      and not (search.scope is :newcomers and before.address is not none)
+    some(:order(_, _)) => before.is_selected
+  }
+
+  after.profile == before.profile
+    and after.is_selected == should_be_selected
+    and has_obeyed(before, after, before.order_in(request), is_lone_choice)
+}
+
 // Every sensor is given every frame from the gateway, at its end. The request is none if this one
 // couldn't hear it or make sense of it. The count is of the whole wire, as the frame began.
 // Returns the sensor's reply.
 pub fn Sensor.receive(edit self, request: Request?, now: Int, selected_count: Size) -> Reply? {
+  claim has_acted(old self, self, request, old @is_selected and selected_count == 1)
+
   @last_frame_end = now  // This wakes a dozing sensor, though too late for it to hear the frame.
 
   match request {

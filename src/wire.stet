@@ -14,8 +14,17 @@ pub type Sender = gateway | sensor(Responder)
 pub data Transmission { sender: Sender, speed: Speed, bytes: List<u8>, start: Int, end: Int }
   where start < end
 
+// Each byte takes 10 bits.
+pub spec fn Transmission.carries(self, bytes: [u8], speed: Speed) -> Bool {
+  @bytes == bytes
+    and @speed == speed
+    and @end - @start == (bytes.size * 10_000_000).ceil_div(speed.baud)
+}
+
 pub fn Transmission.new(sender: Sender, speed: Speed, bytes: [u8], start: Int) -> Transmission {
   require not bytes.is_empty()
+
+  claim result.sender == sender and result.start == start and result.carries(bytes, speed)
 
   end = start + speed.time_for_bits(bytes.size * bits_per_byte)
   Transmission { sender, speed, bytes: copy bytes, start, end }
@@ -42,6 +51,13 @@ pub type Burst {
   // Garbage never passes for a frame, in whole or in part.
   claim if @fate is not :intact { checksum.holds_no_frame(@heard) }
   claim if @fate is :intact { @parts.size == 1 and @heard == @parts[0].bytes }
+
+pub spec fn Burst.begins_with_frame(self, bytes: [u8], speed: Speed) -> Bool {
+  @parts.first() is some(sent)
+    and sent.sender is :gateway
+    and sent.start == @start
+    and sent.carries(bytes, speed)
+}
 
 // Where nothing collided, it's the listener's speed that decided the fate.
 pub spec fn Burst.was_heard_at(self, speed: Speed) -> Bool {
@@ -144,6 +160,15 @@ pub fn Wire.send(edit self, speed: Speed, bytes: [u8]) -> Burst {
 
   claim result.heard == bytes or not checksum.is_valid(result.heard)
   claim result.start == old @now and result.end == @now and result.was_heard_at(speed)
+  claim result.begins_with_frame(bytes, speed)
+  claim (result.fate is :intact)
+    == every reply in old @pending { result.parts[0].end <= reply.start }
+  claim if result.fate is :intact {
+    @pending == old @pending
+  } else {
+    not checksum.is_valid(result.heard)
+  }
+
   claim @history == old @history + result.events()
   claim if old @pending.is_empty() {
     result.fate is :intact and result.heard == bytes and @pending.is_empty()
@@ -161,6 +186,7 @@ pub fn Wire.listen_until(edit self, deadline: Int, speed: Speed) -> List<Burst> 
   claim @history == old @history + events_of(result)
   claim every burst in result { burst.was_heard_at(speed) }
   claim deadline <= @now and old @now <= @now
+  claim every part in parts_of(result) { part.end <= @now }
   claim if old @pending.is_empty() { result.is_empty() and @pending.is_empty() }
 
   var bursts = List<Burst>()
@@ -173,6 +199,7 @@ pub fn Wire.listen_until(edit self, deadline: Int, speed: Speed) -> List<Burst> 
 // Listens until every reply that's owed has ended.
 pub fn Wire.drain(edit self, speed: Speed) -> List<Burst> {
   claim @pending.is_empty() and parts_of(result) == old @pending
+  claim every reply in old @pending { reply.end <= @now }
   claim @history == old @history + events_of(result)
   claim every burst in result { burst.was_heard_at(speed) }
 
