@@ -1,7 +1,7 @@
 // The string of sensors on its wire. It decides who hears each frame, and when they reply.
 import ./checksum
 import ./frame { Address, Request, Search, Serial }
-import ./sensor { Profile, Sensor, has_acted }
+import ./sensor { Profile, Sensor, has_acted, has_obeyed }
 import ./timing { Span, Speed, millisecond }
 import ./wire { Burst, Responder, Transmission, Wire, events_of, history_bears_out, parts_of }
 
@@ -146,6 +146,27 @@ pub fn Bus.exchange(edit self, bytes: [u8], settings: Settings) -> List<Burst> {
       and sent.heard == bytes
       and parts_of(result[..result.size - 1]) == old @wire.pending
       and @wire.pending.is_empty()
+  }
+
+  // Every sensor that's awake at that speed obeys it, whatever it says and whatever was owed.
+  claim if frame.parse_request(bytes) is some(:order(:everyone, order)) and outgoing is some(ours) {
+    every i, sensor in old @sensors {
+      if sensor.can_hear(settings.speed, ours.start) {
+        has_obeyed(sensor, @sensors[i], order, is_lone_choice(old @sensors, sensor))
+      }
+    }
+  }
+
+  // The next two start from the bytes, so they don't rely on the parser. The lone choice takes the
+  // address that a broadcast gives, or drops its own for a zero.
+  claim if checksum.body_of(bytes) is some([0xff, 0x04, number])
+      and number <= 247
+      and outgoing is some(ours) {
+    every i, sensor in old @sensors {
+      if sensor.can_hear(settings.speed, ours.start) and is_lone_choice(old @sensors, sensor) {
+        @sensors[i].address == Address.of(number)
+      }
+    }
   }
 
   // Every sensor that's awake at that speed takes the sample that a broadcast asks for.

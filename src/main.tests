@@ -248,6 +248,16 @@ test "a sensor takes an address only while it alone is selected" with scenarios 
   })
 }
 
+test "a broadcast gives the lone choice an address, though it owed a reply" with scenarios {
+  with_server(() => {
+    prepare("a", ["PLUG 1a000001 new 9600 150ms", "PLUG 1b000001 new 9600 2ms"])
+    expect heard("a", "SEARCH 1a") == ["SENT"]
+    expect heard("a", "SEND ff 04 09") == ["LATE from=new serial=1a000001", "SENT"]
+    prepare("a", ["LISTEN 1s", "TIMEOUT 1s"])
+    expect heard("a", "SEND 09 01") == ["SENT", "REPLY from=9 serial=1a000001"]
+  })
+}
+
 test "ASSIGN selects a sensor, and gives it an address or takes it away" with scenarios {
   with_server(() => {
     prepare("a", ["PLUG 1a000001 new 9600 2ms"])
