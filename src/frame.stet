@@ -111,6 +111,8 @@ pub type Answer = identity(Serial) | reading(Sample) | assigned(Serial) | refuse
 pub data Reply { from: Address?, answer: Answer }
 
 pub fn Reply.encode(self) -> List<u8> {
+  claim parse_reply(result) == self
+
   var body: List<u8> = [address_byte(@from)]
   match @answer {
     :identity(serial) => {

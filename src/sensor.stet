@@ -96,11 +96,39 @@ pub spec fn has_acted(
     and has_obeyed(before, after, before.order_in(request), is_lone_choice)
 }
 
+// What a sensor that has acted on a request should say. It answers a search that selects it and an
+// order that's for it, but never a broadcast.
+pub spec fn due_reply(
+  before: Sensor,
+  after: Sensor,
+  request: Request?,
+  is_lone_choice: Bool,
+) -> Reply? {
+  serial = before.profile.serial
+  if request is some(:order(:everyone, _)) { return none }
+  answer: Answer = match before.order_in(request) {
+    none if request is some(:search(_)) and after.is_selected => :identity(serial)
+    none => return none
+    some(:identify) => :identity(serial)
+    some(:read | :sample(_)) => if after.sample is some(sample) {
+      :reading(sample)
+    } else {
+      :refused(:no_sample)
+    }
+    some(:set_address(_)) => if is_lone_choice { :assigned(serial) } else { :refused(:not_alone) }
+    some(:malformed) => :refused(:malformed)
+  }
+
+  Reply { from: after.address, answer }
+}
+
 // Every sensor is given every frame from the gateway, at its end. The request is none if this one
 // couldn't hear it or make sense of it. The count is of the whole wire, as the frame began.
 // Returns the sensor's reply.
 pub fn Sensor.receive(edit self, request: Request?, now: Int, selected_count: Size) -> Reply? {
-  claim has_acted(old self, self, request, old @is_selected and selected_count == 1)
+  spec is_lone_choice = old @is_selected and selected_count == 1
+  claim has_acted(old self, self, request, is_lone_choice)
+  claim result == due_reply(old self, self, request, is_lone_choice)
 
   @last_frame_end = now  // This wakes a dozing sensor, though too late for it to hear the frame.
 
