@@ -1,9 +1,11 @@
 // The string of sensors on its wire. It decides who hears each frame, and when they reply.
 import ./checksum
-import ./frame { Address, Request, Search, Serial }
-import ./sensor { Profile, Sensor, has_acted, has_obeyed }
+import ./frame { Address, Reply, Request, Search, Serial }
+import ./sensor { Profile, Sensor, due_reply, has_acted, has_obeyed }
 import ./timing { Span, Speed, millisecond }
-import ./wire { Burst, Responder, Transmission, Wire, events_of, history_bears_out, parts_of }
+import ./wire {
+  Burst, Responder, Transmission, Wire, events_of, history_bears_out, parts_of, sent_by,
+}
 
 pub const max_sensors = 247  // There's an address for each.
 
@@ -14,9 +16,13 @@ pub data Settings { speed: Speed = :baud_9600, timeout: Span = 100 * millisecond
 
 pub type Bus { pub readonly sensors: List<Sensor> = [], pub readonly wire: Wire = Wire.new() }
   // No two sensors have the same serial number.
-  claim every i in 0..@sensors.size {
-    every j in 0..i { @sensors[i].profile.serial != @sensors[j].profile.serial }
+  claim have_own_serials(@sensors)
+
+spec fn have_own_serials(sensors: [Sensor]) -> Bool {
+  every i in 0..sensors.size {
+    every j in 0..i { sensors[i].profile.serial != sensors[j].profile.serial }
   }
+}
 
 pub fn Bus.new() -> Bus { Bus {} }
 
@@ -112,6 +118,52 @@ spec fn all_acted(
   }
 }
 
+// If a reply is due, the sensor sends that and nothing else, at its own speed and after its own
+// delay. Otherwise it sends just what it owed before.
+spec fn has_answered(
+  profile: Profile,
+  due: Reply?,
+  owed: [Transmission],
+  traffic: [Transmission],
+  frame_end: Int,
+  timeout: Span,
+) -> Bool {
+  own = sent_by(traffic, profile.serial)
+  reply = due else return own == sent_by(owed, profile.serial)
+  own is [only] and delivers(only, reply, profile, frame_end, timeout)
+}
+
+spec fn delivers(
+  sent: Transmission,
+  reply: Reply,
+  profile: Profile,
+  frame_end: Int,
+  timeout: Span,
+) -> Bool {
+  opaque
+  frame.parse_reply(sent.bytes) == reply
+    and sent.carries(sent.bytes, profile.speed)
+    and sent.start == frame_end + profile.delay
+    and sent.sender is :sensor(responder)
+    and responder.delay == profile.delay
+    and responder.is_late == (sent.start >= frame_end + timeout)
+}
+
+spec fn all_answered(
+  before: [Sensor],
+  after: [Sensor],
+  owed: [Transmission],
+  traffic: [Transmission],
+  sent: Transmission,
+  timeout: Span,
+) -> Bool {
+  after.size == before.size and every i, sensor in before {
+    request = request_heard(sensor, owed, sent)
+    due = due_reply(sensor, after[i], request, is_lone_choice(before, sensor))
+    has_answered(sensor.profile, due, owed, traffic, sent.end, timeout)
+  }
+}
+
 // Sends a frame and listens until the timeout. Returns all that was on the wire meanwhile.
 pub fn Bus.exchange(edit self, bytes: [u8], settings: Settings) -> List<Burst> {
   require not bytes.is_empty()
@@ -124,6 +176,18 @@ pub fn Bus.exchange(edit self, bytes: [u8], settings: Settings) -> List<Burst> {
   // **Requests.** Each sensor that hears the frame does what it asks of that sensor. One that
   // doesn't keeps its address and its sample, and isn't selected.
   claim outgoing is some(ours) and all_acted(old @sensors, @sensors, old @wire.pending, ours)
+
+  // **Replies.** Each sensor that hears a request for it answers once, and no other does. That
+  // reply, and each that was owed before, has either been heard once or is still to come.
+  claim outgoing is some(ours)
+    and all_answered(
+      old @sensors,
+      @sensors,
+      old @wire.pending,
+      parts_of(result) + @wire.pending,
+      ours,
+      settings.timeout,
+    )
 
   // **Collisions.** Just what overlaps nothing else, and is at the caller's speed, is a frame.
   claim every burst in result { burst.was_heard_at(settings.speed) }
@@ -177,11 +241,21 @@ pub fn Bus.exchange(edit self, bytes: [u8], settings: Settings) -> List<Burst> {
   // Nothing acknowledges a broadcast, so a caller couldn't tell who had missed one. The gateway
   // holds it until no reply can run into it, and no sensor is busy.
   earlier = if frame.is_broadcast(bytes) { @wire.drain(settings.speed) } else { [] }
+  spec owed = @wire.pending
   sent = @transmit(bytes, settings)
+  spec own_frame = sent.parts[0]
+  spec traffic = parts_of(earlier) + sent.parts + @wire.pending
 
   // The timeout counts from the end of the frame itself, even if a clash went on for longer.
   deadline = sent.parts[0].end + settings.timeout
-  earlier + [sent] + @wire.listen_until(deadline, settings.speed)
+  bursts = earlier + [sent] + @wire.listen_until(deadline, settings.speed)
+  prove frame_in(bursts, bytes) == own_frame
+  prove parts_of(bursts) + @wire.pending == traffic
+  prove every sensor in old @sensors {
+    request_heard(sensor, old @wire.pending, own_frame) == request_heard(sensor, owed, own_frame)
+  }
+
+  bursts
 }
 
 // Selects one sensor by its whole serial number, and tells it to take the address.
@@ -223,6 +297,14 @@ fn Bus.transmit(edit self, bytes: [u8], settings: Settings) -> Burst {
   claim result.was_heard_at(settings.speed)
   claim result.begins_with_frame(bytes, settings.speed) and result.start == old @wire.now
   claim all_acted(old @sensors, @sensors, old @wire.pending, result.parts[0])
+  claim all_answered(
+    old @sensors,
+    @sensors,
+    old @wire.pending,
+    result.parts + @wire.pending,
+    result.parts[0],
+    settings.timeout,
+  )
   claim only_lone_choice_moved(old @sensors, @sensors)
   claim if frame.parse_request(bytes) is some(:search(search)) {
     only_narrowed(old @sensors, @sensors, search)
@@ -237,7 +319,42 @@ fn Bus.transmit(edit self, bytes: [u8], settings: Settings) -> Burst {
   }
 
   burst = @wire.send(settings.speed, bytes)
-  for reply in deliver(edit @sensors, @wire, burst, settings) { @wire.schedule(reply) }
+  replies = deliver(edit @sensors, @wire, burst, settings)
+  spec owed = @wire.pending
+  prove every sensor in old @sensors {
+    request_heard(sensor, old @wire.pending, burst.parts[0])
+      == request_for(sensor, @wire, burst, settings.speed)
+  }
+
+  prove every sensor in old @sensors {
+    if request_for(sensor, @wire, burst, settings.speed) is not none {
+      sent_by(old @wire.pending, sensor.profile.serial).is_empty()
+    }
+  }
+
+  prove every serial: Serial {
+    sent_by(burst.parts, serial) + sent_by(owed, serial) == sent_by(old @wire.pending, serial)
+  } by {
+    prove sent_by(burst.parts + owed, serial) == sent_by(old @wire.pending, serial)
+  }
+
+  @wire.schedule_all(replies)
+  prove every serial: Serial {
+    is_permutation(sent_by(@wire.pending, serial), sent_by(owed, serial) + sent_by(replies, serial))
+  }
+
+  prove every serial: Serial {
+    if sent_by(replies, serial).is_empty() {
+      sent_by(burst.parts + @wire.pending, serial) == sent_by(old @wire.pending, serial)
+    }
+  }
+
+  prove every serial: Serial {
+    if sent_by(replies, serial).size == 1 and sent_by(old @wire.pending, serial).is_empty() {
+      sent_by(burst.parts + @wire.pending, serial) == sent_by(replies, serial)
+    }
+  }
+
   burst
 }
 
@@ -257,6 +374,8 @@ fn deliver(
   burst: Burst,
   settings: Settings,
 ) -> List<Transmission> {
+  proved require have_own_serials(sensors)
+
   claim every i, before in old sensors {
     has_acted(
       before,
@@ -264,6 +383,12 @@ fn deliver(
       request_for(before, wire, burst, settings.speed),
       is_lone_choice(old sensors, before),
     )
+  }
+
+  claim every i, before in old sensors {
+    request = request_for(before, wire, burst, settings.speed)
+    due = due_reply(before, sensors[i], request, is_lone_choice(old sensors, before))
+    has_answered(before.profile, due, [], result, burst.parts[0].end, settings.timeout)
   }
 
   claim every reply in result {
@@ -293,7 +418,22 @@ fn deliver(
   frame_end = burst.parts[0].end
   selected_count = sensors.count(sensor => sensor.is_selected)
   var replies = List<Transmission>()
-  for edit sensor in sensors {
+  for at, edit sensor in sensors {
+    invariant every i in at..sensors.size {
+      sent_by(replies, (old sensors)[i].profile.serial).is_empty()
+    }
+
+    invariant every i in 0..at {
+      before = (old sensors)[i]
+      due = due_reply(
+        before,
+        sensors[i],
+        request_for(before, wire, burst, settings.speed),
+        is_lone_choice(old sensors, before),
+      )
+      has_answered(before.profile, due, [], replies, frame_end, settings.timeout)
+    }
+
     Profile { serial, speed, delay, .. } = sensor.profile
     can_hear =
       sensor.is_listening(settings.speed, burst.start) and not wire.is_owed_reply_by(serial)

@@ -34,6 +34,10 @@ pub fn Transmission.is_from(self, serial: Serial) -> Bool {
   @sender is :sensor(responder) and responder.serial == serial
 }
 
+pub spec fn sent_by(traffic: [Transmission], serial: Serial) -> [Transmission] {
+  traffic.filter(each => each.is_from(serial))
+}
+
 pub spec fn overlap(a: Transmission, b: Transmission) -> Bool {
   a.start < b.end and b.start < a.end
 }
@@ -139,8 +143,28 @@ pub proof fn history_bears_out(wire: Wire, earlier: [Event], bursts: [Burst], sp
   }
 }
 
-pub fn Wire.schedule(edit self, take reply: Transmission) {
+pub fn Wire.schedule_all(edit self, replies: [Transmission]) {
+  claim is_permutation(@pending, old @pending + replies)
+  claim every serial: Serial {
+    if sent_by(replies, serial).is_empty() {
+      sent_by(@pending, serial) == sent_by(old @pending, serial)
+    }
+  }
+
+  claim @history == old @history and @now == old @now
+
+  for reply in replies { @schedule(reply) }
+}
+
+fn Wire.schedule(edit self, take reply: Transmission) {
   require @now <= reply.start
+
+  claim is_permutation(@pending, old @pending + [old reply])
+  claim every serial: Serial {
+    if not (old reply).is_from(serial) {
+      sent_by(@pending, serial) == sent_by(old @pending, serial)
+    }
+  }
 
   at = @pending.find_where(each => reply.start < each.start) else @pending.size
   @pending.insert(at, reply)
@@ -161,6 +185,11 @@ pub fn Wire.send(edit self, speed: Speed, bytes: [u8]) -> Burst {
   claim result.heard == bytes or not checksum.is_valid(result.heard)
   claim result.start == old @now and result.end == @now and result.was_heard_at(speed)
   claim result.begins_with_frame(bytes, speed)
+  claim result.parts + @pending == [result.parts[0]] + old @pending
+  claim every serial: Serial {
+    sent_by(result.parts + @pending, serial) == sent_by(old @pending, serial)
+  }
+
   claim (result.fate is :intact)
     == every reply in old @pending { result.parts[0].end <= reply.start }
   claim if result.fate is :intact {
