@@ -18,6 +18,13 @@ pub type Bus { pub readonly sensors: List<Sensor> = [], pub readonly wire: Wire 
   // No two sensors have the same serial number.
   claim have_own_serials(@sensors)
 
+  // Only a sensor that's plugged in can owe a reply.
+  claim every reply in @wire.pending { is_from_one_of(reply, @sensors) }
+
+spec fn is_from_one_of(reply: Transmission, sensors: [Sensor]) -> Bool {
+  any sensor in sensors { reply.is_from(sensor.profile.serial) }
+}
+
 spec fn have_own_serials(sensors: [Sensor]) -> Bool {
   every i in 0..sensors.size {
     every j in 0..i { sensors[i].profile.serial != sensors[j].profile.serial }
@@ -189,6 +196,13 @@ pub fn Bus.exchange(edit self, bytes: [u8], settings: Settings) -> List<Burst> {
       settings.timeout,
     )
 
+  // Nothing else is on the wire, and all that starts within the timeout has been heard.
+  claim outgoing is some(ours)
+    and every part in parts_of(result) { part == ours or is_from_one_of(part, @sensors) }
+  claim outgoing is some(ours)
+    and every reply in @wire.pending { ours.end + settings.timeout <= reply.start }
+  claim every reply in old @wire.pending { parts_of(result).has(reply) or @wire.pending.has(reply) }
+
   // **Collisions.** Just what overlaps nothing else, and is at the caller's speed, is a frame.
   claim every burst in result { burst.was_heard_at(settings.speed) }
   claim @wire.bears_out(result, settings.speed) by {
@@ -266,6 +280,8 @@ pub fn Bus.assign(edit self, serial: Serial, address: Address?, settings: Settin
     history_bears_out(@wire, old @wire.history, result, settings.speed)
   }
 
+  claim every reply in old @wire.pending { parts_of(result).has(reply) or @wire.pending.has(reply) }
+
   // No other sensor's address changes, whatever was selected before and whatever is lost.
   claim every i, before in old @sensors {
     if before.profile.serial != serial { @sensors[i].address == before.address }
@@ -295,6 +311,8 @@ fn Bus.transmit(edit self, bytes: [u8], settings: Settings) -> Burst {
 
   claim @wire.history == old @wire.history + result.events()
   claim result.was_heard_at(settings.speed)
+  claim every part in result.parts { part == result.parts[0] or is_from_one_of(part, @sensors) }
+  claim every reply in old @wire.pending { result.parts.has(reply) or @wire.pending.has(reply) }
   claim result.begins_with_frame(bytes, settings.speed) and result.start == old @wire.now
   claim all_acted(old @sensors, @sensors, old @wire.pending, result.parts[0])
   claim all_answered(
