@@ -272,6 +272,12 @@ pub fn Bus.exchange(edit self, bytes: [u8], settings: Settings) -> List<Burst> {
   bursts
 }
 
+spec fn is_prompt(profile: Profile, settings: Settings) -> Bool {
+  profile.habit is :always_awake
+    and profile.speed == settings.speed
+    and profile.delay < settings.timeout
+}
+
 // Selects one sensor by its whole serial number, and tells it to take the address.
 pub fn Bus.assign(edit self, serial: Serial, address: Address?, settings: Settings) -> List<Burst> {
   claim @wire.history == old @wire.history + events_of(result)
@@ -287,8 +293,33 @@ pub fn Bus.assign(edit self, serial: Serial, address: Address?, settings: Settin
     if before.profile.serial != serial { @sensors[i].address == before.address }
   }
 
+  // On a quiet wire, a sensor that stays awake and replies in time does take the address.
+  claim every i, before in old @sensors {
+    if before.profile.serial == serial
+        and (old @wire.pending).is_empty()
+        and is_prompt(before.profile, settings) {
+      @sensors[i].address == address
+    }
+  }
+
   search = Search { scope: :any_sensor, bits: 32, prefix: serial }
+  proof frame.whole_prefix_is_exact(search)
   selecting = @exchange(search.encode(), settings)
+  prove every i, before in old @sensors {
+    if before.profile.serial == serial
+        and (old @wire.pending).is_empty()
+        and is_prompt(before.profile, settings) {
+      @wire.pending.is_empty() and is_lone_choice(@sensors, @sensors[i])
+    }
+  } by {
+    prove every j, sensor in @sensors { sensor.is_selected == (j == i) }
+    prove every reply in @wire.pending {
+      sent_by(parts_of(selecting) + @wire.pending, serial).has(reply)
+    }
+
+    prove @wire.pending.is_empty()
+  }
+
   selecting + @exchange(frame.set_address_request(address), settings)
 }
 

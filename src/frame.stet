@@ -41,6 +41,13 @@ pub fn Search.matches(self, serial: Serial) -> Bool {
   Int(serial) >> ignored_bits == Int(@prefix) >> ignored_bits
 }
 
+// A search by all 32 bits seeks just one serial number.
+pub proof fn whole_prefix_is_exact(search: Search) {
+  require search.bits == 32
+
+  claim every serial: Serial { search.is_prefix_of(serial) == (serial == search.prefix) }
+}
+
 pub fn Search.encode(self) -> List<u8> {
   claim parse_request(result) == :search(self)
 
@@ -88,6 +95,8 @@ fn parse_order(bytes: [u8]) -> Order {
 
 // Tells the selected sensor to take an address, or with none to become a newcomer again.
 pub fn set_address_request(address: Address?) -> List<u8> {
+  claim parse_request(result) == :order(:selected, :set_address(address))
+
   checksum.seal([selected_address, 0x04, address_byte(address)])
 }
 
