@@ -41,6 +41,20 @@ pub fn Search.matches(self, serial: Serial) -> Bool {
   Int(serial) >> ignored_bits == Int(@prefix) >> ignored_bits
 }
 
+// **Narrowing.** It starts with every serial number, and each further bit sends each match to just
+// one of two searches. So none is dropped on the way to a whole prefix.
+pub proof fn narrowing_drops_none(search: Search, low: Search, high: Search, serial: Serial) {
+  require search.bits < 32 and low.bits == search.bits + 1 and high.bits == search.bits + 1
+  require low.prefix == (search.prefix & ~(0x8000_0000 >> search.bits))
+  require high.prefix == (search.prefix | (0x8000_0000 >> search.bits))
+
+  claim if search.bits == 0 { search.is_prefix_of(serial) }
+  claim Int(search.is_prefix_of(serial))
+      == Int(low.is_prefix_of(serial)) + Int(high.is_prefix_of(serial)) by {
+    cases search.bits
+  }
+}
+
 // A search by all 32 bits seeks just one serial number.
 pub proof fn whole_prefix_is_exact(search: Search) {
   require search.bits == 32
