@@ -354,6 +354,25 @@ test "callers who ask at once each hear their own sensor" with scenarios {
   })
 }
 
+test "callers who act at once hear each transmission once, as the trace has it" with scenarios {
+  with_server(() => {
+    for i in 1..=4 { prepare("a", ["PLUG 0000000{i} {i} 9600 {i}50ms"]) }
+    prepare("a", ["TIMEOUT 0s"])
+    var lines = List<Text>()
+    for i in 1..=4 { lines.extend(ask("a", "SEND 0{i} 01")[1..]) }
+
+    commands = ["UNPLUG 00000004", "LISTEN 200ms", "SEND 09 01"]
+    replies = simulate(only: [], () => tasks.map_index(3, i => ask("caller-{i}", commands[i])))
+    for reply in replies + [ask("a", "LISTEN 1s")] { lines.extend(reply[1..]) }
+
+    // Both kinds of line have the start and the end as their second and third words.
+    traced = ask("a", "TRACE")[1..].map(line => line.words().list()[1..3].join(" "))
+    expect lines.map(line => line.words().list()[1..3].join(" ")).sorted() == traced.sorted()
+    expect lines.filter_map(line => line.cut_text(" from=").1.map(rest => copy rest)).sorted()
+      == ["1 serial=00000001", "2 serial=00000002", "3 serial=00000003"]
+  })
+}
+
 test "callers share one string of sensors" with scenarios {
   with_server(() => {
     prepare("a", ["PLUG 000000a1 5 9600 2ms", "PLUG 000000b2 new 1200 1s doze:2s"])
