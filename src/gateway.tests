@@ -300,6 +300,12 @@ fn ask(edit settings: Settings, line: Str) -> List<Text> {
   run(command, edit settings) catch rejection { ["ERR {rejection.name}"] }
 }
 
+fn command_for(message: Message) -> Text {
+  :seek(slot, bits, only_new) = message else return "RAW {codec.hex(bytes_of(message))}"
+  scope = if only_new { "" } else { " all" }
+  "SEARCH {serial_of(slot)}/{bits}{scope}"
+}
+
 // Takes the step in both, and compares what it's answered with.
 fn take_step(edit settings: Settings, edit model: Model, step: Step) {
   began = model.now
@@ -307,7 +313,7 @@ fn take_step(edit settings: Settings, edit model: Model, step: Step) {
     :send(message, timeout) => {
       model.send(message, timeout)
       expect ask(edit settings, "TIMEOUT {timeout.micros}us") == []
-      expect_heard(ask(edit settings, "RAW {codec.hex(bytes_of(message))}"), model, began)
+      expect_heard(ask(edit settings, command_for(message)), model, began)
     }
     :renumber_slot(slot, number, timeout) => {
       model.send(:seek(slot, 32, false), timeout)

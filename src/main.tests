@@ -54,6 +54,24 @@ test "each caller has its own speed, and only sensors at that speed hear it" wit
   })
 }
 
+test "a frame and its reply take 10 bits a byte, at each speed" with scenarios {
+  with_server(() => {
+    var now = 0
+    for baud in [1200, 2400, 4800, 9600, 19_200, 38_400, 57_600, 115_200] {
+      prepare("a", ["PLUG 000000a1 5 {baud} 2ms", "SPEED {baud}"])
+      end = now + 40_000_000.ceil_div(baud)
+      reply_end = end + 2000 + 80_000_000.ceil_div(baud)
+      expect ask("a", "SEND 05 01") == [
+        "OK 2",
+        "SENT {now} {end} 0501c320",
+        "REPLY {end + 2000} {reply_end} 0581000000a1fde8 from=5 serial=000000a1",
+      ]
+      prepare("a", ["UNPLUG 000000a1"])
+      now = end + 100_000
+    }
+  })
+}
+
 test "sensors with the same address garble each other" with scenarios {
   with_server(() => {
     prepare("a", ["PLUG 000000a1 5 9600 2ms", "PLUG 000000b2 5 9600 3ms"])
@@ -403,6 +421,21 @@ test "a misused command keeps the connection, and a line that isn't one closes i
 
     long = write_bytes("b", "SENSORS{" ".repeat(1024)}\n", 1s)
     expect long.bytes() == "ERR line_too_long\n" and long.is_closed()
+  })
+}
+
+test "a line may have 1,024 bytes, and no more" with scenarios {
+  with_server(() => {
+    expect ask("a", "SENSORS".pad_end(1024)) == ["OK 0"]
+    expect ask("a", "SENSORS".pad_end(1025)) == ["ERR line_too_long"]
+  })
+}
+
+test "a connection is closed once it has been idle for 30 minutes" with scenarios {
+  with_server(() => {
+    prepare("a", ["SENSORS"])
+    expect not write_bytes("a", "", 29m).is_closed()
+    expect write_bytes("a", "", 2m).is_closed()
   })
 }
 
