@@ -383,8 +383,6 @@ fn Bus.transmit(edit self, bytes: [u8], settings: Settings) -> Burst {
 
   prove every serial: Serial {
     sent_by(burst.parts, serial) + sent_by(owed, serial) == sent_by(old @wire.pending, serial)
-  } by {
-    prove sent_by(burst.parts + owed, serial) == sent_by(old @wire.pending, serial)
   }
 
   @wire.schedule_all(replies)

@@ -35,7 +35,7 @@ pub spec fn Search.is_prefix_of(self, serial: Serial) -> Bool {
 }
 
 pub fn Search.matches(self, serial: Serial) -> Bool {
-  claim result == @is_prefix_of(serial) by { cases @bits }
+  claim result == @is_prefix_of(serial)
 
   ignored_bits = 32 - Int(@bits)
   Int(serial) >> ignored_bits == Int(@prefix) >> ignored_bits
@@ -50,9 +50,7 @@ pub proof fn narrowing_drops_none(search: Search, low: Search, high: Search, ser
 
   claim if search.bits == 0 { search.is_prefix_of(serial) }
   claim Int(search.is_prefix_of(serial))
-      == Int(low.is_prefix_of(serial)) + Int(high.is_prefix_of(serial)) by {
-    cases search.bits
-  }
+    == Int(low.is_prefix_of(serial)) + Int(high.is_prefix_of(serial))
 }
 
 // A search by all 32 bits seeks just one serial number.

@@ -135,12 +135,6 @@ pub proof fn history_bears_out(wire: Wire, earlier: [Event], bursts: [Burst], sp
   require every burst in bursts { burst.was_heard_at(speed) }
 
   claim wire.bears_out(bursts, speed)
-
-  prove every burst in bursts {
-    every part in burst.parts {
-      wire.history.has(Event { transmission: part, fate: burst.fate })
-    }
-  }
 }
 
 pub fn Wire.schedule_all(edit self, replies: [Transmission]) {
@@ -302,14 +296,6 @@ proof fn chain_overlaps(events: [Event]) {
 
   claim every event in events {
     (count_overlaps(events, event.transmission) == 1) == (events.size == 1)
-  }
-
-  if events.size > 1 {
-    prove every i, event in events { count_overlaps(events, event.transmission) >= 2 } by {
-      at = max(i, 1)
-      prove count_overlaps(events[..at], event.transmission) >= 1
-      prove count_overlaps(events[at..], event.transmission) >= 1
-    }
   }
 }
 
