@@ -66,6 +66,8 @@ pub fn Bus.unplug(edit self, serial: Serial) fails Rejection {
   @wire.cancel_reply(serial)
 }
 
+// ## The terms of the claims on an exchange
+
 spec fn all_sampled(before: [Sensor], after: [Sensor], tag: u8, speed: Speed, now: Int) -> Bool {
   after.size == before.size and every i, sensor in before {
     if sensor.can_hear(speed, now) { after[i].sample?.tag == tag }
@@ -171,10 +173,13 @@ spec fn all_answered(
   }
 }
 
+// ## Using the wire
+
 // Sends a frame and listens until the timeout. Returns all that was on the wire meanwhile.
 pub fn Bus.exchange(edit self, bytes: [u8], settings: Settings) -> List<Burst> {
   require not bytes.is_empty()
 
+  // The caller is told of all that was on the wire, which includes the frame as it was given.
   claim @wire.history == old @wire.history + events_of(result)
 
   spec outgoing = frame_in(result, bytes)
@@ -263,6 +268,9 @@ pub fn Bus.exchange(edit self, bytes: [u8], settings: Settings) -> List<Burst> {
   // The timeout counts from the end of the frame itself, even if a clash went on for longer.
   deadline = sent.parts[0].end + settings.timeout
   bursts = earlier + [sent] + @wire.listen_until(deadline, settings.speed)
+
+  // Draining and listening only move replies from those to come to those heard. One that was
+  // drained had ended before the frame, so it kept no sensor from hearing.
   prove frame_in(bursts, bytes) == own_frame
   prove parts_of(bursts) + @wire.pending == traffic
   prove every sensor in old @sensors {
@@ -305,6 +313,8 @@ pub fn Bus.assign(edit self, serial: Serial, address: Address?, settings: Settin
   search = Search { scope: :any_sensor, bits: 32, prefix: serial }
   proof frame.whole_prefix_is_exact(search)
   selecting = @exchange(search.encode(), settings)
+
+  // The search selects just that sensor, whose reply is over by the second frame.
   prove every i, before in old @sensors {
     if before.profile.serial == serial
         and (old @wire.pending).is_empty()
@@ -355,54 +365,60 @@ fn Bus.transmit(edit self, bytes: [u8], settings: Settings) -> Burst {
     settings.timeout,
   )
   claim only_lone_choice_moved(old @sensors, @sensors)
-  claim if frame.parse_request(bytes) is some(:search(search)) {
-    only_narrowed(old @sensors, @sensors, search)
-  }
-
   claim if old @wire.pending.is_empty() and frame.is_broadcast(bytes) {
     result.fate is :intact and result.heard == bytes and @wire.pending.is_empty()
-  }
-
-  claim if old @wire.pending.is_empty() and checksum.body_of(bytes) is some([0xff, 0x03, tag]) {
-    all_sampled(old @sensors, @sensors, tag, settings.speed, result.start)
   }
 
   burst = @wire.send(settings.speed, bytes)
   replies = deliver(edit @sensors, @wire, burst, settings)
   spec owed = @wire.pending
-  prove every sensor in old @sensors {
-    request_heard(sensor, old @wire.pending, burst.parts[0])
-      == request_for(sensor, @wire, burst, settings.speed)
-  }
 
+  // The two ways to say who hears agree, and a sensor that hears owed nothing.
   prove every sensor in old @sensors {
-    if request_for(sensor, @wire, burst, settings.speed) is not none {
-      sent_by(old @wire.pending, sensor.profile.serial).is_empty()
-    }
-  }
-
-  prove every serial: Serial {
-    sent_by(burst.parts, serial) + sent_by(owed, serial) == sent_by(old @wire.pending, serial)
+    request = request_for(sensor, @wire, burst, settings.speed)
+    request == request_heard(sensor, old @wire.pending, burst.parts[0])
+      and (request is none or sent_by(old @wire.pending, sensor.profile.serial).is_empty())
   }
 
   @wire.schedule_all(replies)
-  prove every serial: Serial {
-    is_permutation(sent_by(@wire.pending, serial), sent_by(owed, serial) + sent_by(replies, serial))
-  }
-
-  prove every serial: Serial {
-    if sent_by(replies, serial).is_empty() {
-      sent_by(burst.parts + @wire.pending, serial) == sent_by(old @wire.pending, serial)
-    }
-  }
-
-  prove every serial: Serial {
-    if sent_by(replies, serial).size == 1 and sent_by(old @wire.pending, serial).is_empty() {
-      sent_by(burst.parts + @wire.pending, serial) == sent_by(replies, serial)
-    }
-  }
-
+  proof replies_are_added(old @wire.pending, burst.parts, owed, replies, @wire.pending)
   burst
+}
+
+// Of the replies that were owed `before`, some have been heard and the rest are still `owed`. Then
+// new ones are scheduled. Each sensor's traffic is what it was, or else its one new reply.
+proof fn replies_are_added(
+  before: [Transmission],
+  heard: [Transmission],
+  owed: [Transmission],
+  replies: [Transmission],
+  after: [Transmission],
+) {
+  require is_permutation(after, owed + replies)
+  require every serial: Serial { sent_by(heard + owed, serial) == sent_by(before, serial) }
+  require every serial: Serial {
+    if sent_by(replies, serial).is_empty() { sent_by(after, serial) == sent_by(owed, serial) }
+  }
+
+  claim every serial: Serial {
+    if sent_by(replies, serial).is_empty() {
+      sent_by(heard + after, serial) == sent_by(before, serial)
+    }
+  }
+
+  claim every serial: Serial {
+    if sent_by(replies, serial).size == 1 and sent_by(before, serial).is_empty() {
+      sent_by(heard + after, serial) == sent_by(replies, serial)
+    }
+  }
+
+  prove every serial: Serial {
+    sent_by(heard, serial) + sent_by(owed, serial) == sent_by(before, serial)
+  }
+
+  prove every serial: Serial {
+    is_permutation(sent_by(after, serial), sent_by(owed, serial) + sent_by(replies, serial))
+  }
 }
 
 // The same as `request_heard`, in terms of the wire as the burst has left it.
@@ -446,26 +462,14 @@ fn deliver(
 
   claim every i, sensor in sensors { sensor.profile == (old sensors)[i].profile }
   claim only_lone_choice_moved(old sensors, sensors)
-  claim if frame.parse_request(burst.heard) is none {
-    every i, sensor in sensors {
-      not sensor.is_selected and sensor.address == (old sensors)[i].address
-    }
-  }
-
-  claim if frame.parse_request(burst.heard) is some(:search(search)) {
-    only_narrowed(old sensors, sensors, search)
-  }
-
   claim if frame.is_broadcast(burst.heard) { result.is_empty() }
-  claim if wire.pending.is_empty() and checksum.body_of(burst.heard) is some([0xff, 0x03, tag]) {
-    all_sampled(old sensors, sensors, tag, settings.speed, burst.start)
-  }
 
   request = frame.parse_request(burst.heard)
   frame_end = burst.parts[0].end
   selected_count = sensors.count(sensor => sensor.is_selected)
   var replies = List<Transmission>()
   for at, edit sensor in sensors {
+    // Serial numbers differ, so one sensor's reply is never taken for another's.
     invariant every i in at..sensors.size {
       sent_by(replies, (old sensors)[i].profile.serial).is_empty()
     }

@@ -87,7 +87,7 @@ spec fn count_overlaps(events: [Event], transmission: Transmission) -> Int {
 pub type Wire {
   pub readonly now: Int = 0,
   pub readonly pending: List<Transmission> = [],
-  pub readonly history: ProofOnly<List<Event>> = proof_only([]),
+  pub readonly history: ProofOnly<List<Event>> = proof_only([]),  // Only proofs have it.
 }
   // The clock only stops between bursts, so nothing that's still to come can overlap what has
   // been heard.
