@@ -98,15 +98,41 @@ A frame is an address, a code, its data, and a CRC-16/MODBUS with the low byte f
 A sensor hears a frame if it's awake as the frame starts, is at that speed, and isn't busy with a reply that it still owes. One that misses a frame stops being selected. NOTES.md has the finer rules.
 
 ## What's proved
-- Transmissions that overlap, or one at another speed, are never heard as a valid frame: neither as a whole, nor in any run of 4 to 256 bytes.
-- Spoiling a burst for that never panics, keeps its number of bytes, and changes nothing in one that holds no frame.
-- A transmission that overlaps no other is heard unchanged at its own speed, and listening never loses or repeats one.
-- Whatever bytes are sent, a sensor's address only changes while it alone is selected. `ASSIGN` never changes another sensor's.
-- A broadcast goes out intact and draws no reply, then or later. A broadcast request for a sample is obeyed by every awake sensor at that speed.
-- When a frame is delivered, a sensor that isn't listening doesn't reply, and keeps its address and sample. A search selects just the listening sensors that aren't busy and that match it.
-- No two sensors have the same serial number.
+An *exchange* is one frame and the listening after it. `SEND`, `RAW` and `SEARCH` each make one, and `ASSIGN` makes two. These hold for any bytes, sensors and timings.
 
-The rest is only tested, partly against a plain model of the bus. That includes the CRC, when a sensor counts as awake, listening or busy, which serial numbers match a prefix, that a sensor does answer and does take its address, all timings, what the UART reads of a garbled burst and which of those bytes are spoiled, the trace, and reading and writing the lines above.
+**Collisions**
+- In an exchange, `ASSIGN` or `LISTEN`, a transmission that overlaps no other, and is at the caller's speed, is heard unchanged. Any other is never heard as a valid frame: neither as a whole, nor in any run of 4 to 256 bytes.
+- Spoiling a burst for that never panics, keeps its number of bytes, and changes nothing in one that holds no frame.
+
+**Requests and replies**
+- A sensor hears an exchange's frame just when it's awake, is at that speed, owes no reply, and no reply runs into the frame. One that doesn't hear it keeps its address and sample, doesn't answer it, and is no longer selected.
+- A sensor that hears a request that's for it obeys. Unless it's a broadcast, it answers once, with the answer given above, at its own speed and after its own delay. The answer is marked late just when it starts at or after the timeout.
+- After an exchange or `LISTEN`, each reply has been heard once or is still to come, and none that starts within the time listened is left over. `ASSIGN` loses no reply that was owed.
+- `UNPLUG` removes that sensor and its reply, and no other. `PLUG` changes no other sensor or reply, and is refused only for a full bus or a serial number that's in use. No two sensors have the same one.
+
+**Searches and addresses**
+- A search selects just the sensors that hear it and whose serial numbers begin with its prefix, and of those just the newcomers unless it's for all.
+- The empty prefix matches every serial number, each further bit sends a match to just one of two searches, and all 32 bits match just one.
+- A sensor's address only changes while it alone is selected. If it is, and it hears the order, it does take the address.
+- `ASSIGN` never changes another sensor's address. It succeeds if no reply is owed, and the sensor is always awake, at that speed and quicker than the timeout.
+
+**Broadcasts**
+- A broadcast goes out intact and draws no reply, then or later. Every awake sensor at that speed obeys it, whatever it asks, though only a lone selected one takes an address.
+
+**The trace**
+- Whatever the commands, the trace holds the last 10,000 transmissions that were on the wire, as they were sent, numbered in the order in which they started. Each is marked `collided` just when it overlapped another.
+- A page is the next 1,000 of those, or as many as there are, with none skipped.
+
+### Where the proofs stop
+They begin where the gateway calls the bus or the trace, and end at the values that it gets back. They cover the calls that return. Only spoiling is proved never to panic, and a panic elsewhere would end that connection and leave the wire as it was.
+
+The rest is only tested, much of it by comparing the gateway's lines with a plain model's, in src/gateway.tests:
+- Reading and writing the lines above, with their labels and times, and that each command calls the bus with that caller's arguments, speed and timeout.
+- The CRC, the byte layouts and the table of speeds. The claims use the same ones as the code, except that those on a broadcast's sample and address spell out their bytes.
+- Which frames wake a dozer, that a frame goes out as soon as it may, and that the clock runs no further than it should.
+- What the UART reads of a garbled burst, which of those bytes are spoiled, and the temperatures.
+- That commands take turns, and the limits on a line's length and on idle time. Refusing a caller with `too_many_callers` has no test.
+- That a whole driver finds every newcomer, in test/discover.stet.
 
 ## The code
 In src/, **talk** handles a connection, **protocol** and **report** read and write its lines, and **gateway** runs each command on the shared state. **bus** decides who hears a frame, **sensor** what each does about it, and **wire** what overlaps. **signal** is the UART, **frame** has the byte layouts, **checksum** checks frames and spoils noise, and **stock** makes up the first sensors.
