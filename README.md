@@ -124,12 +124,12 @@ An *exchange* is one frame and the listening after it. `SEND`, `RAW` and `SEARCH
 - A page is the next 1,000 of those, or as many as there are, with none skipped.
 
 ### Where the proofs stop
-They begin where the gateway calls the bus or the trace, and end at the values that it gets back. They cover the calls that return. Only spoiling is proved never to panic, and a panic elsewhere would end that connection and leave the wire as it was.
+They begin where the gateway calls the bus or the trace, and end at the values that it gets back. They cover the calls that return. Only spoiling is proved never to panic, and a panic in the bus or the trace would end that connection and leave the wire as it was.
 
 The rest is only tested, much of it by comparing the gateway's lines with a plain model's, in src/gateway.tests:
 - Reading and writing the lines above, with their labels and times, and that each command calls the bus with that caller's arguments, speed and timeout.
 - The CRC, the byte layouts and the table of speeds. The claims use the same ones as the code, except that those on a broadcast's sample and address spell out their bytes.
-- Which frames wake a dozer, that a frame goes out as soon as it may, and that the clock runs no further than it should.
+- Which frames wake a dozer, that `ASSIGN` sends just its two frames, that a frame goes out as soon as it may, and that the clock runs no further than it should.
 - What the UART reads of a garbled burst, which of those bytes are spoiled, and the temperatures.
 - That commands take turns, and the limits on a line's length and on idle time. Refusing a caller with `too_many_callers` has no test.
 - That a whole driver finds every newcomer, in test/discover.stet.
