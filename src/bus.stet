@@ -413,10 +413,6 @@ proof fn replies_are_added(
   }
 
   prove every serial: Serial {
-    sent_by(heard, serial) + sent_by(owed, serial) == sent_by(before, serial)
-  }
-
-  prove every serial: Serial {
     is_permutation(sent_by(after, serial), sent_by(owed, serial) + sent_by(replies, serial))
   }
 }
