@@ -1,0 +1,87 @@
+// Fills the built server, which has little memory, with callers who are slow to read their replies.
+// It has to refuse those that it has no room for, and serve all the rest.
+import exec
+import net
+import settings
+import tasks
+import server/listener { Connection }
+
+const sensor_count = 247
+
+// The crowd grows until someone is refused, which has to happen between these sizes.
+const min_crowd_size = 16
+const max_crowd_size = 1000
+
+// So many replies are more than a socket holds, so the server is left holding the rest.
+const commands_each = 100
+
+// Returns the lines that follow "OK n".
+fn read_reply(edit gateway: Connection) -> List<Text> {
+  status = gateway.read_line(100).utf8_lossy()
+  count = status.strip_prefix("OK ")?.to_int() else panic("the reply was {status}")
+  var lines = List<Text>()
+  for _ in 0..count { lines.push(gateway.read_line(100_000).utf8_lossy()) }
+  lines
+}
+
+fn ask(edit gateway: Connection, command: Str) -> List<Text> {
+  gateway.send("{command}\n")
+  read_reply(edit gateway)
+}
+
+type Caller { socket: net.Conn, gateway: Connection }
+
+// Returns none if the server has no room.
+fn join(port: net.Port) -> Caller? {
+  socket = net.connect("127.0.0.1", port)
+  var gateway = listener.wrap_outgoing(socket.id(), 60s)
+  gateway.send("TIMEOUT 3600s\n")
+  match gateway.read_line(100).utf8_lossy() {
+    "OK 0" => Caller { socket, gateway }
+    "ERR too_many_callers" => none
+    else => panic("a new caller was neither served nor refused")
+  }
+}
+
+fn gather_crowd(port: net.Port) -> List<Caller> {
+  var crowd = List<Caller>()
+  while join(port) is some(caller) {
+    crowd.push(caller)
+    if crowd.size > max_crowd_size { panic("nobody was refused") }
+  }
+
+  if crowd.size < min_crowd_size { panic("only {crowd.size} callers were let in") }
+  crowd
+}
+
+fn expect_all_served(edit driver: Connection, edit crowd: [Caller], command: Str, line_count: Int) {
+  for edit caller in crowd {
+    caller.gateway.send("{command}\n".repeat(commands_each))
+    caller.gateway.flush()
+  }
+
+  _ = tasks.sleep(1s)
+  if ask(edit driver, "SENSORS").size != sensor_count { panic("the driver got a wrong reply") }
+
+  for edit caller in crowd {
+    for _ in 0..commands_each {
+      if read_reply(edit caller.gateway).size != line_count { panic("{command} got a wrong reply") }
+    }
+  }
+}
+
+fn main() {
+  program = Env.get("PROGRAM") else panic("PROGRAM isn't set")
+  port = settings.port("PORT") else panic("PORT isn't set")
+  command = exec.any_program(program, ["--listen", "127.0.0.1:{port}", "--sensors", "247"])
+  memory = exec.EnvVar { name: "STET_MEMORY", value: "16M" }
+  start = exec.Start { output: :pipe, error: :inherit, settings: [memory] }
+  :started(server) = exec.start(command, start) else panic("the server didn't start")
+  if Exec.stream(server, :output)?.next() is none { panic("the server didn't start") }
+
+  var driver = join(port) else panic("the first caller was refused")
+  var crowd = gather_crowd(port)
+  expect_all_served(edit driver.gateway, edit crowd, "SENSORS", sensor_count)
+
+  if exec.stop(server, :term, 10s) is not :exited(0) { panic("the server didn't stop cleanly") }
+}
