@@ -12,8 +12,9 @@ const sensor_count = 247
 const min_crowd_size = 16
 const max_crowd_size = 1000
 
-// So many replies are more than a socket holds, so the server is left holding the rest.
-const commands_each = 100
+// What each caller in the crowd sends before it reads. A hundred large replies are more than a
+// socket holds, so the server is left holding the rest.
+data Batch { command: Text, times: Size = 100 }
 
 // Returns the lines that follow "OK n".
 fn read_reply(edit gateway: Connection) -> List<Text> {
@@ -54,20 +55,49 @@ fn gather_crowd(port: net.Port) -> List<Caller> {
   crowd
 }
 
-fn expect_all_served(edit driver: Connection, edit crowd: [Caller], command: Str, line_count: Int) {
+// Everyone in the crowd asks, and reads nothing yet. That mustn't cost the driver its connection.
+fn stall(edit driver: Connection, edit crowd: [Caller], batch: Batch) {
   for edit caller in crowd {
-    caller.gateway.send("{command}\n".repeat(commands_each))
+    caller.gateway.send("{batch.command}\n".repeat(batch.times))
     caller.gateway.flush()
   }
 
   _ = tasks.sleep(1s)
   if ask(edit driver, "SENSORS").size != sensor_count { panic("the driver got a wrong reply") }
+}
 
+fn expect_all_served(edit driver: Connection, edit crowd: [Caller], batch: Batch, line_count: Int) {
+  stall(edit driver, edit crowd, batch)
   for edit caller in crowd {
-    for _ in 0..commands_each {
-      if read_reply(edit caller.gateway).size != line_count { panic("{command} got a wrong reply") }
+    for _ in 0..batch.times {
+      lines = read_reply(edit caller.gateway)
+      if lines.size != line_count { panic("{batch.command} got {lines.size} lines") }
     }
   }
+}
+
+// Replaces the sensors with ones whose replies start this far apart. A reply takes over 8 ms.
+fn space_replies(edit driver: Connection, gap_ms: Int) {
+  for line in ask(edit driver, "SENSORS") { _ = ask(edit driver, "UNPLUG {line[..8]}") }
+  for i in 0..sensor_count {
+    _ = ask(edit driver, "PLUG {i.hex(8)} new 9600 {i * gap_ms}ms")
+  }
+}
+
+// Has the crowd ask for each kind of large reply.
+fn try_large_replies(edit driver: Connection, edit crowd: [Caller]) {
+  expect_all_served(edit driver, edit crowd, Batch { command: "SENSORS" }, sensor_count)
+
+  space_replies(edit driver, gap_ms: 10)
+  expect_all_served(edit driver, edit crowd, Batch { command: "SEARCH *" }, 1 + sensor_count)
+
+  // These make one long burst, which takes the most work but has fewer bytes.
+  space_replies(edit driver, gap_ms: 8)
+  expect_all_served(edit driver, edit crowd, Batch { command: "SEARCH *", times: 2 }, 2)
+
+  // There's no room for everyone's page at once, so those who don't read theirs may be turned away.
+  for _ in 0..10_000 { _ = ask(edit driver, "SEND {"ff".repeat(254)}") }
+  stall(edit driver, edit crowd, Batch { command: "TRACE" })
 }
 
 fn main() {
@@ -81,7 +111,7 @@ fn main() {
 
   var driver = join(port) else panic("the first caller was refused")
   var crowd = gather_crowd(port)
-  expect_all_served(edit driver.gateway, edit crowd, "SENSORS", sensor_count)
+  try_large_replies(edit driver.gateway, edit crowd)
 
   if exec.stop(server, :term, 10s) is not :exited(0) { panic("the server didn't stop cleanly") }
 }
