@@ -25,6 +25,7 @@ None.
 - `ASSIGN` always sends both its frames, a timeout apart, and doesn't retry. A sensor that's asleep for either, or slower than the timeout, keeps its old address.
 - A transmission enters the trace once it has been on the wire, so a reply that's still owed isn't there yet.
 - A blank line is ignored, and a connection that's idle for 30 minutes is closed.
+- The server lets in two callers for each MB of its memory limit (`STET_MEMORY`, or else the machine's), if it has the file descriptors. The rest get `too_many_callers`. So may a `TRACE` that there's no memory for.
 
 ### Decided by the owner
 - **Time is simulated.** The wire has its own clock, which only moves while a caller sends or listens. So the same commands always give the same results, and an hour's wait costs nothing.

@@ -131,7 +131,7 @@ The rest is only tested, much of it by comparing the gateway's lines with a plai
 - The CRC, the byte layouts and the table of speeds. The claims use the same ones as the code, except that those on a broadcast's sample and address spell out their bytes.
 - Which frames wake a dozer, that `ASSIGN` sends just its two frames, that a frame goes out as soon as it may, and that the clock runs no further than it should.
 - What the UART reads of a garbled burst, which of those bytes are spoiled, and the temperatures.
-- That commands take turns, and the limits on a line's length and on idle time. Refusing a caller with `too_many_callers` has no test.
+- That commands take turns, and the limits on a line's length, on idle time and on the number of callers.
 - That a whole driver finds every newcomer, in test/discover.stet.
 
 ## The code

@@ -9,7 +9,7 @@ import ./report
 
 const max_line_size = 1024
 
-// A page of the trace is the only reply that can be large. This is enough to build the largest.
+// Only a page of the trace can outgrow a connection's share. This is enough to build the largest.
 const trace_page_memory = 2 << 20
 
 pub const options: listener.Options = listener.Options {
@@ -17,6 +17,10 @@ pub const options: listener.Options = listener.Options {
   read_timeout: 60s,
   shutdown_timeout: 4s,
   limits: tasks.Limits { cpu: :per_slice(10s), memory: 16 << 20 },
+
+  // This decides how many callers are let in. One that's slow to read holds up to 64 KB of earlier
+  // replies as well as its latest, and was measured at about 200 KB in all.
+  memory_per_connection: 256 << 10,
 }
 
 pub fn handle_connection(edit connection: listener.Connection) {
