@@ -22,7 +22,8 @@ None.
 - A selected sensor that has since fallen asleep still counts against another being alone, for the one frame that it then misses.
 - A sensor that heard a request replies even if it falls asleep first. One that's unplugged doesn't.
 - Cycles count from time zero, and a dozer is asleep when it's plugged in. Any frame from the gateway wakes a dozer, at any speed, even a garbled one.
-- `ASSIGN` always sends both its frames, a timeout apart, and doesn't retry. A sensor that's asleep for either, or slower than the timeout, keeps its old address.
+- `ASSIGN` always sends both its frames, and doesn't retry. The second follows the timeout, or a burst that runs past it. A sensor that's asleep for either, or still owes a reply at either, keeps its old address.
+- An `ASSIGN` that isn't confirmed may still have worked, since the confirmation can be late or garbled.
 - A transmission enters the trace once it has been on the wire, so a reply that's still owed isn't there yet.
 - A blank line is ignored, and a connection that's idle for 30 minutes is closed.
 - The server lets in two callers for each MB of its memory limit (`STET_MEMORY`, or else the machine's), if it has the file descriptors. The rest get `too_many_callers`. So may a `TRACE` that there's no memory for.

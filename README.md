@@ -52,7 +52,7 @@ A command is one line, in either case. The reply is `OK n` followed by n lines, 
 | `SEND hex` | Adds the check to these bytes, sends the frame and listens |
 | `RAW hex` | The same, with no check added |
 | `SEARCH prefix [all]` | Selects the newcomers, or all sensors, whose serial numbers begin so. A prefix is `*`, hex digits such as `1a8`, or only some of their bits, as in `1a8/9` |
-| `ASSIGN serial address` | Selects that sensor and tells it to take the address, or `new` for none, with no other caller in between. `assigned=` in a reply confirms it |
+| `ASSIGN serial address` | Selects that sensor and tells it to take the address, or `new` for none, with no other caller in between. A reply that ends `from=address assigned=serial`, with both as you gave them, confirms it. Any other `assigned=` is a late answer to an earlier order |
 | `LISTEN span` | Lets time pass, and listens |
 | `TRACE [after]` | Lists up to 1,000 transmissions with numbers above `after`, of the last 10,000 |
 | `SENSORS` | Lists the truth about each sensor: what `PLUG` takes, then `awake` or `asleep`, and `selected` if it is |

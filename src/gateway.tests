@@ -321,6 +321,12 @@ fn take_step(edit settings: Settings, edit model: Model, step: Step) {
       expect ask(edit settings, "TIMEOUT {timeout.micros}us") == []
       lines = ask(edit settings, "ASSIGN {serial_of(slot)} {address_of(number)}")
       expect_heard(lines, model, began)
+
+      // A driver can trust a confirmation, even a late one, if it names both.
+      confirmation = "from={address_of(number)} assigned={serial_of(slot)}"
+      if lines.any(line => line.ends_with(confirmation)) {
+        expect model.devices.any(device => device.slot == slot and device.number == number)
+      }
     }
     :wait(pause) => {
       model.pass_time(model.now + pause.micros)

@@ -297,6 +297,24 @@ test "an ASSIGN whose search is ruined doesn't reach an earlier choice" with sce
   })
 }
 
+test "an ASSIGN that fails can hear a late answer to an earlier order" with scenarios {
+  with_server(() => {
+    prepare("a", ["PLUG 1a000001 new 9600 150ms"])
+    for command in ["SEARCH 1a", "LISTEN 1s", "SEND fd 04 05"] { _ = heard("a", command) }
+    expect heard("a", "ASSIGN 1a000001 9") == ["SENT", "LATE from=5 assigned=1a000001", "SENT"]
+    expect ask("a", "SENSORS") == ["OK 1", "1a000001 5 9600 150000us always awake"]
+  })
+}
+
+test "a slow sensor takes its address unconfirmed if a burst holds the order back" with scenarios {
+  with_server(() => {
+    prepare("a", ["PLUG 1a000001 new 9600 101ms", "PLUG 000000b2 6 9600 205ms"])
+    expect heard("a", "SEND 06 01") == ["SENT"]
+    expect heard("a", "ASSIGN 1a000001 9") == ["SENT", "GARBLED", "SENT"]
+    expect ask("a", "SENSORS")[1] == "1a000001 9 9600 101000us always awake selected"
+  })
+}
+
 test "callers who assign at once each reach their own sensor" with scenarios {
   with_server(() => {
     for i in 1..=3 { prepare("a", ["PLUG 0000000{i} new 9600 2ms"]) }
