@@ -21,6 +21,12 @@ expect request([0xfe, 0x05, 9, 0x1a, 0x80, 0, 0])
 expect request([0xfe, 0x05, 33, 0, 0, 0, 0]) is none
 expect request([0xfe, 0x01]) is none
 
+test "a request with a byte too many isn't obeyed" (extra: u8) {
+  order: List<u8> = each([0x01], [0x02], [0x03, 9], [0x04, 0], [0x04, 6])
+  expect request(concat([[5], order, [extra]])) == :order(:unit(5), :malformed)
+  expect request([0xfe, 0x05, 9, 0x1a, 0x80, 0, 0, extra]) is none
+}
+
 test "a search reads back the same" (search: Search) {
   expect parse_request(search.encode()) == :search(search)
 }

@@ -46,6 +46,10 @@ test "a sensor answers its own address, after its delay" with scenarios {
   })
 }
 
+test "the caller's own frame is never spelled out as a reply" with scenarios {
+  with_server(() => expect heard("a", "SEND 05 81 000000a1") == ["SENT"])
+}
+
 test "each caller has its own speed, and only sensors at that speed hear it" with scenarios {
   with_server(() => {
     prepare("fast", ["PLUG 000000a1 5 9600 2ms", "PLUG 000000b2 5 19200 2ms", "SPEED 19200"])

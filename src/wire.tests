@@ -49,6 +49,26 @@ test "the gateway's own frame can be run into" {
   expect missed.send(:baud_9600, valid).fate == :intact
 }
 
+// What's heard of single bytes that start together. They're too few to be spoiled.
+fn heard_together(listener: Speed, sent: [(Speed, u8)]) -> List<u8> {
+  var wire = Wire.new()
+  for (speed, byte) in sent {
+    wire.schedule(Transmission(reply_at(0).sender, speed, [byte], 0))
+  }
+
+  wire.listen_until(1, listener)[0].heard
+}
+
+test "every part of a burst pulls the wire low" (speed: Speed, a: u8, b: u8, c: u8) {
+  expect heard_together(speed, [(speed, a), (speed, b), (speed, c)]) == [a & b & c]
+}
+
+test "each part is sent at its own speed, and read at the listener's" {
+  // A start bit at half the listener's speed also covers the first data bit.
+  expect heard_together(:baud_19200, [(:baud_9600, 0xff)]) == [0xfe]
+  expect heard_together(:baud_19200, [(:baud_19200, 0x0f), (:baud_9600, 0xff)]) == [0x0e]
+}
+
 test "just the replies that overlap no other are valid" (plans: List<(u16, Speed)>) {
   replies = plans.map(((start, speed)) => reply_at(start, speed))
   var wire = Wire.new()
