@@ -25,7 +25,9 @@ None.
 - `ASSIGN` always sends both its frames, and doesn't retry. The second follows the timeout, or a burst that runs past it. A sensor that's asleep for either, or still owes a reply at either, keeps its old address.
 - An `ASSIGN` that isn't confirmed may still have worked, since the confirmation can be late or garbled.
 - A transmission enters the trace once it has been on the wire, so a reply that's still owed isn't there yet.
-- A blank line is ignored, and a connection that's idle for 30 minutes is closed.
+- Temperatures are made up. Each sensor starts at its own level, from 18 to 25 degrees, and drifts up by three and back every ten minutes.
+- A blank line is ignored, and a line with no ending isn't run.
+- A connection is closed if it's idle for 30 minutes, or stops for a minute inside a line or with replies backed up. One that begins as HTTP or TLS does is closed with no error.
 - The server lets in two callers for each MB of its memory limit (`STET_MEMORY`, or else the machine's), if it has the file descriptors. The rest get `too_many_callers`. So may a `TRACE` that there's no memory for.
 
 ### Decided by the owner

@@ -50,6 +50,16 @@ test "the caller's own frame is never spelled out as a reply" with scenarios {
   with_server(() => expect heard("a", "SEND 05 81 000000a1") == ["SENT"])
 }
 
+test "a temperature drifts up by three degrees and back every ten minutes" with scenarios {
+  with_server(() => {
+    prepare("a", ["PLUG 00000001 1 9600 2ms"])
+    for value in [1801, 1951, 2101, 1951, 1801, 1951] {
+      expect heard("a", "SEND 01 03 00") == ["SENT", "REPLY from=1 tag=0 value={value}"]
+      prepare("a", ["LISTEN 150s"])
+    }
+  })
+}
+
 test "each caller has its own speed, and only sensors at that speed hear it" with scenarios {
   with_server(() => {
     prepare("fast", ["PLUG 000000a1 5 9600 2ms", "PLUG 000000b2 5 19200 2ms", "SPEED 19200"])
@@ -461,9 +471,24 @@ test "a connection is closed once it has been idle for 30 minutes" with scenario
   })
 }
 
+test "a connection is closed once it has paused for a minute inside a line" with scenarios {
+  with_server(() => {
+    expect not write_bytes("a", "SENS", 59s).is_closed()
+    expect write_bytes("a", "", 2s).is_closed()
+  })
+}
+
 test "by default, the server starts with three dozen sensors" with scenarios {
   scenarios.run(main, settings: ["--listen", "127.0.0.1:8090"], () => {
     expect ask("a", "SENSORS")[0] == "OK 36"
+  })
+}
+
+test "the options choose the string of sensors" with scenarios {
+  options = ["--listen", "127.0.0.1:8090", "--sensors", "3", "--seed", "2"]
+  scenarios.run(main, settings: options, () => {
+    expect ask("a", "SENSORS")[1..].map(line => line[..8].parse_digits(16) else panic("no serial"))
+      == stock.build(3, 2).sensors.map(sensor => Int(sensor.profile.serial))
   })
 }
 
