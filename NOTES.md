@@ -1,7 +1,9 @@
 # Notes
 
 ## Open questions
-None.
+1. **Should rule 1 also hold across lines?** Each burst is spoiled by itself. A driver that joins the bytes of two lines can find a frame across the join by luck, as on a real wire: about one such run in 65,536 passes. With newcomers `1a000001` and `1a000002` at 2ms, and `1b001bfe` and `1b001bff` at 10334us, `SEARCH *` gives two `GARBLED` lines that do. The alternative is to spoil each burst together with the bytes before it, though a run that ends in an intact reply could still pass.
+2. **Should a held broadcast keep dozers awake?** It reaches those who are awake when it goes out. So a `doze:1s` sensor that's awake at the command misses it, with no sign, if the gateway first waits 2s for another's reply. The alternative is to wake dozers during the wait, which no real gateway could do without sending.
+3. **Should the clock's end have an error?** It runs out after 2.5 billion of `LISTEN 3600s`, which a caller could send in about two hours. A command that would pass the end resets its connection and changes nothing, so the wire is useless until a restart. The alternative is a new error, or a command that resets the wire.
 
 ## Rules that must always hold
 1. Two replies that overlap in time never reach me as a valid frame. Wherever my driver starts and stops reading in a garbled burst or a clash, it never finds one.

@@ -68,7 +68,7 @@ What's heard comes as `LABEL start end hex`, in microseconds on the wire's simul
 | `SENT` | Your frame went out intact |
 | `CLASH` | A late answer ran into your frame, so no sensor heard it |
 | `REPLY` | An intact reply |
-| `LATE` | An intact reply that started after its own request's timeout |
+| `LATE` | An intact reply that started at or after its own request's timeout |
 | `GARBLED` | Replies that overlapped, or one at another speed, as a UART would read them |
 
 Wherever you start and stop reading in a `GARBLED` or `CLASH` line, you never find a valid frame. No run of 4 to 256 consecutive bytes ends in the correct check for the rest of that run, and the line's bytes never pass as a whole, however many they are. Where what the UART read would pass, the last byte of that run is changed. The other bytes, and their number, are kept.
@@ -117,7 +117,7 @@ An *exchange* is one frame and the listening after it. `SEND`, `RAW` and `SEARCH
 - `ASSIGN` never changes another sensor's address. It succeeds if no reply is owed, and the sensor is always awake, at that speed and quicker than the timeout.
 
 **Broadcasts**
-- A broadcast goes out intact and draws no reply, then or later. Every awake sensor at that speed obeys it, whatever it asks, though only a lone selected one takes an address.
+- A broadcast goes out intact and draws no reply, then or later. Every sensor at that speed that's awake as it goes out obeys it, whatever it asks, though only a lone selected one takes an address.
 
 **The trace**
 - Whatever the commands, the trace holds the last 10,000 transmissions that were on the wire, as they were sent, numbered in the order in which they started. Each is marked `collided` just when it overlapped another.
@@ -129,7 +129,8 @@ They begin where the gateway calls the bus or the trace, and end at the values t
 The rest is only tested, much of it by comparing the gateway's lines with a plain model's, in src/gateway.tests:
 - Reading and writing the lines above, with their labels and times, and that each command calls the bus with that caller's arguments, speed and timeout.
 - The CRC, the byte layouts and the table of speeds. The claims use the same ones as the code, except that those on a broadcast's sample and address spell out their bytes.
-- Which frames wake a dozer, that `ASSIGN` sends just its two frames, that a frame goes out as soon as it may, and that the clock runs no further than it should.
+- Which frames wake a dozer, that a frame goes out as soon as it may, and that the clock runs just as far as it should.
+- That `ASSIGN` sends just its two frames, and that its confirmation can be trusted.
 - What the UART reads of a garbled burst, which of those bytes are spoiled, and the temperatures.
 - That commands take turns, and the limits on a line's length, on idle time and on the number of callers.
 - That a whole driver finds every newcomer, in test/discover.stet.
