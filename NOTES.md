@@ -1,18 +1,19 @@
 # Notes
 
 ## Open questions
-1. **Should rule 1 also hold across lines?** Each burst is spoiled by itself. A driver that joins the bytes of two lines can find a frame across the join by luck, as on a real wire: about one such run in 65,536 passes. With newcomers `1a000001` and `1a000002` at 2ms, and `1b001bfe` and `1b001bff` at 10334us, `SEARCH *` gives two `GARBLED` lines that do. The alternative is to spoil each burst together with the bytes before it, though a run that ends in an intact reply could still pass.
-2. **Should a held broadcast keep dozers awake?** It reaches those who are awake when it goes out. So a `doze:1s` sensor that's awake at the command misses it, with no sign, if the gateway first waits 2s for another's reply. The alternative is to wake dozers during the wait, which no real gateway could do without sending.
-3. **Should the clock's end have an error?** It runs out after 2.5 billion of `LISTEN 3600s`, which a caller could send in about two hours. A command that would pass the end resets its connection and changes nothing, so the wire is useless until a restart. The alternative is a new error, or a command that resets the wire.
+None.
 
 ## Rules that must always hold
 1. Two replies that overlap in time never reach me as a valid frame. Wherever my driver starts and stops reading in a garbled burst or a clash, it never finds one.
-2. A reply that overlaps nothing reaches me unchanged if I'm listening at its speed, however late it is. No reply is lost or heard twice.
+2. A reply that overlaps nothing reaches me unchanged if I'm listening at its speed, however late it is, unless it was ordered cut or flipped. No reply is heard twice, or lost unless it was ordered dropped.
 3. A device takes a new address only while it alone is selected.
 4. A broadcast reaches every awake device at that speed, and draws no reply.
 5. A device that's asleep, or at another speed, neither obeys nor answers.
-6. A search selects just the devices that hear it and match its prefix, so narrowing finds every newcomer.
+6. A search selects just the devices that hear it and match its prefix, so narrowing finds every newcomer whose answers aren't ordered to fail.
 7. The trace tells me what really happened on the wire, in order.
+8. A cut reply, a flipped reply or noise never reaches me as a valid frame, wherever in its line I start and stop reading.
+9. Steps are spent in order, one for each reply that's due, and change only that reply, never what the sensor does with the request.
+10. With no fault ordered, every answer is as it was before there were faults.
 
 ## Other rules
 - The gateway listens for the whole timeout, counted from the end of its own frame, even once a reply has come. A burst that has started by then is heard to its end.
@@ -25,8 +26,12 @@
 - A sensor that heard a request replies even if it falls asleep first. One that's unplugged doesn't.
 - Cycles count from time zero, and a dozer is asleep when it's plugged in. Any frame from the gateway wakes a dozer, at any speed, even a garbled one.
 - `ASSIGN` always sends both its frames, and doesn't retry. The second follows the timeout, or a burst that runs past it. A sensor that's asleep for either, or still owes a reply at either, keeps its old address.
-- An `ASSIGN` that isn't confirmed may still have worked, since the confirmation can be late or garbled.
-- A transmission enters the trace once it has been on the wire, so a reply that's still owed isn't there yet.
+- An `ASSIGN` that isn't confirmed may still have worked, since the confirmation can be late, garbled or dropped.
+- Each of `ASSIGN`'s two replies spends a step. Faults only stop it from working if noise runs into one of its frames, or the first reply is slowed until it's still owed at the second frame.
+- A sensor that drops a reply is free at once, however long its delay. `slow:0us` changes nothing but the trace line, which ends `fault=slow`.
+- The limit of 16 counts `NOISE` commands, not bytes. Noise is waiting until it has been on the wire, even if it's due right now, and keeps the speed that it was ordered at.
+- A frame that noise runs into is missed like any other: it deselects everybody, wakes dozers and spends no step.
+- A transmission enters the trace once it has been on the wire, so an owed reply or waiting noise isn't there yet.
 - Temperatures are made up. Each sensor starts at its own level, from 18 to 25 degrees, and drifts up by three and back every ten minutes.
 - A blank line is ignored, and a line with no ending isn't run.
 - A connection is closed if it's idle for 30 minutes, or stops for a minute inside a line or with replies backed up. One that begins as HTTP or TLS does is closed with no error.
@@ -35,6 +40,7 @@
 ### Decided by the owner
 - **Time is simulated.** The wire has its own clock, which only moves while a caller sends or listens. So the same commands always give the same results, and an hour's wait costs nothing.
 - **Callers share one wire,** with no sign-in. Commands take turns on it, each one whole.
-- **A broadcast waits for owed replies.** It has to reach every awake device, so the gateway holds it until every reply that's owed has ended. Any other frame goes out at once, and can be garbled.
+- **A broadcast waits for owed replies and waiting noise.** It has to reach every awake device, so the gateway holds it until they have all ended. Any other frame goes out at once, and can be garbled.
 - **The simulation knows who alone is selected,** which a real device couldn't. It counts over the whole wire, and a device that isn't alone refuses the address.
 - **Two devices may have one address.** It's a fault that a driver has to cope with, so both answer.
+- **Three limits stay,** as README.md gives them: spoiling covers one line, a broadcast reaches those awake as it goes out, and the clock's end has no error.

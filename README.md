@@ -97,6 +97,11 @@ A frame is an address, a code, its data, and a CRC-16/MODBUS with the low byte f
 
 A sensor hears a frame if it's awake as the frame starts, is at that speed, and isn't busy with a reply that it still owes. One that misses a frame stops being selected. NOTES.md has the finer rules.
 
+## Limits
+- **Spoiling covers one line.** A driver that joins the bytes of two lines can find a frame across the join, as on a real wire. By luck, about one such run in 65,536 passes.
+- **A broadcast reaches those who are awake as it goes out.** The gateway holds it until nothing is left to run into it. A sensor that falls asleep during that wait misses it, with no sign.
+- **The clock's end has no error.** It comes after about 2.5 billion of `LISTEN 3600s`. A command that would pass it resets its connection and changes nothing, so the wire is useless until a restart.
+
 ## What's proved
 An *exchange* is one frame and the listening after it. `SEND`, `RAW` and `SEARCH` each make one, and `ASSIGN` makes two. These hold for any bytes, sensors and timings.
 
