@@ -57,7 +57,9 @@ A command is one line, in either case. The reply is `OK n` followed by n lines, 
 | `TRACE [after]` | Lists up to 1,000 transmissions with numbers above `after`, of the last 10,000 |
 | `SENSORS` | Lists the truth about each sensor: what `PLUG` takes, then `awake` or `asleep`, and `selected` if it is |
 | `PLUG serial address baud delay [habit]` | Adds a sensor. Its address may be `new` |
-| `UNPLUG serial` | Removes one |
+| `UNPLUG serial` | Removes one, with its script |
+| `FAULT serial step… [repeat]` | Gives a sensor a script of 1 to 16 steps, in place of any earlier one. `FAULT serial none` clears it |
+| `FAULTS` | Lists each sensor that has steps left, in the order of `SENSORS`, as `serial step… [repeat]`, with the next step first |
 
 A habit is `always` (the default), `cycle:1s/4s` for a sensor that's awake for the first second of every four, or `doze:2s` for one that sleeps until a frame wakes it, misses that frame, and sleeps again 2s after the gateway's last.
 
@@ -96,6 +98,14 @@ A frame is an address, a code, its data, and a CRC-16/MODBUS with the low byte f
 | Anything refused | `ff`, then `01` malformed, `02` no sample yet, or `03` not alone selected |
 
 A sensor hears a frame if it's awake as the frame starts, is at that speed, and isn't busy with a reply that it still owes. One that misses a frame stops being selected. NOTES.md has the finer rules.
+
+## Faults to order
+Whenever a sensor hears a request that it should answer, including a search or one that it refuses, it acts as usual and spends the next step of its script on that reply. Broadcasts, missed frames and frames for others spend nothing, and a reply that's already owed never changes. With `repeat`, a spent step goes to the back of the script.
+
+| Step | The reply |
+|-|-|
+| `ok` | Is the usual one, as it is once the steps run out |
+| `drop` | Isn't sent, owed or traced |
 
 ## Limits
 - **Spoiling covers one line.** A driver that joins the bytes of two lines can find a frame across the join, as on a real wire. By luck, about one such run in 65,536 passes.
@@ -141,4 +151,4 @@ The rest is only tested, much of it by comparing the gateway's lines with a plai
 - That a whole driver finds every newcomer, in test/discover.stet.
 
 ## The code
-In src/, **talk** handles a connection, **protocol** and **report** read and write its lines, and **gateway** runs each command on the shared state. **bus** decides who hears a frame, **sensor** what each does about it, and **wire** what overlaps. **signal** is the UART, **frame** has the byte layouts, **checksum** checks frames and spoils noise, and **stock** makes up the first sensors.
+In src/, **talk** handles a connection, **protocol** and **report** read and write its lines, and **gateway** runs each command on the shared state. **bus** decides who hears a frame, **sensor** what each does about it, **fault** what a script does to its reply, and **wire** what overlaps. **signal** is the UART, **frame** has the byte layouts, **checksum** checks frames and spoils noise, and **stock** makes up the first sensors.

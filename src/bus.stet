@@ -1,5 +1,6 @@
 // The string of sensors on its wire. It decides who hears each frame, and when they reply.
 import ./checksum
+import ./fault { Script }
 import ./frame { Address, Reply, Request, Search, Serial }
 import ./sensor { Profile, Sensor, due_reply, has_acted, has_obeyed }
 import ./timing { Span, Speed, millisecond }
@@ -60,10 +61,16 @@ pub fn Bus.unplug(edit self, serial: Serial) fails Rejection {
       and @wire.history == old @wire.history
   }
 
-  index =
-    @sensors.find_where(each => each.profile.serial == serial) else fail Rejection.no_such_sensor
-  _ = @sensors.remove(index)
+  _ = @sensors.remove(@index_of(serial))
   @wire.cancel_reply(serial)
+}
+
+pub fn Bus.set_script(edit self, serial: Serial, script: Script) fails Rejection {
+  @sensors[@index_of(serial)].set_script(script)
+}
+
+fn Bus.index_of(self, serial: Serial) -> Size fails Rejection {
+  @sensors.find_where(each => each.profile.serial == serial) else fail Rejection.no_such_sensor
 }
 
 // ## The terms of the claims on an exchange
@@ -486,6 +493,8 @@ fn deliver(
       sensor.is_listening(settings.speed, burst.start) and not wire.is_owed_reply_by(serial)
     heard = if can_hear { request } else { none }
     reply = sensor.receive(heard, frame_end, selected_count) else continue
+    step = sensor.spend_step()
+    if step is :drop { continue }
     responder = Responder { serial, delay, is_late: delay >= settings.timeout }
     replies.push(Transmission(:sensor(responder), speed, reply.encode(), frame_end + delay))
   }

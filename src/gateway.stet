@@ -48,6 +48,11 @@ pub fn run(command: Command, edit settings: Settings) -> List<Text> fails Reject
       []
     }
     :sensors => shared_state.read(Shared, gateway => list_sensors(gateway.bus))
+    :set_script(serial, script) => {
+      shared_state.change(Shared, (gateway, _) => gateway.bus.set_script(serial, script))
+      []
+    }
+    :faults => shared_state.read(Shared, gateway => list_faults(gateway.bus))
   }
 }
 
@@ -63,3 +68,5 @@ fn use_wire(action: pure fn(edit Bus) -> List<Burst>) -> List<Text> {
 fn list_sensors(bus: Bus) -> List<Text> {
   bus.sensors.map(sensor => report.sensor_line(sensor, bus.wire.now))
 }
+
+fn list_faults(bus: Bus) -> List<Text> { bus.sensors.filter_map(report.script_line) }

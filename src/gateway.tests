@@ -25,6 +25,9 @@ data Plan { is_fast: Bool, delay: Pause, sleeper: Sleeper, number: Number }
 
 type Message = tell(Audience, Ask) | seek(Slot, Bits, only_new: Bool)
 
+type Trick = behave | swallow
+type Tricks = List<Trick> where it.size <= 4
+
 type Step =
   | send(Message, timeout: Pause)
   | renumber_slot(Slot, Number, timeout: Pause)
@@ -32,6 +35,7 @@ type Step =
   | switch_speed
   | plug(Slot, Plan)
   | unplug(Slot)
+  | script(Slot, Tricks, repeats: Bool)
 
 // ## The model
 
@@ -44,6 +48,9 @@ data Device {
   number: Int,
   is_chosen: Bool = false,
   reading: Reading? = none,
+  tricks: List<Trick> = [],  // as they were given
+  repeats: Bool = false,
+  answer_count: Int = 0,  // since then
 }
 
 // A reply's code and data, and the words that spell them out.
@@ -105,7 +112,7 @@ fn Model.hears(self, device: Device, request: Talk) -> Bool {
     and @is_clean(request)
 }
 
-// These two return the refusal, if there is one.
+// These return the refusal, if there is one.
 fn Model.plug(edit self, device: Device) -> List<Text> {
   if @devices.any(other => other.slot == device.slot) { return ["ERR duplicate_serial"] }
   @devices.push(device)
@@ -118,6 +125,17 @@ fn Model.unplug(edit self, slot: Slot) -> List<Text> {
   now = @now
   @talks.retain(talk => talk.slot != slot or talk.start < now)
   []
+}
+
+fn Model.script(edit self, slot: Slot, tricks: [Trick], repeats: Bool) -> List<Text> {
+  edit device = @devices.first_where(each => each.slot == slot) else return ["ERR no_such_sensor"]
+  device = Device { ..device, tricks, repeats, answer_count: 0 }
+  []
+}
+
+fn Device.tricks_left(self) -> List<Trick> {
+  count = if @repeats { @tricks.size } else { max(@tricks.size - @answer_count, 0) }
+  List.filled_by(count, i => @tricks[(@answer_count + i) % @tricks.size])
 }
 
 fn naming(slot: Int, code: u8, word: Str) -> Answer {
@@ -185,6 +203,9 @@ fn Model.send(edit self, message: Message, timeout: Pause) {
     }
 
     Answer { bytes, words } = answer else continue
+    trick = device.tricks_left().first() else :behave
+    device.answer_count += 1
+    if trick is :swallow { continue }
     delay = device.plan.delay.micros
     @talks.push(Talk {
       slot,
@@ -246,6 +267,25 @@ fn Model.sensor_line(self, device: Device) -> Text {
   state = if @is_awake(device, @now) { "awake" } else { "asleep" }
   selection = if device.is_chosen { " selected" } else { "" }
   "{device.description()} {state}{selection}"
+}
+
+fn Trick.word(self) -> Text {
+  match self {
+    :behave => "ok"
+    :swallow => "drop"
+  }
+}
+
+// What FAULT takes, and FAULTS lists.
+fn script_text(slot: Slot, tricks: [Trick], repeats: Bool) -> Text {
+  if tricks.is_empty() { return "{serial_of(slot)} none" }
+  ending = if repeats { " repeat" } else { "" }
+  "{serial_of(slot)} {tricks.map(trick => trick.word()).join(" ")}{ending}"
+}
+
+fn Model.fault_lines(self) -> List<Text> {
+  flaky = @devices.filter(device => not device.tricks_left().is_empty())
+  flaky.map(device => script_text(device.slot, device.tricks_left(), device.repeats))
 }
 
 fn Talk.intact_line(self) -> Text {
@@ -341,6 +381,10 @@ fn take_step(edit settings: Settings, edit model: Model, step: Step) {
       expect ask(edit settings, "PLUG {device.description()}") == model.plug(device)
     }
     :unplug(slot) => expect ask(edit settings, "UNPLUG {serial_of(slot)}") == model.unplug(slot)
+    :script(slot, tricks, repeats) => {
+      expect ask(edit settings, "FAULT {script_text(slot, tricks, repeats)}")
+        == model.script(slot, tricks, repeats)
+    }
   }
 }
 
@@ -377,6 +421,7 @@ fn expect_agreement(plans: [Plan], steps: [Step]) {
     began = model.now
     take_step(edit settings, edit model, step)
     expect ask(edit settings, "SENSORS") == model.devices.map(device => model.sensor_line(device))
+    expect ask(edit settings, "FAULTS") == model.fault_lines()
     expect_traced(edit settings, model, began)
 
     // No line shows these.
@@ -399,4 +444,19 @@ test "the gateway agrees with the model while replies are owed" (steps: List<Ste
   plans = Pause.all.map(delay => Plan { ..plan, delay })
   everyone: Step = :send(:seek(0, 0, false), :instant)
   expect_agreement(plans, steps.flat_map(step => [everyone, step, :wait(:long), :wait(:long)]))
+}
+
+// Nor do they often spend a whole script, so here every sensor has one, and is asked often.
+test "the gateway agrees with the model when every sensor is flaky" (
+  sensors: [(Pause, Tricks, Bool); 4],
+  steps: List<(Step, Pause)>,
+) {
+  var plans = List<Plan>(), all_steps = List<Step>()
+  for slot, (delay, tricks, repeats) in sensors {
+    plans.push(Plan { is_fast: false, delay, sleeper: :never_sleeps, number: 1 })
+    all_steps.push(:script(slot, tricks, repeats))
+  }
+
+  for (step, timeout) in steps { all_steps.extend([step, :send(:seek(0, 0, false), timeout)]) }
+  expect_agreement(plans, all_steps)
 }

@@ -501,3 +501,65 @@ test "a shutdown doesn't wait for an idle caller" with scenarios {
     expect checkpoint().at - since.at < 1000
   })
 }
+
+// ## Ordered faults
+
+fn with_one_sensor(scenario: fn()) {
+  with_server(() => {
+    prepare("a", ["PLUG 1a000001 1 9600 2ms"])
+    scenario()
+  })
+}
+
+// Returns the lines that follow the caller's own frame.
+fn drawn_by(line: Str) -> List<Text> {
+  lines = ask("a", line)
+  expect lines[0] == "OK {lines.size - 1}" and lines[1].starts_with("SENT ")
+  copy lines[2..]
+}
+
+test "a sensor whose acknowledgement is lost has still taken its address" with scenarios {
+  with_one_sensor(() => {
+    prepare("a", ["FAULT 1a000001 ok drop"])
+    expect ask("a", "ASSIGN 1a000001 5") == [
+      "OK 3",
+      "SENT 0 9375 fe06201a00000143b6",
+      "REPLY 11375 19709 01811a000001fb0c from=1 serial=1a000001",
+      "SENT 109375 114584 fd040522f3",
+    ]
+    expect ask("a", "TRACE")[0] == "OK 3"
+    expect ask("a", "FAULTS") == ["OK 0"]
+    expect drawn_by("SEND 05 01") == ["REPLY 220751 229085 05811a000001fa88 from=5 serial=1a000001"]
+  })
+}
+
+test "a search and a refusal each spend a step, and a missed frame doesn't" with scenarios {
+  with_one_sensor(() => {
+    prepare("a", ["FAULT 1a000001 drop drop ok"])
+    for line in ["SEARCH 1a all", "SEND 01 77", "RAW 01 01 0000", "SEARCH 1b all", "SEARCH 1a"] {
+      expect drawn_by(line) == []
+    }
+
+    expect ask("a", "FAULTS") == ["OK 1", "1a000001 ok"]
+  })
+}
+
+test "a script replaces the last, and they're listed in the order of the sensors" with scenarios {
+  with_one_sensor(() => {
+    prepare("a", ["PLUG 00000002 2 9600 2ms", "FAULT 00000002 ok", "FAULT 1a000001 ok ok repeat"])
+    prepare("b", ["FAULT 1a000001 drop"])
+    expect ask("a", "FAULTS") == ["OK 2", "1a000001 drop", "00000002 ok"]
+    prepare("b", ["FAULT 1a000001 none"])
+    expect ask("b", "FAULT 1a000009 none") == ["ERR no_such_sensor"]
+    expect ask("a", "FAULTS") == ["OK 1", "00000002 ok"]
+  })
+}
+
+test "callers who ask a flaky sensor at once each spend one step" with scenarios {
+  with_one_sensor(() => {
+    prepare("a", ["FAULT 1a000001 drop ok drop ok drop"])
+    replies = simulate(only: [], () => tasks.map_index(3, i => heard("caller-{i}", "SEND 01 01")))
+    expect replies.sorted() == [["SENT"], ["SENT"], ["SENT", "REPLY from=1 serial=1a000001"]]
+    expect ask("a", "FAULTS") == ["OK 1", "1a000001 ok drop"]
+  })
+}

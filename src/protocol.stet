@@ -1,6 +1,7 @@
 // Parses the lines that callers send.
 import codec
 import ./checksum { max_frame_size }
+import ./fault { Script, Step, Steps }
 import ./frame { Address, PrefixBits, Scope, Search, Serial }
 import ./sensor { Cycle, Habit, Profile }
 import ./timing { Span, Speed, millisecond, second }
@@ -18,6 +19,8 @@ pub type Command =
   | plug(Profile, Address?)
   | unplug(Serial)
   | sensors
+  | set_script(Serial, Script)
+  | faults
 
 pub table Verb | usage: Str {
   speed        | "SPEED baud"
@@ -31,6 +34,8 @@ pub table Verb | usage: Str {
   plug         | "PLUG serial address|new baud delay [always|cycle:awake/period|doze:idle]"
   unplug       | "UNPLUG serial"
   sensors      | "SENSORS"
+  fault        | "FAULT serial none|step... [repeat]"
+  faults       | "FAULTS"
 }
 
 pub type Line = command(Command) | blank | misused(Verb) | not_a_command
@@ -60,6 +65,9 @@ fn parse_command(verb: Verb, arguments: [Str]) -> Command? {
     (:trace, [after]) => :trace(try after.parse_digits(10))
     (:unplug, [serial]) => :unplug(try parse_serial(serial))
     (:sensors, []) => :sensors
+    (:fault, [serial, ..]) =>
+      :set_script(try parse_serial(serial), try parse_script(arguments[1..]))
+    (:faults, []) => :faults
     else => none
   }
 }
@@ -94,6 +102,23 @@ fn parse_habit(word: Str) -> Habit? {
   awake = try parse_span(first)
   period = try parse_span(try rest)
   if 0 < awake <= period { :cycle(Cycle { awake, period }) } else { none }
+}
+
+fn parse_script(words: [Str]) -> Script? {
+  if words is ["none"] { return Script {} }
+  repeats = words.last() == "repeat"
+  var steps = List<Step>()
+  for word in words[..words.size - Int(repeats)] { steps.push(try parse_step(word)) }
+  if steps.is_empty() { return none }
+  Script { steps: try Steps.of(steps), repeats }
+}
+
+fn parse_step(word: Str) -> Step? {
+  match word.cut(':') {
+    ("ok", none) => :ok
+    ("drop", none) => :drop
+    else => none
+  }
 }
 
 // There may be spaces between bytes.

@@ -5,6 +5,7 @@ expect parse("Unplug 00C0FFEE") == :command(:unplug(0xc0ffee))
 expect parse("ASSIGN 00c0ffee 248") == :misused(:assign)
 expect parse("TRACE -1") == :misused(:trace)
 expect parse("SENSORS now") == :misused(:sensors)
+expect parse("FAULTS 00c0ffee") == :misused(:faults)
 
 test "SEND adds the check and RAW doesn't, up to the largest frame" {
   expect parse("SEND 01 03 0000 0001") == :command(:send([1, 3, 0, 0, 0, 1, 0x84, 0x0a]))
@@ -47,6 +48,29 @@ test "a sensor's settings are checked" {
     "00c0ffee new 9600 1ms cycle:2s/1s",
   )
   expect parse("PLUG {arguments}") == :misused(:plug)
+}
+
+test "a script is 1 to 16 steps, and perhaps repeats" {
+  expect parse("Fault 00C0FFEE OK Drop REPEAT")
+    == :command(:set_script(0xc0ffee, Script { steps: [:ok, :drop], repeats: true }))
+  expect parse("FAULT 00c0ffee none") == :command(:set_script(0xc0ffee, Script {}))
+  expect parse("FAULT 00c0ffee {"ok ".repeat(16)}{each("", "repeat")}") is :command(_)
+  expect parse("FAULT {each("", "none", "c0ffee ok")}") == :misused(:fault)
+}
+
+test "a script's form is checked" {
+  script = each(
+    "",
+    "repeat",
+    "repeat ok",
+    "ok repeat repeat",
+    "none repeat",
+    "ok none",
+    "ok:",
+    "drop:1",
+    "ok ".repeat(17),
+  )
+  expect parse("FAULT 00c0ffee {script}") == :misused(:fault)
 }
 
 test "no line makes the parser panic" (verb: Verb, rest: List<u8>) {

@@ -1,5 +1,6 @@
 // Writes the lines that callers receive.
 import codec
+import ./fault { Script, Step }
 import ./frame { Address, Reply, Serial }
 import ./sensor { Habit, Profile, Sensor }
 import ./trace { Entry }
@@ -67,6 +68,21 @@ fn habit_text(habit: Habit) -> Text {
     :always_awake => "always"
     :cycle(cycle) => "cycle:{cycle.awake}us/{cycle.period}us"
     :doze(idle) => "doze:{idle}us"
+  }
+}
+
+// A sensor with no steps left has no line.
+pub fn script_line(sensor: Sensor) -> Text? {
+  Script { steps, repeats } = sensor.script
+  if steps.is_empty() { return none }
+  ending = if repeats { " repeat" } else { "" }
+  "{serial_text(sensor.profile.serial)} {steps.map(step_text).join(" ")}{ending}"
+}
+
+fn step_text(step: Step) -> Text {
+  match step {
+    :ok => "ok"
+    :drop => "drop"
   }
 }
 
