@@ -59,7 +59,7 @@ A command is one line, in either case. The reply is `OK n` followed by n lines, 
 | `PLUG serial address baud delay [habit]` | Adds a sensor. Its address may be `new` |
 | `UNPLUG serial` | Removes one, with its script |
 | `FAULT serial step… [repeat]` | Gives a sensor a script of 1 to 16 steps, in place of any earlier one. `FAULT serial none` clears it |
-| `FAULTS` | Lists each sensor that has steps left, in the order of `SENSORS`, as `serial step… [repeat]`, with the next step first |
+| `FAULTS` | Lists each sensor that has steps left, in the order of `SENSORS`, as `serial step… [repeat]`, with the next step first and spans in `us` |
 
 A habit is `always` (the default), `cycle:1s/4s` for a sensor that's awake for the first second of every four, or `doze:2s` for one that sleeps until a frame wakes it, misses that frame, and sleeps again 2s after the gateway's last.
 
@@ -75,7 +75,7 @@ What's heard comes as `LABEL start end hex`, in microseconds on the wire's simul
 
 Wherever you start and stop reading in a `GARBLED` or `CLASH` line, you never find a valid frame. No run of 4 to 256 consecutive bytes ends in the correct check for the rest of that run, and the line's bytes never pass as a whole, however many they are. Where what the UART read would pass, the last byte of that run is changed. The other bytes, and their number, are kept.
 
-A trace line is `number start end baud fate hex sender`, with the bytes as they were sent. The fate is `intact`, `collided` or `wrong_speed`. The sender is `gateway`, or a serial number with its `delay=` and perhaps `late`.
+A trace line is `number start end baud fate hex sender`, with the bytes as they were sent. The fate is `intact`, `collided` or `wrong_speed`. The sender is `gateway`, or a serial number with its `delay=` and perhaps `late`. A slowed reply's line ends `fault=slow`, whatever its fate.
 
 The errors are `usage`, `duplicate_serial`, `bus_full` and `no_such_sensor`, and three that close the connection: `unknown_command`, `line_too_long` (over 1,024 bytes) and `too_many_callers`.
 
@@ -106,6 +106,7 @@ Whenever a sensor hears a request that it should answer, including a search or o
 |-|-|
 | `ok` | Is the usual one, as it is once the steps run out |
 | `drop` | Isn't sent, owed or traced |
+| `slow:span` | Has the span added to its delay, even past an hour. The sensor is busy meanwhile, and `LATE`, `late` and `delay=` go by the sum |
 
 ## Limits
 - **Spoiling covers one line.** A driver that joins the bytes of two lines can find a frame across the join, as on a real wire. By luck, about one such run in 65,536 passes.

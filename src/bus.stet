@@ -488,14 +488,15 @@ fn deliver(
       has_answered(before.profile, due, [], replies, frame_end, settings.timeout)
     }
 
-    Profile { serial, speed, delay, .. } = sensor.profile
+    Profile { serial, speed, .. } = sensor.profile
     can_hear =
       sensor.is_listening(settings.speed, burst.start) and not wire.is_owed_reply_by(serial)
     heard = if can_hear { request } else { none }
     reply = sensor.receive(heard, frame_end, selected_count) else continue
     step = sensor.spend_step()
     if step is :drop { continue }
-    responder = Responder { serial, delay, is_late: delay >= settings.timeout }
+    delay = sensor.profile.delay + step.added_delay()
+    responder = Responder { serial, delay, is_late: delay >= settings.timeout, step }
     replies.push(Transmission(:sensor(responder), speed, reply.encode(), frame_end + delay))
   }
 

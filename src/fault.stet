@@ -1,7 +1,12 @@
 // The faults that a caller can order for a sensor's replies.
+import ./timing { Span }
 
 // What becomes of one reply.
-pub type Step = ok | drop
+pub type Step = ok | drop | slow(Span)
+
+pub fn Step.added_delay(self) -> Span {
+  if self is :slow(span) { span } else { 0 }
+}
 
 pub type Steps = List<Step> where it.size <= 16
 

@@ -25,7 +25,7 @@ data Plan { is_fast: Bool, delay: Pause, sleeper: Sleeper, number: Number }
 
 type Message = tell(Audience, Ask) | seek(Slot, Bits, only_new: Bool)
 
-type Trick = behave | swallow
+type Trick = behave | swallow | dawdle(Pause)
 type Tricks = List<Trick> where it.size <= 4
 
 type Step =
@@ -64,6 +64,7 @@ data Talk {
   words: Text = "",
   delay: Int = 0,
   is_late: Bool = false,
+  trick: Trick = :behave,
 }
 
 data Model {
@@ -206,7 +207,7 @@ fn Model.send(edit self, message: Message, timeout: Pause) {
     trick = device.tricks_left().first() else :behave
     device.answer_count += 1
     if trick is :swallow { continue }
-    delay = device.plan.delay.micros
+    delay = device.plan.delay.micros + (if trick is :dawdle(pause) { pause.micros } else { 0 })
     @talks.push(Talk {
       slot,
       is_fast: device.plan.is_fast,
@@ -215,6 +216,7 @@ fn Model.send(edit self, message: Message, timeout: Pause) {
       words: "from={address_of(device.number)} {words}",
       delay,
       is_late: request.end() + delay >= deadline,
+      trick,
     })
   }
 
@@ -273,6 +275,7 @@ fn Trick.word(self) -> Text {
   match self {
     :behave => "ok"
     :swallow => "drop"
+    :dawdle(pause) => "slow:{pause.micros}us"
   }
 }
 
@@ -305,10 +308,11 @@ fn Model.trace_line(self, number: Int, talk: Talk) -> Text {
   }
 
   lateness = if talk.is_late { " late" } else { "" }
+  blame = if talk.trick is :behave { "" } else { " fault={talk.trick.word().cut(':').0}" }
   sender = if talk.slot == -1 {
     "gateway"
   } else {
-    "{serial_of(talk.slot)} delay={talk.delay}{lateness}"
+    "{serial_of(talk.slot)} delay={talk.delay}{lateness}{blame}"
   }
 
   "{number} {talk.start} {talk.end()} {baud_of(talk.is_fast)} {fate} {codec.hex(talk.bytes)} {sender}"

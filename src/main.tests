@@ -563,3 +563,48 @@ test "callers who ask a flaky sensor at once each spend one step" with scenarios
     expect ask("a", "FAULTS") == ["OK 1", "1a000001 ok drop"]
   })
 }
+
+test "a slowed reply is late by the sum, and a new script doesn't change it" with scenarios {
+  with_one_sensor(() => {
+    prepare("a", ["FAULT 1a000001 slow:98ms"])
+    expect drawn_by("SEND 01 01") == []
+    prepare("a", ["FAULT 1a000001 drop"])
+    expect ask("a", "LISTEN 1s")
+      == ["OK 1", "LATE 104167 112501 01811a000001fb0c from=1 serial=1a000001"]
+    expect ask("a", "TRACE 1") == [
+      "OK 1",
+      "2 104167 112501 9600 intact 01811a000001fb0c 1a000001 delay=100000 late fault=slow",
+    ]
+    expect ask("a", "FAULTS") == ["OK 1", "1a000001 drop"]
+  })
+}
+
+test "a slowed sensor is busy meanwhile, even for more than an hour" with scenarios {
+  with_server(() => {
+    prepare("a", ["PLUG 1a000001 1 9600 3600s", "FAULT 1a000001 slow:3600s ok", "TIMEOUT 3600s"])
+    expect drawn_by("SEND 01 01") == []
+    expect drawn_by("SEND 01 02")
+      == ["LATE 7200004167 7200012501 01811a000001fb0c from=1 serial=1a000001"]
+    expect ask("a", "TRACE 2")[1].ends_with(" delay=7200000000 late fault=slow")
+    expect ask("a", "FAULTS") == ["OK 1", "1a000001 ok"]
+  })
+}
+
+test "a script repeats, outlasts refused commands, and goes with its sensor" with scenarios {
+  with_one_sensor(() => {
+    prepare("a", ["FAULT 1a000001 drop slow:1ms ok repeat"])
+    for line in ["SEND ff 03 07", "SEND 02 01", "SEND 01 01"] { expect drawn_by(line) == [] }
+    listed: List<Text> = ["OK 1", "1a000001 slow:1000us ok drop repeat"]
+    expect ask("b", "FAULTS") == listed
+
+    for rest in ["1 repeat", "1 ok cut:8", "9 flip:0", "1{" ok".repeat(17)}"] {
+      expect ask("a", "FAULT 1a00000{rest}") == ["ERR usage FAULT serial none|step... [repeat]"]
+      expect ask("b", "FAULTS") == listed
+    }
+
+    expect ask("a", "FAULT 1a000009 drop") == ["ERR no_such_sensor"]
+    expect ask("b", "FAULTS") == listed
+    prepare("a", ["UNPLUG 1a000001", "PLUG 1a000001 1 9600 2ms"])
+    expect ask("b", "FAULTS") == ["OK 0"]
+  })
+}

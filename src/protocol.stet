@@ -117,6 +117,7 @@ fn parse_step(word: Str) -> Step? {
   match word.cut(':') {
     ("ok", none) => :ok
     ("drop", none) => :drop
+    ("slow", some(span)) => :slow(try parse_span(span))
     else => none
   }
 }

@@ -68,6 +68,9 @@ test "a script's form is checked" {
     "ok none",
     "ok:",
     "drop:1",
+    "slow",
+    "slow:5",
+    "slow:3601s",
     "ok ".repeat(17),
   )
   expect parse("FAULT 00c0ffee {script}") == :misused(:fault)

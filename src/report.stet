@@ -50,9 +50,15 @@ pub fn trace_line(entry: Entry) -> Text {
     :gateway => "{line} gateway"
     :sensor(responder) => {
       lateness = if responder.is_late { " late" } else { "" }
-      "{line} {serial_text(responder.serial)} delay={responder.delay}{lateness}"
+      ending = fault_ending(responder.step)
+      "{line} {serial_text(responder.serial)} delay={responder.delay}{lateness}{ending}"
     }
   }
+}
+
+table fault_ending(step: Step) -> Str {
+  :ok or :drop => ""
+  :slow(_)     => " fault=slow"
 }
 
 pub fn sensor_line(sensor: Sensor, now: Int) -> Text {
@@ -83,6 +89,7 @@ fn step_text(step: Step) -> Text {
   match step {
     :ok => "ok"
     :drop => "drop"
+    :slow(span) => "slow:{span}us"
   }
 }
 

@@ -1,12 +1,18 @@
 // The shared wire: its clock, the replies that are still to come, and what the gateway hears of
 // them. Nothing else can move the clock or make a Burst.
 import ./checksum
+import ./fault { Step }
 import ./frame { Serial }
 import ./signal { Signal }
-import ./timing { Span, Speed, bits_per_byte }
+import ./timing { Speed, bits_per_byte }
 
 // A reply is late if it starts after the gateway has stopped waiting for it.
-pub data Responder { serial: Serial, delay: Span, is_late: Bool }
+pub data Responder {
+  serial: Serial,
+  delay: Int,  // It includes what the step added, so it can be more than a Span.
+  is_late: Bool,
+  step: Step = :ok,
+}
 
 pub type Sender = gateway | sensor(Responder)
 
