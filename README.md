@@ -71,11 +71,11 @@ What's heard comes as `LABEL start end hex`, in microseconds on the wire's simul
 | `CLASH` | A late answer ran into your frame, so no sensor heard it |
 | `REPLY` | An intact reply |
 | `LATE` | An intact reply that started at or after its own request's timeout |
-| `GARBLED` | Replies that overlapped, or one at another speed, as a UART would read them |
+| `GARBLED` | Replies that overlapped, or one at another speed, as a UART would read them. Also a cut or flipped reply |
 
 Wherever you start and stop reading in a `GARBLED` or `CLASH` line, you never find a valid frame. No run of 4 to 256 consecutive bytes ends in the correct check for the rest of that run, and the line's bytes never pass as a whole, however many they are. Where what the UART read would pass, the last byte of that run is changed. The other bytes, and their number, are kept.
 
-A trace line is `number start end baud fate hex sender`, with the bytes as they were sent. The fate is `intact`, `collided` or `wrong_speed`. The sender is `gateway`, or a serial number with its `delay=` and perhaps `late`. A slowed reply's line ends `fault=slow`, whatever its fate.
+A trace line is `number start end baud fate hex sender`, with the bytes as they were sent: after any cut or flip, and before spoiling. The fate is `intact`, `damaged`, `collided` or `wrong_speed`. The sender is `gateway`, or a serial number with its `delay=` and perhaps `late`. A slowed, cut or flipped reply's line ends `fault=slow`, `fault=cut` or `fault=flip`, whatever its fate.
 
 The errors are `usage`, `duplicate_serial`, `bus_full` and `no_such_sensor`, and three that close the connection: `unknown_command`, `line_too_long` (over 1,024 bytes) and `too_many_callers`.
 
@@ -107,6 +107,10 @@ Whenever a sensor hears a request that it should answer, including a search or o
 | `ok` | Is the usual one, as it is once the steps run out |
 | `drop` | Isn't sent, owed or traced |
 | `slow:span` | Has the span added to its delay, even past an hour. The sensor is busy meanwhile, and `LATE`, `late` and `delay=` go by the sum |
+| `cut:n`, 1 to 7 | Is only its first n bytes, and never has its last. They alone take time on the wire, or can collide |
+| `flip:n`, 1 to 8 | Has every bit of byte n inverted, or of its last byte if there are fewer |
+
+A cut or flipped reply is always heard as `GARBLED`, or as part of a `CLASH`. If it's alone and at your speed, its fate is `damaged`, and you get its bytes as they were sent, except that any frame in them is spoiled as on any `GARBLED` line.
 
 ## Limits
 - **Spoiling covers one line.** A driver that joins the bytes of two lines can find a frame across the join, as on a real wire. By luck, about one such run in 65,536 passes.

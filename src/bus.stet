@@ -497,7 +497,8 @@ fn deliver(
     if step is :drop { continue }
     delay = sensor.profile.delay + step.added_delay()
     responder = Responder { serial, delay, is_late: delay >= settings.timeout, step }
-    replies.push(Transmission(:sensor(responder), speed, reply.encode(), frame_end + delay))
+    bytes = step.distort(reply.encode())
+    replies.push(Transmission(:sensor(responder), speed, bytes, frame_end + delay))
   }
 
   replies

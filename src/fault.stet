@@ -1,11 +1,25 @@
 // The faults that a caller can order for a sensor's replies.
 import ./timing { Span }
 
+pub type CutSize = Int where 1 <= it <= 7
+pub type ByteNumber = Int where 1 <= it <= 8
+
 // What becomes of one reply.
-pub type Step = ok | drop | slow(Span)
+pub type Step = ok | drop | slow(Span) | cut(CutSize) | flip(ByteNumber)
 
 pub fn Step.added_delay(self) -> Span {
   if self is :slow(span) { span } else { 0 }
+}
+
+// Returns the bytes that are sent in place of the reply's.
+pub fn Step.distort(self, take bytes: List<u8>) -> List<u8> {
+  match self {
+    :cut(size) => bytes.truncate(min(size, bytes.size - 1))
+    :flip(number) => bytes[min(number, bytes.size) - 1] ^= 0xff
+    :ok | :drop | :slow(_) => {}
+  }
+
+  bytes
 }
 
 pub type Steps = List<Step> where it.size <= 16

@@ -25,7 +25,9 @@ data Plan { is_fast: Bool, delay: Pause, sleeper: Sleeper, number: Number }
 
 type Message = tell(Audience, Ask) | seek(Slot, Bits, only_new: Bool)
 
-type Trick = behave | swallow | dawdle(Pause)
+type Index = Int where 0 <= it <= 7
+type Kept = Int where 1 <= it <= 7
+type Trick = behave | swallow | dawdle(Pause) | stop_after(Kept) | invert(Index)
 type Tricks = List<Trick> where it.size <= 4
 
 type Step =
@@ -86,7 +88,11 @@ fn Model.is_alone(self, talk: Talk) -> Bool {
   @talks.count(other => other.start < talk.end() and talk.start < other.end()) == 1
 }
 
-fn Model.is_clean(self, talk: Talk) -> Bool { talk.is_fast == @is_fast and @is_alone(talk) }
+fn Talk.is_damaged(self) -> Bool { @trick is :stop_after(_) | :invert(_) }
+
+fn Model.is_readable(self, talk: Talk) -> Bool { talk.is_fast == @is_fast and @is_alone(talk) }
+
+fn Model.is_clean(self, talk: Talk) -> Bool { @is_readable(talk) and not talk.is_damaged() }
 
 fn Model.pass_time(edit self, until: Int) {
   @now = max(@now, until)
@@ -137,6 +143,18 @@ fn Model.script(edit self, slot: Slot, tricks: [Trick], repeats: Bool) -> List<T
 fn Device.tricks_left(self) -> List<Trick> {
   count = if @repeats { @tricks.size } else { max(@tricks.size - @answer_count, 0) }
   List.filled_by(count, i => @tricks[(@answer_count + i) % @tricks.size])
+}
+
+fn Trick.bytes_sent(self, reply: [u8]) -> List<u8> {
+  var sent = List<u8>()
+  for index, byte in reply {
+    if self is :stop_after(kept) and (index == kept or index == reply.size - 1) { break }
+    is_inverted =
+      self is :invert(wanted) and (index == wanted or index < wanted and index == reply.size - 1)
+    sent.push(if is_inverted { 255 - byte } else { byte })
+  }
+
+  sent
 }
 
 fn naming(slot: Int, code: u8, word: Str) -> Answer {
@@ -211,7 +229,7 @@ fn Model.send(edit self, message: Message, timeout: Pause) {
     @talks.push(Talk {
       slot,
       is_fast: device.plan.is_fast,
-      bytes: checksum.seal(concat([[u8(device.number)], bytes])),
+      bytes: trick.bytes_sent(checksum.seal(concat([[u8(device.number)], bytes]))),
       start: request.end() + delay,
       words: "from={address_of(device.number)} {words}",
       delay,
@@ -276,6 +294,8 @@ fn Trick.word(self) -> Text {
     :behave => "ok"
     :swallow => "drop"
     :dawdle(pause) => "slow:{pause.micros}us"
+    :stop_after(kept) => "cut:{kept}"
+    :invert(index) => "flip:{index + 1}"
   }
 }
 
@@ -301,6 +321,8 @@ fn Talk.intact_line(self) -> Text {
 fn Model.trace_line(self, number: Int, talk: Talk) -> Text {
   fate = if @is_clean(talk) {
     "intact"
+  } else if @is_readable(talk) {
+    "damaged"
   } else if @is_alone(talk) {
     "wrong_speed"
   } else {
@@ -401,11 +423,13 @@ fn expect_heard(lines: [Text], model: Model, since: Int) {
       continue
     }
 
-    // The model has no UART, so it doesn't know these bytes.
     label = if chain[0].slot == -1 { "CLASH" } else { "GARBLED" }
     (heading, hex) = lines[i].cut_last(' ')
     expect heading == "{label} {chain[0].start} {chain.map(talk => talk.end()).max() else 0}"
     expect codec.from_hex(hex else "") is some(bytes) and not driver.finds_frame(bytes)
+
+    // The model has no UART, so it only knows the bytes of a talk that's alone and at its speed.
+    if model.is_readable(chain[0]) { expect hex == codec.hex(checksum.spoil(chain[0].bytes)) }
   }
 }
 

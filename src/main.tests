@@ -608,3 +608,61 @@ test "a script repeats, outlasts refused commands, and goes with its sensor" wit
     expect ask("b", "FAULTS") == ["OK 0"]
   })
 }
+
+test "a flipped or cut reply is heard as it was sent, and traced as damaged" with scenarios {
+  with_one_sensor(() => {
+    prepare("a", ["FAULT 1a000001 flip:3 cut:3"])
+    expect drawn_by("SEND 01 01") == ["GARBLED 6167 14501 0181e5000001fb0c"]
+    expect drawn_by("SEND 01 01") == ["GARBLED 110334 113459 01811a"]
+    lines = ask("a", "TRACE")
+    expect lines[2] == "2 6167 14501 9600 damaged 0181e5000001fb0c 1a000001 delay=2000 fault=flip"
+    expect lines[4] == "4 110334 113459 9600 damaged 01811a 1a000001 delay=2000 fault=cut"
+  })
+}
+
+test "a cut reply that happens to pass the check is spoiled, but not in the trace" with scenarios {
+  with_one_sensor(() => {
+    prepare("a", ["PLUG 1a000054 2 9600 2ms", "FAULT 1a000054 cut:7"])
+    lines = drawn_by("SEND 02 01")
+    expect lines.size == 1 and lines[0].starts_with("GARBLED 6167 13459 02811a000054")
+    expect_spoiled(lines[0], "GARBLED 6167 13459", 7)
+    expect ask("a", "TRACE 1")
+      == ["OK 1", "2 6167 13459 9600 damaged 02811a0000543b 1a000054 delay=2000 fault=cut"]
+  })
+}
+
+test "only the bytes that a cut leaves can collide" with scenarios {
+  with_one_sensor(() => {
+    prepare("a", ["PLUG 1a800002 1 9600 5125us", "FAULT 1a000001 cut:3 cut:4"])
+    expect drawn_by("SEND 01 01")
+      == ["GARBLED 6167 9292 01811a", "REPLY 9292 17626 01811a800002bae5 from=1 serial=1a800002"]
+    expect drawn_by("SEND 01 01") is [line] and line.starts_with("GARBLED 110334 121793 ")
+    expect ask("a", "TRACE")[5]
+      == "5 110334 114501 9600 collided 01811a00 1a000001 delay=2000 fault=cut"
+  })
+}
+
+test "a flipped reply at another speed is traced as that, with its fault" with scenarios {
+  with_one_sensor(() => {
+    prepare("a", ["FAULT 1a000001 flip:8", "TIMEOUT 0s"])
+    expect drawn_by("SEND 01 02") == []
+    prepare("b", ["SPEED 19200"])
+    expect heard("b", "LISTEN 1s") == ["GARBLED"]
+    expect ask("a", "TRACE 1")
+      == ["OK 1", "2 6167 11376 9600 wrong_speed 01ff02e0ce 1a000001 delay=2000 late fault=flip"]
+  })
+}
+
+test "ASSIGN works whatever its replies' steps, unless the sensor is still busy" with scenarios {
+  with_one_sensor(() => {
+    for index, step in ["drop", "cut:1", "flip:8", "slow:97999us"] {
+      prepare("a", ["FAULT 1a000001 {step} slow:1s"])
+      _ = heard("a", "ASSIGN 1a000001 {index + 2}")
+      expect heard("a", "LISTEN 1s") == ["LATE from={index + 2} assigned=1a000001"]
+    }
+
+    prepare("a", ["FAULT 1a000001 slow:98ms"])
+    expect heard("a", "ASSIGN 1a000001 9") == ["SENT", "CLASH"]
+    expect ask("a", "SENSORS") == ["OK 1", "1a000001 5 9600 2000us always awake"]
+  })
+}

@@ -1,7 +1,7 @@
 // Parses the lines that callers send.
 import codec
 import ./checksum { max_frame_size }
-import ./fault { Script, Step, Steps }
+import ./fault { ByteNumber, CutSize, Script, Step, Steps }
 import ./frame { Address, PrefixBits, Scope, Search, Serial }
 import ./sensor { Cycle, Habit, Profile }
 import ./timing { Span, Speed, millisecond, second }
@@ -118,6 +118,8 @@ fn parse_step(word: Str) -> Step? {
     ("ok", none) => :ok
     ("drop", none) => :drop
     ("slow", some(span)) => :slow(try parse_span(span))
+    ("cut", some(size)) => :cut(try CutSize.of(try size.parse_digits(10)))
+    ("flip", some(number)) => :flip(try ByteNumber.of(try number.parse_digits(10)))
     else => none
   }
 }

@@ -71,6 +71,15 @@ test "a script's form is checked" {
     "slow",
     "slow:5",
     "slow:3601s",
+    "cut",
+    "cut:0",
+    "cut:8",
+    "cut:+1",
+    "cut:1:1",
+    "flip:",
+    "flip:0",
+    "flip:9",
+    "flip:18446744073709551617",
     "ok ".repeat(17),
   )
   expect parse("FAULT 00c0ffee {script}") == :misused(:fault)

@@ -26,9 +26,9 @@ pub fn burst_line(burst: Burst) -> Text {
 fn burst_label(burst: Burst) -> Str {
   match (burst.parts[0].sender, burst.fate) {
     (:gateway, :intact) => "SENT"
-    (:gateway, :collided | :wrong_speed) => "CLASH"
+    (:gateway, :damaged | :collided | :wrong_speed) => "CLASH"
     (:sensor(responder), :intact) => if responder.is_late { "LATE" } else { "REPLY" }
-    (:sensor(_), :collided | :wrong_speed) => "GARBLED"
+    (:sensor(_), :damaged | :collided | :wrong_speed) => "GARBLED"
   }
 }
 
@@ -59,6 +59,8 @@ pub fn trace_line(entry: Entry) -> Text {
 table fault_ending(step: Step) -> Str {
   :ok or :drop => ""
   :slow(_)     => " fault=slow"
+  :cut(_)      => " fault=cut"
+  :flip(_)     => " fault=flip"
 }
 
 pub fn sensor_line(sensor: Sensor, now: Int) -> Text {
@@ -90,6 +92,8 @@ fn step_text(step: Step) -> Text {
     :ok => "ok"
     :drop => "drop"
     :slow(span) => "slow:{span}us"
+    :cut(size) => "cut:{size}"
+    :flip(number) => "flip:{number}"
   }
 }
 

@@ -40,6 +40,11 @@ pub fn Transmission.is_from(self, serial: Serial) -> Bool {
   @sender is :sensor(responder) and responder.serial == serial
 }
 
+// It's never heard as a frame, even if its bytes happen to pass the check.
+pub fn Transmission.is_damaged(self) -> Bool {
+  @sender is :sensor(responder) and responder.step is :cut(_) | :flip(_)
+}
+
 pub spec fn sent_by(traffic: [Transmission], serial: Serial) -> [Transmission] {
   traffic.filter(each => each.is_from(serial))
 }
@@ -48,7 +53,7 @@ pub spec fn overlap(a: Transmission, b: Transmission) -> Bool {
   a.start < b.end and b.start < a.end
 }
 
-pub type Fate = intact | collided | wrong_speed
+pub type Fate = intact | damaged | collided | wrong_speed
 
 // One transmission, or several that are chained together by overlaps.
 pub type Burst {
@@ -287,6 +292,10 @@ fn receive(take parts: List<Transmission>, end: Int, speed: Speed) -> Burst {
 
   start = parts[0].start
   if parts.size == 1 and parts[0].speed == speed {
+    if parts[0].is_damaged() {
+      return Burst { start, end, fate: :damaged, heard: checksum.spoil(parts[0].bytes), parts }
+    }
+
     return Burst { start, end, fate: :intact, heard: parts[0].bytes, parts }
   }
 
