@@ -59,7 +59,8 @@ A command is one line, in either case. The reply is `OK n` followed by n lines, 
 | `PLUG serial address baud delay [habit]` | Adds a sensor. Its address may be `new` |
 | `UNPLUG serial` | Removes one, with its script |
 | `FAULT serial step… [repeat]` | Gives a sensor a script of 1 to 16 steps, in place of any earlier one. `FAULT serial none` clears it |
-| `FAULTS` | Lists each sensor that has steps left, in the order of `SENSORS`, as `serial step… [repeat]`, with the next step first and spans in `us` |
+| `NOISE span hex` | Schedules 1 to 256 bytes, written as for `RAW`, at this connection's present speed, to start that span from now. At most 16 may be waiting. `NOISE none` cancels them all |
+| `FAULTS` | Lists each sensor that has steps left, in the order of `SENSORS`, as `serial step… [repeat]`, with the next step first and spans in `us`. Waiting noise follows in wire order, as `noise start end baud hex` |
 
 A habit is `always` (the default), `cycle:1s/4s` for a sensor that's awake for the first second of every four, or `doze:2s` for one that sleeps until a frame wakes it, misses that frame, and sleeps again 2s after the gateway's last.
 
@@ -68,16 +69,16 @@ What's heard comes as `LABEL start end hex`, in microseconds on the wire's simul
 | Label | Meaning |
 |-|-|
 | `SENT` | Your frame went out intact |
-| `CLASH` | A late answer ran into your frame, so no sensor heard it |
+| `CLASH` | A late answer or noise ran into your frame, so no sensor heard it |
 | `REPLY` | An intact reply |
 | `LATE` | An intact reply that started at or after its own request's timeout |
-| `GARBLED` | Replies that overlapped, or one at another speed, as a UART would read them. Also a cut or flipped reply |
+| `GARBLED` | Replies or noise that overlapped, or one at another speed, as a UART would read them. Also a cut reply, a flipped reply or noise by itself |
 
 Wherever you start and stop reading in a `GARBLED` or `CLASH` line, you never find a valid frame. No run of 4 to 256 consecutive bytes ends in the correct check for the rest of that run, and the line's bytes never pass as a whole, however many they are. Where what the UART read would pass, the last byte of that run is changed. The other bytes, and their number, are kept.
 
-A trace line is `number start end baud fate hex sender`, with the bytes as they were sent: after any cut or flip, and before spoiling. The fate is `intact`, `damaged`, `collided` or `wrong_speed`. The sender is `gateway`, or a serial number with its `delay=` and perhaps `late`. A slowed, cut or flipped reply's line ends `fault=slow`, `fault=cut` or `fault=flip`, whatever its fate.
+A trace line is `number start end baud fate hex sender`, with the bytes as they were sent: after any cut or flip, and before spoiling. The fate is `intact`, `damaged`, `collided` or `wrong_speed`. The sender is `gateway`, `noise`, or a serial number with its `delay=` and perhaps `late`. A slowed, cut or flipped reply's line ends `fault=slow`, `fault=cut` or `fault=flip`, whatever its fate. Of transmissions that start together, the gateway's comes first, and the rest as they were scheduled.
 
-The errors are `usage`, `duplicate_serial`, `bus_full` and `no_such_sensor`, and three that close the connection: `unknown_command`, `line_too_long` (over 1,024 bytes) and `too_many_callers`.
+The errors are `usage`, `duplicate_serial`, `bus_full`, `no_such_sensor` and `too_much_noise`, and three that close the connection: `unknown_command`, `line_too_long` (over 1,024 bytes) and `too_many_callers`.
 
 ## Frames
 A frame is an address, a code, its data, and a CRC-16/MODBUS with the low byte first, 256 bytes at most. Other numbers have the high byte first. A byte takes 10 bits on the wire.
@@ -100,6 +101,8 @@ A frame is an address, a code, its data, and a CRC-16/MODBUS with the low byte f
 A sensor hears a frame if it's awake as the frame starts, is at that speed, and isn't busy with a reply that it still owes. One that misses a frame stops being selected. NOTES.md has the finer rules.
 
 ## Faults to order
+All callers share scripts and noise. `FAULT`, `NOISE` and `FAULTS` don't move the clock, and one that's refused changes nothing.
+
 Whenever a sensor hears a request that it should answer, including a search or one that it refuses, it acts as usual and spends the next step of its script on that reply. Broadcasts, missed frames and frames for others spend nothing, and a reply that's already owed never changes. With `repeat`, a spent step goes to the back of the script.
 
 | Step | The reply |
@@ -110,10 +113,12 @@ Whenever a sensor hears a request that it should answer, including a search or o
 | `cut:n`, 1 to 7 | Is only its first n bytes, and never has its last. They alone take time on the wire, or can collide |
 | `flip:n`, 1 to 8 | Has every bit of byte n inverted, or of its last byte if there are fewer |
 
-A cut or flipped reply is always heard as `GARBLED`, or as part of a `CLASH`. If it's alone and at your speed, its fate is `damaged`, and you get its bytes as they were sent, except that any frame in them is spoiled as on any `GARBLED` line.
+Noise takes its turn on the wire as an owed reply does: it garbles replies, clashes with frames, and a broadcast waits for it. No sensor obeys it, or is woken or deselected by noise alone.
+
+A cut reply, a flipped reply or noise is always heard as `GARBLED`, or as part of a `CLASH`. If it's alone and at your speed, its fate is `damaged`, and you get its bytes as they were sent, except that any frame in them is spoiled as on any `GARBLED` line.
 
 ## Limits
-- **Spoiling covers one line.** A driver that joins the bytes of two lines can find a frame across the join, as on a real wire. By luck, about one such run in 65,536 passes.
+- **Spoiling covers one line.** A driver that joins the bytes of two lines can find a frame across the join, as on a real wire. By luck, about one such run in 65,536 passes, and noise can be ordered to complete one.
 - **A broadcast reaches those who are awake as it goes out.** The gateway holds it until nothing is left to run into it. A sensor that falls asleep during that wait misses it, with no sign.
 - **The clock's end has no error.** It comes after about 2.5 billion of `LISTEN 3600s`. A command that would pass it resets its connection and changes nothing, so the wire is useless until a restart.
 

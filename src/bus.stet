@@ -9,8 +9,9 @@ import ./wire {
 }
 
 pub const max_sensors = 247  // There's an address for each.
+const max_waiting_noise = 16
 
-pub type Rejection = duplicate_serial | bus_full | no_such_sensor
+pub type Rejection = duplicate_serial | bus_full | no_such_sensor | too_much_noise
 
 // How a caller uses the wire. The timeout is how long the gateway listens after each frame.
 pub data Settings { speed: Speed = :baud_9600, timeout: Span = 100 * millisecond }
@@ -72,6 +73,15 @@ pub fn Bus.set_script(edit self, serial: Serial, script: Script) fails Rejection
 fn Bus.index_of(self, serial: Serial) -> Size fails Rejection {
   @sensors.find_where(each => each.profile.serial == serial) else fail Rejection.no_such_sensor
 }
+
+pub fn Bus.add_noise(edit self, span: Span, bytes: [u8], speed: Speed) fails Rejection {
+  require not bytes.is_empty()
+
+  if @wire.waiting_noise().size >= max_waiting_noise { fail Rejection.too_much_noise }
+  @wire.schedule_all([Transmission(:noise, speed, bytes, @wire.now + span)])
+}
+
+pub fn Bus.cancel_noise(edit self) { @wire.cancel_noise() }
 
 // ## The terms of the claims on an exchange
 
@@ -265,7 +275,7 @@ pub fn Bus.exchange(edit self, bytes: [u8], settings: Settings) -> List<Burst> {
   }
 
   // Nothing acknowledges a broadcast, so a caller couldn't tell who had missed one. The gateway
-  // holds it until no reply can run into it, and no sensor is busy.
+  // holds it until no reply or noise can run into it, and no sensor is busy.
   earlier = if frame.is_broadcast(bytes) { @wire.drain(settings.speed) } else { [] }
   spec owed = @wire.pending
   sent = @transmit(bytes, settings)

@@ -52,6 +52,15 @@ pub fn run(command: Command, edit settings: Settings) -> List<Text> fails Reject
       shared_state.change(Shared, (gateway, _) => gateway.bus.set_script(serial, script))
       []
     }
+    :add_noise(span, bytes) => {
+      speed = settings.speed
+      shared_state.change(Shared, (gateway, _) => gateway.bus.add_noise(span, bytes, speed))
+      []
+    }
+    :cancel_noise => {
+      shared_state.change(Shared, (gateway, _) => gateway.bus.cancel_noise())
+      []
+    }
     :faults => shared_state.read(Shared, gateway => list_faults(gateway.bus))
   }
 }
@@ -69,4 +78,6 @@ fn list_sensors(bus: Bus) -> List<Text> {
   bus.sensors.map(sensor => report.sensor_line(sensor, bus.wire.now))
 }
 
-fn list_faults(bus: Bus) -> List<Text> { bus.sensors.filter_map(report.script_line) }
+fn list_faults(bus: Bus) -> List<Text> {
+  bus.sensors.filter_map(report.script_line) + bus.wire.waiting_noise().map(report.noise_line)
+}

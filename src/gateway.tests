@@ -30,6 +30,8 @@ type Kept = Int where 1 <= it <= 7
 type Trick = behave | swallow | dawdle(Pause) | stop_after(Kept) | invert(Index)
 type Tricks = List<Trick> where it.size <= 4
 
+type Static = stray(u8) | mimic(Message)
+
 type Step =
   | send(Message, timeout: Pause)
   | renumber_slot(Slot, Number, timeout: Pause)
@@ -38,6 +40,8 @@ type Step =
   | plug(Slot, Plan)
   | unplug(Slot)
   | script(Slot, Tricks, repeats: Bool)
+  | disturb(Pause, Static)
+  | hush
 
 // ## The model
 
@@ -59,7 +63,7 @@ data Device {
 data Answer { bytes: List<u8>, words: Text }
 
 data Talk {
-  slot: Int,  // The gateway's is -1.
+  slot: Int,  // The gateway's is -1, and noise has -2.
   is_fast: Bool,
   bytes: List<u8>,
   start: Int,
@@ -88,7 +92,7 @@ fn Model.is_alone(self, talk: Talk) -> Bool {
   @talks.count(other => other.start < talk.end() and talk.start < other.end()) == 1
 }
 
-fn Talk.is_damaged(self) -> Bool { @trick is :stop_after(_) | :invert(_) }
+fn Talk.is_damaged(self) -> Bool { @slot == -2 or @trick is :stop_after(_) | :invert(_) }
 
 fn Model.is_readable(self, talk: Talk) -> Bool { talk.is_fast == @is_fast and @is_alone(talk) }
 
@@ -138,6 +142,16 @@ fn Model.script(edit self, slot: Slot, tricks: [Trick], repeats: Bool) -> List<T
   edit device = @devices.first_where(each => each.slot == slot) else return ["ERR no_such_sensor"]
   device = Device { ..device, tricks, repeats, answer_count: 0 }
   []
+}
+
+fn Model.disturb(edit self, pause: Pause, bytes: [u8]) -> List<Text> {
+  if @noise_to_come().size == 16 { return ["ERR too_much_noise"] }
+  @talks.push(Talk { slot: -2, is_fast: @is_fast, bytes, start: @now + pause.micros })
+  []
+}
+
+fn Model.noise_to_come(self) -> List<Talk> {
+  @talks.filter(talk => talk.slot == -2 and talk.start >= @now).sorted_by(talk => talk.start)
 }
 
 fn Device.tricks_left(self) -> List<Trick> {
@@ -309,6 +323,9 @@ fn script_text(slot: Slot, tricks: [Trick], repeats: Bool) -> Text {
 fn Model.fault_lines(self) -> List<Text> {
   flaky = @devices.filter(device => not device.tricks_left().is_empty())
   flaky.map(device => script_text(device.slot, device.tricks_left(), device.repeats))
+    + @noise_to_come().map(talk => {
+      "noise {talk.start} {talk.end()} {baud_of(talk.is_fast)} {codec.hex(talk.bytes)}"
+    })
 }
 
 fn Talk.intact_line(self) -> Text {
@@ -333,6 +350,8 @@ fn Model.trace_line(self, number: Int, talk: Talk) -> Text {
   blame = if talk.trick is :behave { "" } else { " fault={talk.trick.word().cut(':').0}" }
   sender = if talk.slot == -1 {
     "gateway"
+  } else if talk.slot == -2 {
+    "noise"
   } else {
     "{serial_of(talk.slot)} delay={talk.delay}{lateness}{blame}"
   }
@@ -410,6 +429,19 @@ fn take_step(edit settings: Settings, edit model: Model, step: Step) {
     :script(slot, tricks, repeats) => {
       expect ask(edit settings, "FAULT {script_text(slot, tricks, repeats)}")
         == model.script(slot, tricks, repeats)
+    }
+    :disturb(pause, static) => {
+      bytes: List<u8> = match static {
+        :stray(byte) => [byte]
+        :mimic(message) => bytes_of(message)
+      }
+
+      expect ask(edit settings, "NOISE {pause.micros}us {codec.hex(bytes)}")
+        == model.disturb(pause, bytes)
+    }
+    :hush => {
+      model.talks.retain(talk => talk.slot != -2 or talk.start < began)
+      expect ask(edit settings, "NOISE none") == []
     }
   }
 }

@@ -666,3 +666,96 @@ test "ASSIGN works whatever its replies' steps, unless the sensor is still busy"
     expect ask("a", "SENSORS") == ["OK 1", "1a000001 5 9600 2000us always awake"]
   })
 }
+
+test "noise garbles a reply and clashes with a frame, and 16 may wait" with scenarios {
+  with_one_sensor(() => {
+    prepare("a", ["NOISE 8ms 55"])
+    expect drawn_by("SEND 01 01") is [line] and line.starts_with("GARBLED 6167 14501 ")
+    expect ask("a", "TRACE 2") == ["OK 1", "3 8000 9042 9600 collided 55 noise"]
+    prepare("a", ["NOISE 0us 55"])
+    expect ask("a", "SEND 01 01") is ["OK 1", clash] and clash.starts_with("CLASH 104167 108334 ")
+
+    for _ in 0..16 { prepare("a", ["NOISE 1s 00"]) }
+    expect ask("a", "NOISE 1s 00") == ["ERR too_much_noise"]
+    expect ask("a", "NOISE 1s 0") == ["ERR usage NOISE none|span hex"]
+    expect ask("a", "FAULTS")[0] == "OK 16"
+    prepare("a", ["NOISE none", "LISTEN 2s"])
+  })
+}
+
+test "a broadcast waits for noise, and no sensor obeys noise that spells one" with scenarios {
+  with_one_sensor(() => {
+    prepare("a", ["NOISE 1ms ff030700c2"])
+    expect ask("a", "FAULTS") == ["OK 1", "noise 1000 6209 9600 ff030700c2"]
+    lines = ask("a", "SEND ff 01")
+    expect lines[1].starts_with("GARBLED 1000 6209 ff030700")
+    expect_spoiled(lines[1], "GARBLED 1000 6209", 5)
+    expect lines[2..] == ["SENT 6209 10376 ff018180"]
+    expect ask("a", "TRACE")[1] == "1 1000 6209 9600 damaged ff030700c2 noise"
+    expect drawn_by("SEND 01 02") == ["REPLY 116543 121752 01ff02e031 from=1 refused=no_sample"]
+  })
+}
+
+test "noise alone neither wakes nor deselects a sensor, and spends no step" with scenarios {
+  with_one_sensor(() => {
+    _ = heard("a", "SEARCH * all")
+    prepare("a", ["PLUG 00000002 2 9600 2ms doze:1s", "FAULT 1a000001 ok", "NOISE 0s 0101c1e0"])
+    expect heard("a", "LISTEN 100ms") == ["GARBLED"]
+    expect ask("a", "SENSORS")[1..] == [
+      "1a000001 1 9600 2000us always awake selected",
+      "00000002 2 9600 2000us doze:1000000us asleep",
+    ]
+    expect ask("a", "FAULTS") == ["OK 1", "1a000001 ok"]
+  })
+}
+
+test "of those that start together, the gateway is first and the rest keep order" with scenarios {
+  with_server(() => {
+    prepare("a", ["PLUG 1a000001 1 9600 0s", "TIMEOUT 0s", "NOISE 4167us bb"])
+    expect drawn_by("SEND 01 01") == []
+    prepare("b", ["SPEED 19200", "NOISE 0s aa", "SPEED 1200"])
+    expect ask("b", "FAULTS") == ["OK 2", "noise 4167 5209 9600 bb", "noise 4167 4688 19200 aa"]
+    expect heard("a", "RAW 00") == ["CLASH"]
+    expect ask("a", "TRACE 1")[1..] == [
+      "2 4167 5209 9600 collided 00 gateway",
+      "3 4167 5209 9600 collided bb noise",
+      "4 4167 12501 9600 collided 01811a000001fb0c 1a000001 delay=0 late",
+      "5 4167 4688 19200 collided aa noise",
+    ]
+  })
+}
+
+test "canceling noise leaves scripts and replies, and unplugging leaves noise" with scenarios {
+  with_one_sensor(() => {
+    prepare("a", ["FAULT 1a000001 slow:1s drop"])
+    expect drawn_by("SEND 01 01") == []
+    for _ in 0..16 { prepare("a", ["NOISE 902ms 00"]) }
+    prepare("b", ["NOISE none"])
+    expect ask("a", "FAULTS") == ["OK 1", "1a000001 drop"]
+    expect heard("a", "LISTEN 1s") == ["LATE from=1 serial=1a000001"]
+
+    prepare("a", ["NOISE 1ms 00", "FAULT 1a000001 none", "UNPLUG 1a000001"])
+    expect heard("a", "LISTEN 1s") == ["GARBLED"]
+  })
+}
+
+test "ASSIGN works through noise that misses both its frames" with scenarios {
+  with_one_sensor(() => {
+    prepare("a", ["NOISE 12ms 00", "NOISE 120ms 00", "NOISE 325ms 00"])
+    expect heard("a", "ASSIGN 1a000001 5") == ["SENT", "GARBLED", "SENT", "GARBLED"]
+    expect heard("a", "ASSIGN 1a000001 9") == ["SENT", "REPLY from=5 serial=1a000001", "CLASH"]
+    expect ask("a", "SENSORS") == ["OK 1", "1a000001 5 9600 2000us always awake"]
+  })
+}
+
+test "of callers who order the sixteenth noise at once, one succeeds" with scenarios {
+  with_server(() => {
+    for i in 0..15 { prepare("a", ["NOISE {i}s 00"]) }
+    replies = simulate(only: [], () => tasks.map_index(3, i => ask("caller-{i}", "NOISE 1s 55")[0]))
+    expect replies.sorted() == ["ERR too_much_noise", "ERR too_much_noise", "OK 0"]
+
+    // Noise that has been heard makes room.
+    expect ask("a", "LISTEN 1ms") == ["OK 1", "GARBLED 0 1042 00"]
+    prepare("a", ["NOISE 1s 55"])
+  })
+}

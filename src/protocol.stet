@@ -20,6 +20,8 @@ pub type Command =
   | unplug(Serial)
   | sensors
   | set_script(Serial, Script)
+  | add_noise(Span, FrameBytes)
+  | cancel_noise
   | faults
 
 pub table Verb | usage: Str {
@@ -35,6 +37,7 @@ pub table Verb | usage: Str {
   unplug       | "UNPLUG serial"
   sensors      | "SENSORS"
   fault        | "FAULT serial none|step... [repeat]"
+  noise        | "NOISE none|span hex"
   faults       | "FAULTS"
 }
 
@@ -67,6 +70,9 @@ fn parse_command(verb: Verb, arguments: [Str]) -> Command? {
     (:sensors, []) => :sensors
     (:fault, [serial, ..]) =>
       :set_script(try parse_serial(serial), try parse_script(arguments[1..]))
+    (:noise, ["none"]) => :cancel_noise
+    (:noise, [span, ..]) =>
+      :add_noise(try parse_span(span), try FrameBytes.of(try parse_hex(arguments[1..])))
     (:faults, []) => :faults
     else => none
   }

@@ -85,6 +85,14 @@ test "a script's form is checked" {
   expect parse("FAULT 00c0ffee {script}") == :misused(:fault)
 }
 
+test "noise is a span and 1 to 256 bytes" {
+  expect parse("Noise 2MS 0A 0b0c") == :command(:add_noise(2000, [0x0a, 0x0b, 0x0c]))
+  expect parse("NOISE None") == :command(:cancel_noise)
+  expect parse("NOISE 3600s {"00".repeat(256)}") is :command(_)
+  arguments = each("", "1s", "55", "55 55", "1s 5", "3601s 55", "none 55", "1s {"00".repeat(257)}")
+  expect parse("NOISE {arguments}") == :misused(:noise)
+}
+
 test "no line makes the parser panic" (verb: Verb, rest: List<u8>) {
   _ = parse(concat([verb.name, " ", rest]))
 }

@@ -29,6 +29,7 @@ fn burst_label(burst: Burst) -> Str {
     (:gateway, :damaged | :collided | :wrong_speed) => "CLASH"
     (:sensor(responder), :intact) => if responder.is_late { "LATE" } else { "REPLY" }
     (:sensor(_), :damaged | :collided | :wrong_speed) => "GARBLED"
+    (:noise, _) => "GARBLED"
   }
 }
 
@@ -48,6 +49,7 @@ pub fn trace_line(entry: Entry) -> Text {
   line = "{entry.number} {start} {end} {speed.baud} {entry.fate.name} {codec.hex(bytes)}"
   match sender {
     :gateway => "{line} gateway"
+    :noise => "{line} noise"
     :sensor(responder) => {
       lateness = if responder.is_late { " late" } else { "" }
       ending = fault_ending(responder.step)
@@ -95,6 +97,10 @@ fn step_text(step: Step) -> Text {
     :cut(size) => "cut:{size}"
     :flip(number) => "flip:{number}"
   }
+}
+
+pub fn noise_line(noise: Transmission) -> Text {
+  "noise {noise.start} {noise.end} {noise.speed.baud} {codec.hex(noise.bytes)}"
 }
 
 fn serial_text(serial: Serial) -> Text { Int(serial).hex(8) }

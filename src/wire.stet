@@ -1,5 +1,5 @@
-// The shared wire: its clock, the replies that are still to come, and what the gateway hears of
-// them. Nothing else can move the clock or make a Burst.
+// The shared wire: its clock, the replies and noise that are still to come, and what the gateway
+// hears of them. Nothing else can move the clock or make a Burst.
 import ./checksum
 import ./fault { Step }
 import ./frame { Serial }
@@ -14,7 +14,7 @@ pub data Responder {
   step: Step = :ok,
 }
 
-pub type Sender = gateway | sensor(Responder)
+pub type Sender = gateway | sensor(Responder) | noise
 
 // It's on the wire from `start` until just before `end`.
 pub data Transmission { sender: Sender, speed: Speed, bytes: List<u8>, start: Int, end: Int }
@@ -40,9 +40,15 @@ pub fn Transmission.is_from(self, serial: Serial) -> Bool {
   @sender is :sensor(responder) and responder.serial == serial
 }
 
+pub fn Transmission.is_noise(self) -> Bool { @sender is :noise }
+
 // It's never heard as a frame, even if its bytes happen to pass the check.
 pub fn Transmission.is_damaged(self) -> Bool {
-  @sender is :sensor(responder) and responder.step is :cut(_) | :flip(_)
+  match @sender {
+    :gateway => false
+    :sensor(responder) => responder.step is :cut(_) | :flip(_)
+    :noise => true
+  }
 }
 
 pub spec fn sent_by(traffic: [Transmission], serial: Serial) -> [Transmission] {
@@ -183,6 +189,10 @@ pub fn Wire.cancel_reply(edit self, serial: Serial) {
   @pending.retain(each => not each.is_from(serial))
 }
 
+pub fn Wire.waiting_noise(self) -> List<Transmission> { @pending.filter(each => each.is_noise()) }
+
+pub fn Wire.cancel_noise(edit self) { @pending.retain(each => not each.is_noise()) }
+
 // Sends the gateway's frame now, and returns the burst that it's part of.
 pub fn Wire.send(edit self, speed: Speed, bytes: [u8]) -> Burst {
   require not bytes.is_empty()
@@ -230,7 +240,7 @@ pub fn Wire.listen_until(edit self, deadline: Int, speed: Speed) -> List<Burst> 
   bursts
 }
 
-// Listens until every reply that's owed has ended.
+// Listens until every owed reply and all waiting noise has ended.
 pub fn Wire.drain(edit self, speed: Speed) -> List<Burst> {
   claim @pending.is_empty() and parts_of(result) == old @pending
   claim every reply in old @pending { reply.end <= @now }
