@@ -1,6 +1,6 @@
 // The string of sensors on its wire. It decides who hears each frame, and when they reply.
 import ./checksum
-import ./fault { Script }
+import ./fault { Script, Scripts }
 import ./frame { Address, Reply, Request, Search, Serial }
 import ./sensor { Profile, Sensor, due_reply, has_acted, has_obeyed }
 import ./timing { Span, Speed, millisecond }
@@ -16,7 +16,11 @@ pub type Rejection = duplicate_serial | bus_full | no_such_sensor | too_much_noi
 // How a caller uses the wire. The timeout is how long the gateway listens after each frame.
 pub data Settings { speed: Speed = :baud_9600, timeout: Span = 100 * millisecond }
 
-pub type Bus { pub readonly sensors: List<Sensor> = [], pub readonly wire: Wire = Wire.new() }
+pub type Bus {
+  pub readonly sensors: List<Sensor> = [],
+  pub readonly scripts: Scripts = Map(),
+  pub readonly wire: Wire = Wire.new(),
+}
   // No two sensors have the same serial number.
   claim have_own_serials(@sensors)
 
@@ -62,16 +66,16 @@ pub fn Bus.unplug(edit self, serial: Serial) fails Rejection {
       and @wire.history == old @wire.history
   }
 
-  _ = @sensors.remove(@index_of(serial))
+  index =
+    @sensors.find_where(each => each.profile.serial == serial) else fail Rejection.no_such_sensor
+  _ = @sensors.remove(index)
+  _ = @scripts.swap_remove(serial)
   @wire.cancel_reply(serial)
 }
 
 pub fn Bus.set_script(edit self, serial: Serial, script: Script) fails Rejection {
-  @sensors[@index_of(serial)].set_script(script)
-}
-
-fn Bus.index_of(self, serial: Serial) -> Size fails Rejection {
-  @sensors.find_where(each => each.profile.serial == serial) else fail Rejection.no_such_sensor
+  if @sensors.all(each => each.profile.serial != serial) { fail Rejection.no_such_sensor }
+  @scripts[serial] = script
 }
 
 pub fn Bus.add_noise(edit self, span: Span, bytes: [u8], speed: Speed) fails Rejection {
@@ -387,7 +391,7 @@ fn Bus.transmit(edit self, bytes: [u8], settings: Settings) -> Burst {
   }
 
   burst = @wire.send(settings.speed, bytes)
-  replies = deliver(edit @sensors, @wire, burst, settings)
+  replies = deliver(edit @sensors, edit @scripts, @wire, burst, settings)
   spec owed = @wire.pending
 
   // The two ways to say who hears agree, and a sensor that hears owed nothing.
@@ -446,6 +450,7 @@ spec fn request_for(sensor: Sensor, wire: Wire, burst: Burst, speed: Speed) -> R
 // Has each sensor that hears the gateway's frame act on it, and returns their replies.
 fn deliver(
   edit sensors: [Sensor],
+  edit scripts: Scripts,
   wire: Wire,
   burst: Burst,
   settings: Settings,
@@ -503,7 +508,7 @@ fn deliver(
       sensor.is_listening(settings.speed, burst.start) and not wire.is_owed_reply_by(serial)
     heard = if can_hear { request } else { none }
     reply = sensor.receive(heard, frame_end, selected_count) else continue
-    step = sensor.spend_step()
+    step = fault.spend_step(edit scripts, serial)
     if step is :drop { continue }
     delay = sensor.profile.delay + step.added_delay()
     responder = Responder { serial, delay, is_late: delay >= settings.timeout, step }

@@ -1,4 +1,5 @@
 // The faults that a caller can order for a sensor's replies.
+import ./frame { Serial }
 import ./timing { Span }
 
 pub type CutSize = Int where 1 <= it <= 7
@@ -27,10 +28,15 @@ pub type Steps = List<Step> where it.size <= 16
 // The steps that a sensor has left, the next one first.
 pub data Script { steps: Steps = [], repeats: Bool = false }
 
-// Returns the step for the reply that's due. With none left, that's the usual reply.
-pub fn Script.spend(edit self) -> Step {
-  if @steps.is_empty() { return :ok }
-  step = @steps.remove(0)
-  if @repeats { @steps.push(step) }
+// They're kept apart from the sensors, which then own no memory, so that the copy of the bus that
+// each command works on is quick to make.
+pub type Scripts = Map<Serial, Script>
+
+// Returns the step for the reply that's due from this sensor. With none left, it's the usual reply.
+pub fn spend_step(edit scripts: Scripts, serial: Serial) -> Step {
+  edit script = scripts.get(serial) else return :ok
+  if script.steps.is_empty() { return :ok }
+  step = script.steps.remove(0)
+  if script.repeats { script.steps.push(step) }
   step
 }

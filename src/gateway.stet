@@ -79,5 +79,10 @@ fn list_sensors(bus: Bus) -> List<Text> {
 }
 
 fn list_faults(bus: Bus) -> List<Text> {
-  bus.sensors.filter_map(report.script_line) + bus.wire.waiting_noise().map(report.noise_line)
+  script_lines = bus.sensors.filter_map(sensor => {
+    serial = sensor.profile.serial
+    report.script_line(serial, try bus.scripts.get(serial))
+  })
+
+  script_lines + bus.wire.waiting_noise().map(report.noise_line)
 }

@@ -82,11 +82,11 @@ fn habit_text(habit: Habit) -> Text {
 }
 
 // A sensor with no steps left has no line.
-pub fn script_line(sensor: Sensor) -> Text? {
-  Script { steps, repeats } = sensor.script
+pub fn script_line(serial: Serial, script: Script) -> Text? {
+  Script { steps, repeats } = script
   if steps.is_empty() { return none }
   ending = if repeats { " repeat" } else { "" }
-  "{serial_text(sensor.profile.serial)} {steps.map(step_text).join(" ")}{ending}"
+  "{serial_text(serial)} {steps.map(step_text).join(" ")}{ending}"
 }
 
 fn step_text(step: Step) -> Text {

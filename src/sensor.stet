@@ -1,5 +1,4 @@
 // One simulated device.
-import ./fault { Script, Step }
 import ./frame { Address, Answer, Order, Reply, Request, Sample, Search, Serial, Target }
 import ./timing { Span, Speed, second }
 
@@ -24,15 +23,10 @@ pub type Sensor {
   pub readonly address: Address?,  // A newcomer has none.
   pub readonly is_selected: Bool = false,
   pub readonly sample: Sample? = none,
-  pub readonly script: Script = Script {},
   last_frame_end: Int? = none,  // of any frame from the gateway, heard or not
 }
 
 pub fn Sensor.new(profile: Profile, address: Address?) -> Sensor { Sensor { profile, address } }
-
-pub fn Sensor.set_script(edit self, take script: Script) { @script = script }
-
-pub fn Sensor.spend_step(edit self) -> Step { @script.spend() }
 
 // Claims use this, and not `is_awake`, so that a slip in the code can't change what they say.
 pub spec fn Sensor.can_hear(self, speed: Speed, time: Int) -> Bool {
