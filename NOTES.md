@@ -35,7 +35,7 @@ None.
 - Temperatures are made up. Each sensor starts at its own level, from 18 to 25 degrees, and drifts up by three and back every ten minutes.
 - A blank line is ignored, and a line with no ending isn't run.
 - A connection is closed if it's idle for 30 minutes, or stops for a minute inside a line or with replies backed up. One that begins as HTTP or TLS does is closed with no error.
-- The server lets in two callers for each MB of its memory limit (`STET_MEMORY`, or else the machine's), if it has the file descriptors. The rest get `too_many_callers`. So may a `TRACE` that there's no memory for.
+- The server lets in two callers for each MB of its memory limit (`STET_MEMORY`, or else the machine's), if it has the file descriptors. The rest get `too_many_callers`. So may a `TRACE` that there's no memory for. While memory is short, a caller that stops reading a long `TRACE` or `FAULTS` for 2s may lose its connection.
 
 ### Decided by the owner
 - **Time is simulated.** The wire has its own clock, which only moves while a caller sends or listens. So the same commands always give the same results, and an hour's wait costs nothing.

@@ -84,9 +84,22 @@ fn space_replies(edit driver: Connection, gap_ms: Int) {
   }
 }
 
+// Orders the faults that take the most words to list.
+fn order_most_faults(edit driver: Connection) {
+  for line in ask(edit driver, "SENSORS") {
+    _ = ask(edit driver, "FAULT {line[..8]} {"slow:3600s ".repeat(16)}repeat")
+  }
+
+  for _ in 0..16 { _ = ask(edit driver, "NOISE 3600s {"55".repeat(256)}") }
+}
+
 // Has the crowd ask for each kind of large reply.
 fn try_large_replies(edit driver: Connection, edit crowd: [Caller]) {
   expect_all_served(edit driver, edit crowd, Batch { command: "SENSORS" }, sensor_count)
+
+  order_most_faults(edit driver)
+  expect_all_served(edit driver, edit crowd, Batch { command: "FAULTS" }, sensor_count + 16)
+  _ = ask(edit driver, "NOISE none")
 
   space_replies(edit driver, gap_ms: 10)
   expect_all_served(edit driver, edit crowd, Batch { command: "SEARCH *" }, 1 + sensor_count)

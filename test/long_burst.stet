@@ -1,4 +1,5 @@
-// Has the built server chain a whole bus of replies into one burst, and searches it for a frame.
+// Has the built server chain a whole bus of replies into one burst, with and without noise, and
+// searches it for a frame.
 import codec
 import exec
 import net
@@ -39,6 +40,14 @@ fn plug_chain(edit gateway: Connection) {
   }
 }
 
+// All the noise that may wait carries the chain on, from just before the last reply ends.
+fn add_noise_chain(edit gateway: Connection) {
+  _ = ask(edit gateway, "SPEED 1200")
+  for i in 0..16 {
+    _ = ask(edit gateway, "NOISE {14_800 + i * 2100}ms {"0101c1e0".repeat(64)}")
+  }
+}
+
 fn hear_chain(edit gateway: Connection, baud: Int, min_size: Int) {
   for command in ["SPEED 1200", "TIMEOUT 0us", "SEARCH *", "SPEED {baud}"] {
     _ = ask(edit gateway, command)
@@ -69,6 +78,10 @@ fn main() {
   plug_chain(edit gateway)
   hear_chain(edit gateway, 115_200, min_size: 2000)  // This gives the most bytes, but only zeros.
   hear_chain(edit gateway, 1200, min_size: 1000)
+  for baud in [115_200, 1200] {
+    add_noise_chain(edit gateway)
+    hear_chain(edit gateway, baud, min_size: 5000)
+  }
 
   if exec.stop(server, :term, 10s) is not :exited(0) { panic("the server didn't stop cleanly") }
 }
