@@ -1,11 +1,12 @@
 // The string of sensors on its wire. It decides who hears each frame, and when they reply.
 import ./checksum
-import ./fault { Script, Scripts }
+import ./fault { Script, Scripts, Step, is_one_step_on, next_step, script_of }
 import ./frame { Address, Reply, Request, Search, Serial }
 import ./sensor { Profile, Sensor, due_reply, has_acted, has_obeyed }
 import ./timing { Span, Speed, millisecond }
 import ./wire {
-  Burst, Responder, Transmission, Wire, events_of, history_bears_out, parts_of, sent_by,
+  Burst, Responder, Transmission, Wire, events_of, history_bears_out, noise_in, overlap, parts_of,
+  sent_by,
 }
 
 pub const max_sensors = 247  // There's an address for each.
@@ -25,7 +26,7 @@ pub type Bus {
   claim have_own_serials(@sensors)
 
   // Only a sensor that's plugged in can owe a reply.
-  claim every reply in @wire.pending { is_from_one_of(reply, @sensors) }
+  claim every each in @wire.pending { each.sender is :noise or is_from_one_of(each, @sensors) }
 
 spec fn is_from_one_of(reply: Transmission, sensors: [Sensor]) -> Bool {
   any sensor in sensors { reply.is_from(sensor.profile.serial) }
@@ -47,7 +48,7 @@ pub fn Bus.plug(edit self, profile: Profile, address: Address?) fails Rejection 
   claim succeeds == (not (old self).has(profile.serial) and old @sensors.size < 247)
   claim if succeeds { @sensors == old @sensors + [Sensor.new(profile, address)] }
   claim if fails { identical(self, old self) }
-  claim identical(@wire, old @wire)
+  claim identical(@wire, old @wire) and identical(@scripts, old @scripts)
 
   if @sensors.any(each => each.profile.serial == profile.serial) { fail Rejection.duplicate_serial }
   if @sensors.size >= max_sensors { fail Rejection.bus_full }
@@ -66,6 +67,13 @@ pub fn Bus.unplug(edit self, serial: Serial) fails Rejection {
       and @wire.history == old @wire.history
   }
 
+  // It takes its own script too, and no other.
+  claim if succeeds {
+    every each: Serial {
+      @scripts.get(each) == if each == serial { none } else { (old @scripts).get(each) }
+    }
+  }
+
   index =
     @sensors.find_where(each => each.profile.serial == serial) else fail Rejection.no_such_sensor
   _ = @sensors.remove(index)
@@ -74,6 +82,18 @@ pub fn Bus.unplug(edit self, serial: Serial) fails Rejection {
 }
 
 pub fn Bus.set_script(edit self, serial: Serial, script: Script) fails Rejection {
+  claim succeeds == (old self).has(serial)
+  claim if fails { identical(self, old self) }
+  claim if succeeds {
+    every each: Serial {
+      script_of(@scripts, each)
+        == if each == serial { script } else { script_of(old @scripts, each) }
+    }
+  }
+
+  // The clock doesn't move, and a reply that's already owed doesn't change.
+  claim identical(@wire, old @wire) and identical(@sensors, old @sensors)
+
   if @sensors.all(each => each.profile.serial != serial) { fail Rejection.no_such_sensor }
   @scripts[serial] = script
 }
@@ -81,11 +101,32 @@ pub fn Bus.set_script(edit self, serial: Serial, script: Script) fails Rejection
 pub fn Bus.add_noise(edit self, span: Span, bytes: [u8], speed: Speed) fails Rejection {
   require not bytes.is_empty()
 
+  claim succeeds == (noise_in(old @wire.pending).size < 16)
+  claim if fails { identical(self, old self) }
+  claim if succeeds {
+    noise = Transmission(:noise, speed, bytes, old @wire.now + span)
+    is_permutation(@wire.pending, old @wire.pending + [noise])
+  }
+
+  claim @differs_only_in_pending(old self)
+
   if @wire.waiting_noise().size >= max_waiting_noise { fail Rejection.too_much_noise }
   @wire.schedule_all([Transmission(:noise, speed, bytes, @wire.now + span)])
 }
 
-pub fn Bus.cancel_noise(edit self) { @wire.cancel_noise() }
+pub fn Bus.cancel_noise(edit self) {
+  claim @wire.pending == (old @wire.pending).filter(each => each.sender is not :noise)
+  claim @differs_only_in_pending(old self)
+
+  @wire.cancel_noise()
+}
+
+spec fn Bus.differs_only_in_pending(self, before: Bus) -> Bool {
+  identical(@sensors, before.sensors)
+    and identical(@scripts, before.scripts)
+    and @wire.now == before.wire.now
+    and @wire.history == before.wire.history
+}
 
 // ## The terms of the claims on an exchange
 
@@ -118,8 +159,8 @@ spec fn frame_in(bursts: [Burst], bytes: [u8]) -> Transmission? {
   burst.parts.first()
 }
 
-// A sensor hears a frame if it's awake and at that speed, no reply runs into the frame, and its own
-// isn't still to come. This is what it makes of it.
+// A sensor hears a frame if it's awake and at that speed, nothing runs into the frame, and its own
+// reply isn't still to come. This is what it makes of it.
 spec fn request_heard(sensor: Sensor, owed: [Transmission], sent: Transmission) -> Request? {
   is_undisturbed = every reply in owed {
     reply.end <= sent.start
@@ -149,10 +190,11 @@ spec fn all_acted(
 }
 
 // If a reply is due, the sensor sends that and nothing else, at its own speed and after its own
-// delay. Otherwise it sends just what it owed before.
+// delay, as its step has it. If none is, or the step drops it, it sends just what it owed before.
 spec fn has_answered(
   profile: Profile,
   due: Reply?,
+  step: Step,
   owed: [Transmission],
   traffic: [Transmission],
   frame_end: Int,
@@ -160,28 +202,33 @@ spec fn has_answered(
 ) -> Bool {
   own = sent_by(traffic, profile.serial)
   reply = due else return own == sent_by(owed, profile.serial)
-  own is [only] and delivers(only, reply, profile, frame_end, timeout)
+  if step is :drop { return own == sent_by(owed, profile.serial) }
+  own is [only] and delivers(only, reply, step, profile, frame_end, timeout)
 }
 
 spec fn delivers(
   sent: Transmission,
   reply: Reply,
+  step: Step,
   profile: Profile,
   frame_end: Int,
   timeout: Span,
 ) -> Bool {
   opaque
-  frame.parse_reply(sent.bytes) == reply
+  step.turns_into(reply.encode(), sent.bytes)
+    and (step is :cut(_) | :flip(_) or frame.parse_reply(sent.bytes) == reply)
     and sent.carries(sent.bytes, profile.speed)
-    and sent.start == frame_end + profile.delay
+    and sent.start == frame_end + step.delay_from(profile.delay)
     and sent.sender is :sensor(responder)
-    and responder.delay == profile.delay
+    and responder.step == step
+    and responder.delay == step.delay_from(profile.delay)
     and responder.is_late == (sent.start >= frame_end + timeout)
 }
 
 spec fn all_answered(
   before: [Sensor],
   after: [Sensor],
+  scripts: Scripts,
   owed: [Transmission],
   traffic: [Transmission],
   sent: Transmission,
@@ -190,7 +237,29 @@ spec fn all_answered(
   after.size == before.size and every i, sensor in before {
     request = request_heard(sensor, owed, sent)
     due = due_reply(sensor, after[i], request, is_lone_choice(before, sensor))
-    has_answered(sensor.profile, due, owed, traffic, sent.end, timeout)
+    step = next_step(scripts, sensor.profile.serial)
+    has_answered(sensor.profile, due, step, owed, traffic, sent.end, timeout)
+  }
+}
+
+// The sensor has spent one step if a reply was due, and otherwise none.
+spec fn has_spent(serial: Serial, due: Reply?, before: Scripts, after: Scripts) -> Bool {
+  if due is none { return script_of(after, serial) == script_of(before, serial) }
+  is_one_step_on(script_of(before, serial), script_of(after, serial))
+}
+
+spec fn all_spent(
+  before: [Sensor],
+  after: [Sensor],
+  scripts_before: Scripts,
+  scripts_after: Scripts,
+  owed: [Transmission],
+  sent: Transmission,
+) -> Bool {
+  after.size == before.size and every i, sensor in before {
+    request = request_heard(sensor, owed, sent)
+    due = due_reply(sensor, after[i], request, is_lone_choice(before, sensor))
+    has_spent(sensor.profile.serial, due, scripts_before, scripts_after)
   }
 }
 
@@ -210,26 +279,38 @@ pub fn Bus.exchange(edit self, bytes: [u8], settings: Settings) -> List<Burst> {
   // doesn't keeps its address and its sample, and isn't selected.
   claim outgoing is some(ours) and all_acted(old @sensors, @sensors, old @wire.pending, ours)
 
-  // **Replies.** Each sensor that hears a request for it answers once, and no other does. That
-  // reply, and each that was owed before, has either been heard once or is still to come.
+  // **Replies.** Each sensor that hears a request for it answers once, as its next step has it, and
+  // no other does. That reply, and each that was owed before, has either been heard once or is
+  // still to come.
   claim outgoing is some(ours)
     and all_answered(
       old @sensors,
       @sensors,
+      old @scripts,
       old @wire.pending,
       parts_of(result) + @wire.pending,
       ours,
       settings.timeout,
     )
 
-  // Nothing else is on the wire, and all that starts within the timeout has been heard.
+  // **Steps.** They're spent in order, one for each reply that's due.
   claim outgoing is some(ours)
-    and every part in parts_of(result) { part == ours or is_from_one_of(part, @sensors) }
+    and all_spent(old @sensors, @sensors, old @scripts, @scripts, old @wire.pending, ours)
+
+  // **Noise.** What was waiting has been heard once or is still to come, and there's no other.
+  claim noise_in(parts_of(result) + @wire.pending) == noise_in(old @wire.pending)
+
+  // Nothing else is on the wire, and all that starts within the timeout has been heard.
+  claim outgoing is some(ours) and every part in parts_of(result) {
+    part == ours or part.sender is :noise or is_from_one_of(part, @sensors)
+  }
+
   claim outgoing is some(ours)
     and every reply in @wire.pending { ours.end + settings.timeout <= reply.start }
   claim every reply in old @wire.pending { parts_of(result).has(reply) or @wire.pending.has(reply) }
 
-  // **Collisions.** Just what overlaps nothing else, and is at the caller's speed, is a frame.
+  // **Collisions.** Just what's undamaged, overlaps nothing and is at the caller's speed is a
+  // frame.
   claim every burst in result { burst.was_heard_at(settings.speed) }
   claim @wire.bears_out(result, settings.speed) by {
     history_bears_out(@wire, old @wire.history, result, settings.speed)
@@ -243,7 +324,7 @@ pub fn Bus.exchange(edit self, bytes: [u8], settings: Settings) -> List<Burst> {
   }
 
   // **Broadcasts.** One always goes out intact. It draws no reply, either now or later: all that's
-  // heard besides it was owed before.
+  // heard besides it was owed or waiting before.
   claim if frame.is_broadcast(bytes) {
     result.last() is some(sent)
       and sent.fate is :intact
@@ -301,10 +382,20 @@ pub fn Bus.exchange(edit self, bytes: [u8], settings: Settings) -> List<Burst> {
   bursts
 }
 
-spec fn is_prompt(profile: Profile, settings: Settings) -> Bool {
+spec fn is_prompt(profile: Profile, scripts: Scripts, settings: Settings) -> Bool {
   profile.habit is :always_awake
     and profile.speed == settings.speed
-    and profile.delay < settings.timeout
+    and next_step(scripts, profile.serial).delay_from(profile.delay) < settings.timeout
+}
+
+// No reply was owed, and any noise that was waiting missed the gateway's frames.
+spec fn is_quiet_for(waiting: [Transmission], bursts: [Burst]) -> Bool {
+  opaque
+  every each in waiting {
+    each.sender is :noise and every part in parts_of(bursts) {
+      if part.sender is :gateway { not overlap(each, part) }
+    }
+  }
 }
 
 // Selects one sensor by its whole serial number, and tells it to take the address.
@@ -322,11 +413,12 @@ pub fn Bus.assign(edit self, serial: Serial, address: Address?, settings: Settin
     if before.profile.serial != serial { @sensors[i].address == before.address }
   }
 
-  // On a quiet wire, a sensor that stays awake and replies in time does take the address.
+  // On a quiet wire, a sensor that stays awake and replies in time does take the address, even if
+  // its replies are dropped, cut, flipped or run into.
   claim every i, before in old @sensors {
     if before.profile.serial == serial
-        and (old @wire.pending).is_empty()
-        and is_prompt(before.profile, settings) {
+        and is_quiet_for(old @wire.pending, result)
+        and is_prompt(before.profile, old @scripts, settings) {
       @sensors[i].address == address
     }
   }
@@ -334,32 +426,58 @@ pub fn Bus.assign(edit self, serial: Serial, address: Address?, settings: Settin
   search = Search { scope: :any_sensor, bits: 32, prefix: serial }
   proof frame.whole_prefix_is_exact(search)
   selecting = @exchange(search.encode(), settings)
+  proof frame_is_clear(old @wire.pending, selecting, search.encode())
 
   // The search selects just that sensor, whose reply is over by the second frame.
   prove every i, before in old @sensors {
     if before.profile.serial == serial
-        and (old @wire.pending).is_empty()
-        and is_prompt(before.profile, settings) {
-      @wire.pending.is_empty() and is_lone_choice(@sensors, @sensors[i])
+        and is_quiet_for(old @wire.pending, selecting)
+        and is_prompt(before.profile, old @scripts, settings) {
+      is_lone_choice(@sensors, @sensors[i])
+        and every each in @wire.pending { (old @wire.pending).has(each) }
     }
   } by {
     prove every j, sensor in @sensors { sensor.is_selected == (j == i) }
     prove every reply in @wire.pending {
-      sent_by(parts_of(selecting) + @wire.pending, serial).has(reply)
+      reply.sender is :noise or sent_by(parts_of(selecting) + @wire.pending, serial).has(reply)
     }
 
-    prove @wire.pending.is_empty()
+    prove every each in @wire.pending { each.sender is :noise }
+    prove every each in @wire.pending { noise_in(parts_of(selecting) + @wire.pending).has(each) }
   }
 
-  selecting + @exchange(frame.set_address_request(address), settings)
+  order = frame.set_address_request(address)
+  ordering = @exchange(order, settings)
+  proof frame_is_clear(old @wire.pending, ordering, order)
+  proof quiet_for_both(old @wire.pending, selecting, ordering)
+  selecting + ordering
+}
+
+// On a quiet wire, nothing keeps a sensor from hearing an exchange's frame.
+proof fn frame_is_clear(waiting: [Transmission], bursts: [Burst], bytes: [u8]) {
+  claim if is_quiet_for(waiting, bursts) {
+    every serial: Serial { sent_by(waiting, serial).is_empty() }
+  }
+
+  claim if is_quiet_for(waiting, bursts)
+      and frame_in(bursts, bytes) is some(ours)
+      and ours.sender is :gateway {
+    every each in waiting { each.sender is :noise and not overlap(each, ours) }
+  }
+}
+
+proof fn quiet_for_both(waiting: [Transmission], first: [Burst], second: [Burst]) {
+  claim if is_quiet_for(waiting, first + second) {
+    is_quiet_for(waiting, first) and is_quiet_for(waiting, second)
+  }
 }
 
 pub fn Bus.listen(edit self, span: Span, speed: Speed) -> List<Burst> {
-  // Each reply that's owed is either heard, once, or still to come after that long.
+  // Each owed reply or waiting noise is either heard, once, or still to come after that long.
   claim parts_of(result) + @wire.pending == old @wire.pending
   claim every reply in @wire.pending { old @wire.now + span <= reply.start }
   claim @wire.history == old @wire.history + events_of(result)
-  claim identical(@sensors, old @sensors)
+  claim identical(@sensors, old @sensors) and identical(@scripts, old @scripts)
   claim @wire.bears_out(result, speed) by {
     history_bears_out(@wire, old @wire.history, result, speed)
   }
@@ -373,18 +491,31 @@ fn Bus.transmit(edit self, bytes: [u8], settings: Settings) -> Burst {
 
   claim @wire.history == old @wire.history + result.events()
   claim result.was_heard_at(settings.speed)
-  claim every part in result.parts { part == result.parts[0] or is_from_one_of(part, @sensors) }
+  claim every part in result.parts {
+    part == result.parts[0] or part.sender is :noise or is_from_one_of(part, @sensors)
+  }
+
   claim every reply in old @wire.pending { result.parts.has(reply) or @wire.pending.has(reply) }
   claim result.begins_with_frame(bytes, settings.speed) and result.start == old @wire.now
   claim all_acted(old @sensors, @sensors, old @wire.pending, result.parts[0])
   claim all_answered(
     old @sensors,
     @sensors,
+    old @scripts,
     old @wire.pending,
     result.parts + @wire.pending,
     result.parts[0],
     settings.timeout,
   )
+  claim all_spent(
+    old @sensors,
+    @sensors,
+    old @scripts,
+    @scripts,
+    old @wire.pending,
+    result.parts[0],
+  )
+  claim noise_in(result.parts + @wire.pending) == noise_in(old @wire.pending)
   claim only_lone_choice_moved(old @sensors, @sensors)
   claim if old @wire.pending.is_empty() and frame.is_broadcast(bytes) {
     result.fate is :intact and result.heard == bytes and @wire.pending.is_empty()
@@ -469,7 +600,9 @@ fn deliver(
   claim every i, before in old sensors {
     request = request_for(before, wire, burst, settings.speed)
     due = due_reply(before, sensors[i], request, is_lone_choice(old sensors, before))
-    has_answered(before.profile, due, [], result, burst.parts[0].end, settings.timeout)
+    step = next_step(old scripts, before.profile.serial)
+    has_answered(before.profile, due, step, [], result, burst.parts[0].end, settings.timeout)
+      and has_spent(before.profile.serial, due, old scripts, scripts)
   }
 
   claim every reply in result {
@@ -487,9 +620,10 @@ fn deliver(
   selected_count = sensors.count(sensor => sensor.is_selected)
   var replies = List<Transmission>()
   for at, edit sensor in sensors {
-    // Serial numbers differ, so one sensor's reply is never taken for another's.
+    // Serial numbers differ, so one sensor's reply or script is never taken for another's.
     invariant every i in at..sensors.size {
-      sent_by(replies, (old sensors)[i].profile.serial).is_empty()
+      later = (old sensors)[i].profile.serial
+      sent_by(replies, later).is_empty() and scripts.get(later) == (old scripts).get(later)
     }
 
     invariant every i in 0..at {
@@ -500,7 +634,9 @@ fn deliver(
         request_for(before, wire, burst, settings.speed),
         is_lone_choice(old sensors, before),
       )
-      has_answered(before.profile, due, [], replies, frame_end, settings.timeout)
+      spent = next_step(old scripts, before.profile.serial)
+      has_answered(before.profile, due, spent, [], replies, frame_end, settings.timeout)
+        and has_spent(before.profile.serial, due, old scripts, scripts)
     }
 
     Profile { serial, speed, .. } = sensor.profile

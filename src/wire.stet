@@ -42,8 +42,13 @@ pub fn Transmission.is_from(self, serial: Serial) -> Bool {
 
 pub fn Transmission.is_noise(self) -> Bool { @sender is :noise }
 
+// Claims use this, and not `is_damaged`, so that a slip in the code can't change what they say.
+spec fn Transmission.is_cut_flipped_or_noise(self) -> Bool {
+  @sender is :noise or (@sender is :sensor(responder) and responder.step is :cut(_) | :flip(_))
+}
+
 // It's never heard as a frame, even if its bytes happen to pass the check.
-pub fn Transmission.is_damaged(self) -> Bool {
+fn Transmission.is_damaged(self) -> Bool {
   match @sender {
     :gateway => false
     :sensor(responder) => responder.step is :cut(_) | :flip(_)
@@ -53,6 +58,10 @@ pub fn Transmission.is_damaged(self) -> Bool {
 
 pub spec fn sent_by(traffic: [Transmission], serial: Serial) -> [Transmission] {
   traffic.filter(each => each.is_from(serial))
+}
+
+pub spec fn noise_in(traffic: [Transmission]) -> [Transmission] {
+  traffic.filter(each => each.sender is :noise)
 }
 
 pub spec fn overlap(a: Transmission, b: Transmission) -> Bool {
@@ -72,6 +81,13 @@ pub type Burst {
   // Garbage never passes for a frame, in whole or in part.
   claim if @fate is not :intact { checksum.holds_no_frame(@heard) }
   claim if @fate is :intact { @parts.size == 1 and @heard == @parts[0].bytes }
+  claim if @fate is :damaged {
+    @parts.size == 1 and is_only_spoiled(@heard, @parts[0].bytes)
+  }
+
+spec fn is_only_spoiled(heard: [u8], sent: [u8]) -> Bool {
+  heard.size == sent.size and (heard == sent or not checksum.holds_no_frame(sent))
+}
 
 pub spec fn Burst.begins_with_frame(self, bytes: [u8], speed: Speed) -> Bool {
   @parts.first() is some(sent)
@@ -80,9 +96,12 @@ pub spec fn Burst.begins_with_frame(self, bytes: [u8], speed: Speed) -> Bool {
     and sent.carries(bytes, speed)
 }
 
-// Where nothing collided, it's the listener's speed that decided the fate.
+// Where nothing collided, the listener's speed decided the fate, and after that any damage.
 pub spec fn Burst.was_heard_at(self, speed: Speed) -> Bool {
-  @fate is :collided or every part in @parts { (@fate is :intact) == (part.speed == speed) }
+  @fate is :collided or every part in @parts {
+    (@fate is :wrong_speed) == (part.speed != speed)
+      and (@fate is :damaged) == (part.speed == speed and part.is_cut_flipped_or_noise())
+  }
 }
 
 pub spec fn parts_of(bursts: [Burst]) -> [Transmission] { bursts.flat_map(burst => burst.parts) }
@@ -133,15 +152,21 @@ pub spec fn Wire.is_alone(self, transmission: Transmission) -> Bool {
     and every reply in @pending { not overlap(reply, transmission) }
 }
 
-// A transmission that's alone and at the listener's speed is heard as it was sent. No frame is
-// heard in any other.
+// A transmission that's alone and at the listener's speed is heard as it was sent, unless it's cut,
+// flipped or noise, when it's spoiled first. No frame is heard in those, or in any other.
 pub spec fn Wire.bears_out(self, bursts: [Burst], speed: Speed) -> Bool {
   every burst in bursts {
     every part in burst.parts {
       if @is_alone(part) and part.speed == speed {
-        burst.fate is :intact and burst.heard == part.bytes
+        if part.is_cut_flipped_or_noise() {
+          burst.fate is :damaged
+            and checksum.holds_no_frame(burst.heard)
+            and is_only_spoiled(burst.heard, part.bytes)
+        } else {
+          burst.fate is :intact and burst.heard == part.bytes
+        }
       } else {
-        burst.fate is not :intact and checksum.holds_no_frame(burst.heard)
+        burst.fate is :collided | :wrong_speed and checksum.holds_no_frame(burst.heard)
       }
     }
   }
@@ -162,6 +187,7 @@ pub fn Wire.schedule_all(edit self, replies: [Transmission]) {
     }
   }
 
+  claim if noise_in(replies).is_empty() { noise_in(@pending) == noise_in(old @pending) }
   claim @history == old @history and @now == old @now
 
   for reply in replies { @schedule(reply) }
@@ -176,6 +202,8 @@ fn Wire.schedule(edit self, take reply: Transmission) {
       sent_by(@pending, serial) == sent_by(old @pending, serial)
     }
   }
+
+  claim if (old reply).sender is not :noise { noise_in(@pending) == noise_in(old @pending) }
 
   at = @pending.find_where(each => reply.start < each.start) else @pending.size
   @pending.insert(at, reply)
@@ -205,6 +233,7 @@ pub fn Wire.send(edit self, speed: Speed, bytes: [u8]) -> Burst {
     sent_by(result.parts + @pending, serial) == sent_by(old @pending, serial)
   }
 
+  claim noise_in(result.parts + @pending) == noise_in(old @pending)
   claim (result.fate is :intact)
     == every reply in old @pending { result.parts[0].end <= reply.start }
   claim if result.fate is :intact {
@@ -261,8 +290,9 @@ fn Wire.next_burst(edit self, speed: Speed) -> Burst {
   // **Collisions.** A valid frame is a transmission that overlaps no other.
   claim if checksum.is_valid(result.heard) { is_alone and result.parts == [first] }
 
-  // **Clean replies.** One that overlaps no other is heard as it was sent, at its own speed.
-  claim (result.fate is :intact) == (is_alone and first.speed == speed)
+  // **Clean replies.** An undamaged one that overlaps no other is heard as sent, at its own speed.
+  claim (result.fate is :intact)
+    == (is_alone and first.speed == speed and not first.is_cut_flipped_or_noise())
   claim result.was_heard_at(speed)
 
   // Nothing is lost or heard twice, and the clock is left after all that was heard.
