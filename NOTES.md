@@ -27,7 +27,7 @@ None.
 - Cycles count from time zero, and a dozer is asleep when it's plugged in. Any frame from the gateway wakes a dozer, at any speed, even a garbled one.
 - `ASSIGN` always sends both its frames, and doesn't retry. The second follows the timeout, or a burst that runs past it. A sensor that's asleep for either, or still owes a reply at either, keeps its old address.
 - An `ASSIGN` that isn't confirmed may still have worked, since the confirmation can be late, garbled or dropped.
-- Each of `ASSIGN`'s two replies spends a step. Faults only stop it from working if noise runs into one of its frames, or the first reply is slowed until it's still owed at the second frame.
+- Each of `ASSIGN`'s two replies spends a step. Faults only stop it from working if noise runs into one of its frames, a slowed reply is still owed or runs into one, or either holds the second frame back until the sensor is asleep.
 - A sensor that drops a reply is free at once, however long its delay. `slow:0us` changes nothing but the trace line, which ends `fault=slow`.
 - The limit of 16 counts `NOISE` commands, not bytes. Noise is waiting until it has been on the wire, even if it's due right now, and keeps the speed that it was ordered at.
 - A frame that noise runs into is missed like any other: it deselects everybody, wakes dozers and spends no step.

@@ -748,6 +748,20 @@ test "ASSIGN works through noise that misses both its frames" with scenarios {
   })
 }
 
+test "noise can hold a frame back until a dozer is asleep" with scenarios {
+  with_server(() => {
+    prepare("a", ["PLUG 1a000001 1 9600 2ms doze:200ms"])
+    expect heard("a", "SEND 01 01") == ["SENT"]
+    prepare("a", ["NOISE 50ms {"55".repeat(256)}"])
+    expect heard("a", "ASSIGN 1a000001 5")
+      == ["SENT", "REPLY from=1 serial=1a000001", "GARBLED", "SENT"]
+
+    prepare("a", ["NOISE 1s 55"])
+    expect heard("a", "SEND ff 03 07") == ["GARBLED", "SENT"]
+    expect heard("a", "SEND 01 02") == ["SENT", "REPLY from=1 refused=no_sample"]
+  })
+}
+
 test "of callers who order the sixteenth noise at once, one succeeds" with scenarios {
   with_server(() => {
     for i in 0..15 { prepare("a", ["NOISE {i}s 00"]) }
