@@ -1,19 +1,20 @@
 # Notes
 
 ## Open questions
-None.
+1. **Should a deaf sensor miss a broadcast?** The ticket for `DEAF` has it miss the next frames "that it would otherwise have heard", and doesn't mention broadcasts. SPEC.md and rule 4 say that a broadcast reaches every awake device at that speed. The rule is kept: a deaf sensor obeys a broadcast, which leaves its count and its selection alone. So `DEAF` can't be used to try a lost broadcast. If it should, SPEC.md and rule 4 need that exception.
 
 ## Rules that must always hold
 1. Two replies that overlap in time never reach me as a valid frame. Wherever my driver starts and stops reading in a garbled burst or a clash, it never finds one.
 2. A reply that overlaps nothing reaches me unchanged if I'm listening at its speed, however late it is, unless it was ordered cut or flipped. No reply is heard twice, or lost unless it was ordered dropped.
 3. A device takes a new address only while it alone is selected.
-4. A broadcast reaches every awake device at that speed, and draws no reply.
+4. A broadcast reaches every awake device at that speed, even a deaf one, and draws no reply.
 5. A device that's asleep, or at another speed, neither obeys nor answers.
-6. A search selects just the devices that hear it and match its prefix, so narrowing finds every newcomer whose answers aren't ordered to fail.
+6. A search selects just the devices that hear it and match its prefix, so narrowing finds every newcomer that isn't deaf and whose answers aren't ordered to fail.
 7. The trace tells me what really happened on the wire, in order.
 8. A cut reply, a flipped reply or noise never reaches me as a valid frame, wherever in its line I start and stop reading.
 9. Steps are spent in order, one for each reply that's due, and change only that reply, never what the sensor does with the request.
-10. With no fault ordered, every answer is as it was before there were faults.
+10. With no fault ordered, every answer is as it was before there were faults. With no sensor made deaf, every answer is as it was before `DEAF`.
+11. A frame that a sensor misses by being deaf never changes its address or its sample, and draws no reply from it.
 
 ## Other rules
 - The gateway listens for the whole timeout, counted from the end of its own frame, even once a reply has come. A burst that has started by then is heard to its end.
@@ -22,12 +23,13 @@ None.
 - A late answer goes to whichever caller is using the wire when it arrives.
 - Selection belongs to the wire, not to a caller, so another caller's search changes it.
 - A frame that's damaged, a malformed search, or a frame to `00` or `f8` to `fc`, counts as missed: it gets no reply, and deselects everybody.
-- A selected sensor that has since fallen asleep still counts against another being alone, for the one frame that it then misses.
+- A selected sensor that has since fallen asleep, or been made deaf, still counts against another being alone, for the one frame that it then misses.
 - A sensor that heard a request replies even if it falls asleep first. One that's unplugged doesn't.
 - Cycles count from time zero, and a dozer is asleep when it's plugged in. Any frame from the gateway wakes a dozer, at any speed, even a garbled one.
 - `ASSIGN` always sends both its frames, and doesn't retry. The second follows the timeout, or a burst that runs past it. A sensor that's asleep for either, or still owes a reply at either, keeps its old address.
 - An `ASSIGN` that isn't confirmed may still have worked, since the confirmation can be late, garbled or dropped.
-- Each of `ASSIGN`'s two replies spends a step. Faults only stop it from working if noise runs into one of its frames, a slowed reply is still owed or runs into one, or either holds the second frame back until the sensor is asleep.
+- Each of `ASSIGN`'s two replies spends a step. Scripts and noise only stop it from working if noise runs into one of its frames, a slowed reply is still owed or runs into one, or either holds the second frame back until the sensor is asleep.
+- Each of `ASSIGN`'s two frames counts for a deaf sensor. Even a count of 1 makes it fail, since the sensor misses the search.
 - A sensor that drops a reply is free at once, however long its delay. `slow:0us` changes nothing but the trace line, which ends `fault=slow`.
 - The limit of 16 counts `NOISE` commands, not bytes. Noise is waiting until it has been on the wire, even if it's due right now, and keeps the speed that it was ordered at.
 - A frame that noise runs into is missed like any other: it deselects everybody, wakes dozers and spends no step.
