@@ -57,10 +57,11 @@ A command is one line, in either case. The reply is `OK n` followed by n lines, 
 | `TRACE [after]` | Lists up to 1,000 transmissions with numbers above `after`, of the last 10,000 |
 | `SENSORS` | Lists the truth about each sensor: what `PLUG` takes, then `awake` or `asleep`, and `selected` if it is |
 | `PLUG serial address baud delay [habit]` | Adds a sensor. Its address may be `new` |
-| `UNPLUG serial` | Removes one, with its script |
+| `UNPLUG serial` | Removes one, with its script and its deaf count |
 | `FAULT serial step… [repeat]` | Gives a sensor a script of 1 to 16 steps, in place of any earlier one. `FAULT serial none` clears it |
+| `DEAF serial count` | Makes a sensor miss the next 1 to 255 frames that it would have heard, other than broadcasts, in place of any earlier count. `DEAF serial none` clears it |
 | `NOISE span hex` | Schedules 1 to 256 bytes, written as for `RAW`, at this connection's present speed, to start that span from now. At most 16 may be waiting. `NOISE none` cancels them all |
-| `FAULTS` | Lists each sensor that has steps left, in the order of `SENSORS`, as `serial step… [repeat]`, with the next step first and spans in `us`. Waiting noise follows in wire order, as `noise start end baud hex` |
+| `FAULTS` | Lists each sensor that has steps left, in the order of `SENSORS`, as `serial step… [repeat]`, with the next step first and spans in `us`. Each that has a deaf count left follows in the same order, as `deaf serial count`. Waiting noise comes last, in wire order, as `noise start end baud hex` |
 
 A habit is `always` (the default), `cycle:1s/4s` for a sensor that's awake for the first second of every four, or `doze:2s` for one that sleeps until a frame wakes it, misses that frame, and sleeps again 2s after the gateway's last.
 
@@ -98,10 +99,10 @@ A frame is an address, a code, its data, and a CRC-16/MODBUS with the low byte f
 | `04 address` take an address, or `00` to drop it | `84 serial`, from the new address |
 | Anything refused | `ff`, then `01` malformed, `02` no sample yet, or `03` not alone selected |
 
-A sensor hears a frame if it's awake as the frame starts, is at that speed, and isn't busy with a reply that it still owes. One that misses a frame stops being selected. NOTES.md has the finer rules.
+A sensor hears a frame if it's awake as the frame starts, is at that speed, isn't busy with a reply that it still owes, and isn't deaf to it. One that misses a frame stops being selected. NOTES.md has the finer rules.
 
 ## Faults to order
-All callers share scripts and noise. `FAULT`, `NOISE` and `FAULTS` don't move the clock, and one that's refused changes nothing.
+All callers share scripts, deaf counts and noise. `FAULT`, `DEAF`, `NOISE` and `FAULTS` don't move the clock, and one that's refused changes nothing.
 
 Whenever a sensor hears a request that it should answer, including a search or one that it refuses, it acts as usual and spends the next step of its script on that reply. Broadcasts, missed frames and frames for others spend nothing, and a reply that's already owed never changes. With `repeat`, a spent step goes to the back of the script.
 
@@ -116,6 +117,10 @@ Whenever a sensor hears a request that it should answer, including a search or o
 Noise takes its turn on the wire as an owed reply does: it garbles replies, clashes with frames, and a broadcast waits for it. No sensor obeys it, or is woken or deselected by noise alone.
 
 A cut reply, a flipped reply or noise is always heard as `GARBLED`, or as part of a `CLASH`. If it's alone and at your speed, its fate is `damaged`, and you get its bytes as they were sent, except that any frame in them is spoiled as on any `GARBLED` line.
+
+`drop` loses a reply, and `DEAF` loses the request. Each frame that a deaf sensor would otherwise have heard takes one off its count, even a search or a frame for another sensor. It's missed like any other: the sensor neither obeys nor answers, spends no step and stops being selected, though a dozer is kept awake. Other sensors hear the frame as usual, and its `SENT` line and trace line don't change. A frame that the sensor would have missed anyway doesn't count, and a reply that's already owed is still sent. `DEAF` itself deselects nobody, and it and `FAULT` leave each other's orders alone.
+
+**A broadcast still reaches a deaf sensor,** as it does every awake one at that speed, and takes nothing off its count.
 
 ## Limits
 - **Spoiling covers one line.** A driver that joins the bytes of two lines can find a frame across the join, as on a real wire. By luck, about one such run in 65,536 passes, and noise can be ordered to complete one.

@@ -2,7 +2,7 @@
 import ./checksum
 import ./fault { Script, Scripts, Step, is_one_step_on, next_step, script_of }
 import ./frame { Address, Reply, Request, Search, Serial }
-import ./sensor { Profile, Sensor, due_reply, has_acted, has_obeyed }
+import ./sensor { DeafCount, Profile, Sensor, due_reply, has_acted, has_obeyed }
 import ./timing { Span, Speed, millisecond }
 import ./wire {
   Burst, Responder, Transmission, Wire, events_of, history_bears_out, noise_in, overlap, parts_of,
@@ -96,6 +96,12 @@ pub fn Bus.set_script(edit self, serial: Serial, script: Script) fails Rejection
 
   if @sensors.all(each => each.profile.serial != serial) { fail Rejection.no_such_sensor }
   @scripts[serial] = script
+}
+
+pub fn Bus.set_deaf_count(edit self, serial: Serial, count: DeafCount) fails Rejection {
+  index =
+    @sensors.find_where(each => each.profile.serial == serial) else fail Rejection.no_such_sensor
+  @sensors[index].set_deaf_count(count)
 }
 
 pub fn Bus.add_noise(edit self, span: Span, bytes: [u8], speed: Speed) fails Rejection {
@@ -642,7 +648,7 @@ fn deliver(
     Profile { serial, speed, .. } = sensor.profile
     can_hear =
       sensor.is_listening(settings.speed, burst.start) and not wire.is_owed_reply_by(serial)
-    heard = if can_hear { request } else { none }
+    heard = if can_hear { sensor.hear(request) } else { none }
     reply = sensor.receive(heard, frame_end, selected_count) else continue
     step = fault.spend_step(edit scripts, serial)
     if step is :drop { continue }

@@ -52,6 +52,10 @@ pub fn run(command: Command, edit settings: Settings) -> List<Text> fails Reject
       shared_state.change(Shared, (gateway, _) => gateway.bus.set_script(serial, script))
       []
     }
+    :set_deaf_count(serial, count) => {
+      shared_state.change(Shared, (gateway, _) => gateway.bus.set_deaf_count(serial, count))
+      []
+    }
     :add_noise(span, bytes) => {
       speed = settings.speed
       shared_state.change(Shared, (gateway, _) => gateway.bus.add_noise(span, bytes, speed))
@@ -84,5 +88,6 @@ fn list_faults(bus: Bus) -> List<Text> {
     report.script_line(serial, try bus.scripts.get(serial))
   })
 
-  script_lines + bus.wire.waiting_noise().map(report.noise_line)
+  deaf_lines = bus.sensors.filter_map(report.deaf_line)
+  script_lines + deaf_lines + bus.wire.waiting_noise().map(report.noise_line)
 }

@@ -3,7 +3,7 @@ import codec
 import ./checksum { max_frame_size }
 import ./fault { ByteNumber, CutSize, Script, Step, Steps }
 import ./frame { Address, PrefixBits, Scope, Search, Serial }
-import ./sensor { Cycle, Habit, Profile }
+import ./sensor { Cycle, DeafCount, Habit, Profile }
 import ./timing { Span, Speed, millisecond, second }
 
 pub type FrameBytes = List<u8> where 1 <= it.size <= max_frame_size
@@ -20,6 +20,7 @@ pub type Command =
   | unplug(Serial)
   | sensors
   | set_script(Serial, Script)
+  | set_deaf_count(Serial, DeafCount)
   | add_noise(Span, FrameBytes)
   | cancel_noise
   | faults
@@ -37,6 +38,7 @@ pub table Verb | usage: Str {
   unplug       | "UNPLUG serial"
   sensors      | "SENSORS"
   fault        | "FAULT serial none|step... [repeat]"
+  deaf         | "DEAF serial none|count"
   noise        | "NOISE none|span hex"
   faults       | "FAULTS"
 }
@@ -70,6 +72,8 @@ fn parse_command(verb: Verb, arguments: [Str]) -> Command? {
     (:sensors, []) => :sensors
     (:fault, [serial, ..]) =>
       :set_script(try parse_serial(serial), try parse_script(arguments[1..]))
+    (:deaf, [serial, count]) =>
+      :set_deaf_count(try parse_serial(serial), try parse_deaf_count(count))
     (:noise, ["none"]) => :cancel_noise
     (:noise, [span, ..]) =>
       :add_noise(try parse_span(span), try FrameBytes.of(try parse_hex(arguments[1..])))
@@ -128,6 +132,12 @@ fn parse_step(word: Str) -> Step? {
     ("flip", some(number)) => :flip(try ByteNumber.of(try number.parse_digits(10)))
     else => none
   }
+}
+
+fn parse_deaf_count(word: Str) -> DeafCount? {
+  if word == "none" { return 0 }
+  count = try u8.of(try word.parse_digits(10))
+  if count == 0 { none } else { count }
 }
 
 // There may be spaces between bytes.

@@ -85,6 +85,15 @@ test "a script's form is checked" {
   expect parse("FAULT 00c0ffee {script}") == :misused(:fault)
 }
 
+test "a deaf count is 1 to 255, or none" {
+  expect parse("Deaf 00C0FFEE 1") == :command(:set_deaf_count(0xc0ffee, 1))
+  expect parse("DEAF 00c0ffee 255") == :command(:set_deaf_count(0xc0ffee, 255))
+  expect parse("DEAF 00c0ffee None") == :command(:set_deaf_count(0xc0ffee, 0))
+  count = each("", "0", "256", "257", "-1", "+1", "ff", "1 1", "none 1", "18446744073709551617")
+  expect parse("DEAF 00c0ffee {count}") == :misused(:deaf)
+  expect parse("DEAF {each("", "none", "c0ffee 1")}") == :misused(:deaf)
+}
+
 test "noise is a span and 1 to 256 bytes" {
   expect parse("Noise 2MS 0A 0b0c") == :command(:add_noise(2000, [0x0a, 0x0b, 0x0c]))
   expect parse("NOISE None") == :command(:cancel_noise)

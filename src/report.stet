@@ -99,6 +99,12 @@ fn step_text(step: Step) -> Text {
   }
 }
 
+// A sensor with no count left has no line.
+pub fn deaf_line(sensor: Sensor) -> Text? {
+  if sensor.deaf_count == 0 { return none }
+  "deaf {serial_text(sensor.profile.serial)} {sensor.deaf_count}"
+}
+
 pub fn noise_line(noise: Transmission) -> Text {
   "noise {noise.start} {noise.end} {noise.speed.baud} {codec.hex(noise.bytes)}"
 }

@@ -18,11 +18,15 @@ pub data Profile {
   habit: Habit = :always_awake,
 }
 
+// How many more frames a sensor is to miss, of those that it would otherwise hear.
+pub type DeafCount = u8
+
 pub type Sensor {
   pub readonly profile: Profile,
   pub readonly address: Address?,  // A newcomer has none.
   pub readonly is_selected: Bool = false,
   pub readonly sample: Sample? = none,
+  pub readonly deaf_count: DeafCount = 0,
   last_frame_end: Int? = none,  // of any frame from the gateway, heard or not
 }
 
@@ -51,6 +55,17 @@ pub fn Sensor.is_listening(self, speed: Speed, now: Int) -> Bool {
   claim result == @can_hear(speed, now)
 
   @profile.speed == speed and @is_awake(now)
+}
+
+pub fn Sensor.set_deaf_count(edit self, count: DeafCount) { @deaf_count = count }
+
+// Takes the request that the sensor would hear if it weren't deaf, and returns the one that it does
+// hear. A broadcast has to reach every awake device, so it's never lost this way, and doesn't
+// count.
+pub fn Sensor.hear(edit self, request: Request?) -> Request? {
+  if @deaf_count == 0 or request is none | some(:order(:everyone, _)) { return request }
+  @deaf_count -= 1
+  none
 }
 
 pub fn Sensor.is_sought_by(self, search: Search) -> Bool {
