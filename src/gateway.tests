@@ -30,6 +30,8 @@ type Kept = Int where 1 <= it <= 7
 type Trick = behave | swallow | dawdle(Pause) | stop_after(Kept) | invert(Index)
 type Tricks = List<Trick> where it.size <= 4
 
+type Misses = Int where 0 <= it <= 3  // how many frames, or 0 for none
+
 type Static = stray(u8) | mimic(Message)
 
 type Step =
@@ -40,6 +42,7 @@ type Step =
   | plug(Slot, Plan)
   | unplug(Slot)
   | script(Slot, Tricks, repeats: Bool)
+  | deafen(Slot, Misses)
   | disturb(Pause, Static)
   | hush
 
@@ -57,6 +60,7 @@ data Device {
   tricks: List<Trick> = [],  // as they were given
   repeats: Bool = false,
   answer_count: Int = 0,  // since then
+  misses_left: Int = 0,
 }
 
 // A reply's code and data, and the words that spell them out.
@@ -144,6 +148,12 @@ fn Model.script(edit self, slot: Slot, tricks: [Trick], repeats: Bool) -> List<T
   []
 }
 
+fn Model.deafen(edit self, slot: Slot, misses: Misses) -> List<Text> {
+  edit device = @devices.first_where(each => each.slot == slot) else return ["ERR no_such_sensor"]
+  device.misses_left = misses
+  []
+}
+
 fn Model.disturb(edit self, pause: Pause, bytes: [u8]) -> List<Text> {
   if @noise_to_come().size == 16 { return ["ERR too_much_noise"] }
   @talks.push(Talk { slot: -2, is_fast: @is_fast, bytes, start: @now + pause.micros })
@@ -219,14 +229,18 @@ fn Model.send(edit self, message: Message, timeout: Pause) {
     var answer: Answer? = none
     match message {
       _ if not listeners.has(slot) => device.is_chosen = false
+      :tell(:numbered(0), _) => device.is_chosen = false  // It isn't a request.
+      :tell(:all, ask) => _ = device.carry_out(ask, chosen == [slot], request.end())
+      _ if device.misses_left > 0 => {
+        device.misses_left -= 1
+        device.is_chosen = false
+      }
       :seek(wanted, bits, only_new) => {
         ignored = max(2 - bits, 0)
         device.is_chosen =
           slot >> ignored == wanted >> ignored and not (only_new and device.number != 0)
         if device.is_chosen { answer = naming(slot, 0x81, "serial") }
       }
-      :tell(:numbered(0), _) => device.is_chosen = false  // It isn't a request.
-      :tell(:all, ask) => _ = device.carry_out(ask, chosen == [slot], request.end())
       :tell(audience, ask) => {
         if audience == :chosen and device.is_chosen
             or audience is :numbered(n) and n == device.number {
@@ -322,7 +336,9 @@ fn script_text(slot: Slot, tricks: [Trick], repeats: Bool) -> Text {
 
 fn Model.fault_lines(self) -> List<Text> {
   flaky = @devices.filter(device => not device.tricks_left().is_empty())
+  deaf = @devices.filter(device => device.misses_left > 0)
   flaky.map(device => script_text(device.slot, device.tricks_left(), device.repeats))
+    + deaf.map(device => "deaf {serial_of(device.slot)} {device.misses_left}")
     + @noise_to_come().map(talk => {
       "noise {talk.start} {talk.end()} {baud_of(talk.is_fast)} {codec.hex(talk.bytes)}"
     })
@@ -430,6 +446,10 @@ fn take_step(edit settings: Settings, edit model: Model, step: Step) {
       expect ask(edit settings, "FAULT {script_text(slot, tricks, repeats)}")
         == model.script(slot, tricks, repeats)
     }
+    :deafen(slot, misses) => {
+      count = if misses == 0 { "none" } else { "{misses}" }
+      expect ask(edit settings, "DEAF {serial_of(slot)} {count}") == model.deafen(slot, misses)
+    }
     :disturb(pause, static) => {
       bytes: List<u8> = match static {
         :stray(byte) => [byte]
@@ -519,4 +539,18 @@ test "the gateway agrees with the model when every sensor is flaky" (
 
   for (step, timeout) in steps { all_steps.extend([step, :send(:seek(0, 0, false), timeout)]) }
   expect_agreement(plans, all_steps)
+}
+
+// Nor do they often send much to a deaf sensor, so here one is made deaf before each two frames.
+test "the gateway agrees with the model when sensors are often deaf" (
+  plans: [Plan; 4],
+  rounds: List<(Slot, Misses, Step, [(Message, Pause); 2])>,
+) {
+  var steps = List<Step>()
+  for (slot, misses, step, frames) in rounds {
+    steps.extend([:deafen(slot, misses), step])
+    for (message, timeout) in frames { steps.push(:send(message, timeout)) }
+  }
+
+  expect_agreement(plans, steps)
 }

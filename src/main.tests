@@ -900,3 +900,12 @@ test "a broadcast reaches a deaf sensor, and doesn't count" with scenarios {
     expect heard("a", "SEND 05 02") == ["SENT", "REPLY from=5 tag=7 value=2317"]
   })
 }
+
+test "callers who ask a deaf sensor at once each take one off its count" with scenarios {
+  with_one_sensor(() => {
+    prepare("a", ["DEAF 1a000001 2"])
+    replies = simulate(only: [], () => tasks.map_index(3, i => heard("caller-{i}", "SEND 01 01")))
+    expect replies.sorted() == [["SENT"], ["SENT"], ["SENT", "REPLY from=1 serial=1a000001"]]
+    expect ask("a", "FAULTS") == ["OK 0"]
+  })
+}
