@@ -88,6 +88,7 @@ fn space_replies(edit driver: Connection, gap_ms: Int) {
 fn order_most_faults(edit driver: Connection) {
   for line in ask(edit driver, "SENSORS") {
     _ = ask(edit driver, "FAULT {line[..8]} {"slow:3600s ".repeat(16)}repeat")
+    _ = ask(edit driver, "DEAF {line[..8]} 255")
   }
 
   for _ in 0..16 { _ = ask(edit driver, "NOISE 3600s {"55".repeat(256)}") }
@@ -98,7 +99,7 @@ fn try_large_replies(edit driver: Connection, edit crowd: [Caller]) {
   expect_all_served(edit driver, edit crowd, Batch { command: "SENSORS" }, sensor_count)
 
   order_most_faults(edit driver)
-  expect_all_served(edit driver, edit crowd, Batch { command: "FAULTS" }, sensor_count + 16)
+  expect_all_served(edit driver, edit crowd, Batch { command: "FAULTS" }, 2 * sensor_count + 16)
   _ = ask(edit driver, "NOISE none")
 
   space_replies(edit driver, gap_ms: 10)
