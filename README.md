@@ -136,23 +136,28 @@ An *exchange* is one frame and the listening after it. `SEND`, `RAW` and `SEARCH
 - Spoiling a burst never panics, keeps its number of bytes, and changes nothing in one that holds no frame.
 
 **Requests and replies**
-- A sensor hears an exchange's frame just when it's awake, is at that speed, owes no reply, and no reply or noise runs into the frame. One that doesn't hear it keeps its address and sample, doesn't answer it, and is no longer selected.
+- A sensor hears an exchange's frame just when it's awake, is at that speed, owes no reply, isn't deaf to it, and no reply or noise runs into the frame. One that doesn't hear it keeps its address and sample, doesn't answer it, and is no longer selected.
 - A sensor that hears a request that's for it obeys, whatever its script. Unless it's a broadcast, it answers once, with the answer given above, at its own speed and after its own delay, except that its next step, if it has one, drops, slows, cuts or flips that reply just as ordered. The answer is marked late just when it starts at or after the timeout.
 - After an exchange or `LISTEN`, each reply that wasn't dropped, and each noise, has been heard once or is still to come, and none that starts within the time listened is left over. `ASSIGN` loses no reply that was owed.
-- `UNPLUG` removes that sensor, its reply and its script, and nothing else. `PLUG` changes no other sensor, reply, script or noise, and is refused only for a full bus or a serial number that's in use. No two sensors have the same one.
+- `UNPLUG` removes that sensor, its reply, its script and its deaf count, and nothing else. `PLUG` changes no other sensor, reply, script or noise, and is refused only for a full bus or a serial number that's in use. No two sensors have the same one.
 
 **Scripts and noise**
 - In an exchange, a sensor spends its next step if a reply is due from it, and otherwise none. The step goes to the back just when the script repeats. `LISTEN` changes no sensor or script, whatever noise it hears.
 - `FAULT` replaces just that sensor's script, and is refused only for an unknown serial number. `NOISE` adds just that noise, and is refused only if 16 are waiting. `NOISE none` removes just the noise. None of them moves the clock or changes an owed reply, and a refusal changes nothing.
 
+**Deaf sensors**
+- In an exchange that isn't a broadcast, a sensor with a count left keeps its address, its sample and its script, makes no new reply and is no longer selected. A reply that it owed is heard or is still to come.
+- Its count goes down by one for each frame that it would otherwise have heard, except a broadcast, and for no other. `LISTEN` changes no count.
+- `DEAF` replaces just that sensor's count, and is refused only for an unknown serial number. It doesn't move the clock, deselect a sensor or change a script, noise or an owed reply, and a refusal changes nothing. `FAULT` and `NOISE` change no count.
+
 **Searches and addresses**
 - A search selects just the sensors that hear it and whose serial numbers begin with its prefix, and of those just the newcomers unless it's for all.
 - The empty prefix matches every serial number, each further bit sends a match to just one of two searches, and all 32 bits match just one.
 - A sensor's address only changes while it alone is selected. If it is, and it hears the order, it does take the address.
-- `ASSIGN` never changes another sensor's address. The sensor takes the address if no reply is owed, no noise runs into either frame, and it's always awake, at that speed and quicker than the timeout, counting any `slow` in its next step. That holds even if its replies are dropped or garbled.
+- `ASSIGN` never changes another sensor's address, or that of one with a deaf count left. The sensor takes the address if it has no such count, no reply is owed, no noise runs into either frame, and it's always awake, at that speed and quicker than the timeout, counting any `slow` in its next step. That holds even if its replies are dropped or garbled.
 
 **Broadcasts**
-- A broadcast goes out intact and draws no reply, then or later. Every sensor at that speed that's awake as it goes out obeys it, whatever it asks, though only a lone selected one takes an address.
+- A broadcast goes out intact and draws no reply, then or later. Every sensor at that speed that's awake as it goes out obeys it, deaf or not, whatever it asks, though only a lone selected one takes an address.
 
 **The trace**
 - Whatever the commands, the trace holds the last 10,000 transmissions that were on the wire, as they were sent, numbered in the order in which they started. Each is marked `collided` just when it overlapped another.
@@ -164,13 +169,13 @@ They begin where the gateway calls the bus or the trace, and end at the values t
 The rest is only tested, much of it by comparing the gateway's lines with a plain model's, in src/gateway.tests:
 - Reading and writing the lines above, with their labels and times and what `FAULTS` lists, and that each command calls the bus with that caller's arguments, speed and timeout.
 - The CRC, the byte layouts and the table of speeds. The claims use the same ones as the code, except that those on a broadcast's sample and address spell out their bytes.
-- Which frames wake a dozer, that a frame goes out as soon as it may, and that the clock runs just as far as it should.
+- Which frames wake a dozer or keep it awake, that a frame goes out as soon as it may, and that the clock runs just as far as it should.
 - The order of transmissions that start together.
-- That with no fault ordered, every line is as it was before there were faults.
+- That with no fault ordered, every line is as it was before there were faults, and that with no sensor deaf, it's as it was before `DEAF`.
 - That `ASSIGN` sends just its two frames, and that its confirmation can be trusted.
 - What the UART reads of a garbled burst, which of those bytes are spoiled, and the temperatures.
 - That commands take turns, and the limits on a line's length, on idle time and on the number of callers.
 - That a whole driver finds every newcomer, in test/discover.stet.
 
 ## The code
-In src/, **talk** handles a connection, **protocol** and **report** read and write its lines, and **gateway** runs each command on the shared state. **bus** decides who hears a frame, **sensor** what each does about it, **fault** what a script does to its reply, and **wire** what overlaps. **signal** is the UART, **frame** has the byte layouts, **checksum** checks frames and spoils garbled bytes, and **stock** makes up the first sensors.
+In src/, **talk** handles a connection, **protocol** and **report** read and write its lines, and **gateway** runs each command on the shared state. **bus** decides whom a frame reaches, **sensor** whether each is deaf to it and what it does about it, **fault** what a script does to its reply, and **wire** what overlaps. **signal** is the UART, **frame** has the byte layouts, **checksum** checks frames and spoils garbled bytes, and **stock** makes up the first sensors.

@@ -2,7 +2,7 @@
 import ./checksum
 import ./fault { Script, Scripts, Step, is_one_step_on, next_step, script_of }
 import ./frame { Address, Reply, Request, Search, Serial }
-import ./sensor { DeafCount, Profile, Sensor, due_reply, has_acted, has_obeyed }
+import ./sensor { DeafCount, Profile, Sensor, due_reply, has_acted, has_counted, has_obeyed }
 import ./timing { Span, Speed, millisecond }
 import ./wire {
   Burst, Responder, Transmission, Wire, events_of, history_bears_out, noise_in, overlap, parts_of,
@@ -99,6 +99,18 @@ pub fn Bus.set_script(edit self, serial: Serial, script: Script) fails Rejection
 }
 
 pub fn Bus.set_deaf_count(edit self, serial: Serial, count: DeafCount) fails Rejection {
+  claim succeeds == (old self).has(serial)
+  claim if fails { identical(self, old self) }
+
+  // Nothing else about any sensor changes, so none is deselected.
+  claim @sensors.size == old @sensors.size and every i, before in old @sensors {
+    @sensors[i]
+      == if before.profile.serial == serial { before.with_deaf_count(count) } else { before }
+  }
+
+  // The clock doesn't move, and scripts and owed replies stay.
+  claim identical(@wire, old @wire) and identical(@scripts, old @scripts)
+
   index =
     @sensors.find_where(each => each.profile.serial == serial) else fail Rejection.no_such_sensor
   @sensors[index].set_deaf_count(count)
@@ -165,9 +177,9 @@ spec fn frame_in(bursts: [Burst], bytes: [u8]) -> Transmission? {
   burst.parts.first()
 }
 
-// A sensor hears a frame if it's awake and at that speed, nothing runs into the frame, and its own
-// reply isn't still to come. This is what it makes of it.
-spec fn request_heard(sensor: Sensor, owed: [Transmission], sent: Transmission) -> Request? {
+// A frame reaches a sensor if it's awake and at that speed, nothing runs into the frame, and its
+// own reply isn't still to come. This is what it makes of it, unless it's deaf.
+spec fn request_reaching(sensor: Sensor, owed: [Transmission], sent: Transmission) -> Request? {
   is_undisturbed = every reply in owed {
     reply.end <= sent.start
       or (sent.end <= reply.start and not reply.is_from(sensor.profile.serial))
@@ -177,6 +189,21 @@ spec fn request_heard(sensor: Sensor, owed: [Transmission], sent: Transmission) 
     frame.parse_request(sent.bytes)
   } else {
     none
+  }
+}
+
+spec fn request_heard(sensor: Sensor, owed: [Transmission], sent: Transmission) -> Request? {
+  sensor.unless_deaf(request_reaching(sensor, owed, sent))
+}
+
+spec fn all_counted(
+  before: [Sensor],
+  after: [Sensor],
+  owed: [Transmission],
+  sent: Transmission,
+) -> Bool {
+  after.size == before.size and every i, sensor in before {
+    has_counted(sensor, after[i], request_reaching(sensor, owed, sent))
   }
 }
 
@@ -303,6 +330,21 @@ pub fn Bus.exchange(edit self, bytes: [u8], settings: Settings) -> List<Burst> {
   claim outgoing is some(ours)
     and all_spent(old @sensors, @sensors, old @scripts, @scripts, old @wire.pending, ours)
 
+  // **Deafness.** A count goes down for just the frames that it makes its sensor miss.
+  claim outgoing is some(ours) and all_counted(old @sensors, @sensors, old @wire.pending, ours)
+
+  // Whatever is sent, short of a broadcast, a sensor with a count left does nothing about it.
+  claim every i, before in old @sensors {
+    serial = before.profile.serial
+    if before.deaf_count > 0 and not frame.is_broadcast(bytes) {
+      @sensors[i].address == before.address
+        and @sensors[i].sample == before.sample
+        and not @sensors[i].is_selected
+        and sent_by(parts_of(result) + @wire.pending, serial) == sent_by(old @wire.pending, serial)
+        and script_of(@scripts, serial) == script_of(old @scripts, serial)
+    }
+  }
+
   // **Noise.** What was waiting has been heard once or is still to come, and there's no other.
   claim noise_in(parts_of(result) + @wire.pending) == noise_in(old @wire.pending)
 
@@ -339,7 +381,8 @@ pub fn Bus.exchange(edit self, bytes: [u8], settings: Settings) -> List<Burst> {
       and @wire.pending.is_empty()
   }
 
-  // Every sensor that's awake at that speed obeys it, whatever it says and whatever was owed.
+  // Every sensor that's awake at that speed obeys it, deaf or not, whatever it says and whatever
+  // was owed.
   claim if frame.parse_request(bytes) is some(:order(:everyone, order)) and outgoing is some(ours) {
     every i, sensor in old @sensors {
       if sensor.can_hear(settings.speed, ours.start) {
@@ -382,7 +425,8 @@ pub fn Bus.exchange(edit self, bytes: [u8], settings: Settings) -> List<Burst> {
   prove frame_in(bursts, bytes) == own_frame
   prove parts_of(bursts) + @wire.pending == traffic
   prove every sensor in old @sensors {
-    request_heard(sensor, old @wire.pending, own_frame) == request_heard(sensor, owed, own_frame)
+    request_reaching(sensor, old @wire.pending, own_frame)
+      == request_reaching(sensor, owed, own_frame)
   }
 
   bursts
@@ -419,10 +463,16 @@ pub fn Bus.assign(edit self, serial: Serial, address: Address?, settings: Settin
     if before.profile.serial != serial { @sensors[i].address == before.address }
   }
 
-  // On a quiet wire, a sensor that stays awake and replies in time does take the address, even if
-  // its replies are dropped, cut, flipped or run into.
+  // Nor does a deaf sensor's, even if it was selected and its count runs out at the search.
+  claim every i, before in old @sensors {
+    if before.deaf_count > 0 { @sensors[i].address == before.address }
+  }
+
+  // On a quiet wire, a sensor that isn't deaf, stays awake and replies in time does take the
+  // address, even if its replies are dropped, cut, flipped or run into.
   claim every i, before in old @sensors {
     if before.profile.serial == serial
+        and before.deaf_count == 0
         and is_quiet_for(old @wire.pending, result)
         and is_prompt(before.profile, old @scripts, settings) {
       @sensors[i].address == address
@@ -437,6 +487,7 @@ pub fn Bus.assign(edit self, serial: Serial, address: Address?, settings: Settin
   // The search selects just that sensor, whose reply is over by the second frame.
   prove every i, before in old @sensors {
     if before.profile.serial == serial
+        and before.deaf_count == 0
         and is_quiet_for(old @wire.pending, selecting)
         and is_prompt(before.profile, old @scripts, settings) {
       is_lone_choice(@sensors, @sensors[i])
@@ -504,6 +555,7 @@ fn Bus.transmit(edit self, bytes: [u8], settings: Settings) -> Burst {
   claim every reply in old @wire.pending { result.parts.has(reply) or @wire.pending.has(reply) }
   claim result.begins_with_frame(bytes, settings.speed) and result.start == old @wire.now
   claim all_acted(old @sensors, @sensors, old @wire.pending, result.parts[0])
+  claim all_counted(old @sensors, @sensors, old @wire.pending, result.parts[0])
   claim all_answered(
     old @sensors,
     @sensors,
@@ -531,10 +583,10 @@ fn Bus.transmit(edit self, bytes: [u8], settings: Settings) -> Burst {
   replies = deliver(edit @sensors, edit @scripts, @wire, burst, settings)
   spec owed = @wire.pending
 
-  // The two ways to say who hears agree, and a sensor that hears owed nothing.
+  // The two ways to say who's reached agree, and a sensor that's reached owed nothing.
   prove every sensor in old @sensors {
     request = request_for(sensor, @wire, burst, settings.speed)
-    request == request_heard(sensor, old @wire.pending, burst.parts[0])
+    request == request_reaching(sensor, old @wire.pending, burst.parts[0])
       and (request is none or sent_by(old @wire.pending, sensor.profile.serial).is_empty())
   }
 
@@ -575,7 +627,7 @@ proof fn replies_are_added(
   }
 }
 
-// The same as `request_heard`, in terms of the wire as the burst has left it.
+// The same as `request_reaching`, in terms of the wire as the burst has left it.
 spec fn request_for(sensor: Sensor, wire: Wire, burst: Burst, speed: Speed) -> Request? {
   if not sensor.can_hear(speed, burst.start) or wire.is_owed_reply_by(sensor.profile.serial) {
     return none
@@ -595,16 +647,13 @@ fn deliver(
   proved require have_own_serials(sensors)
 
   claim every i, before in old sensors {
-    has_acted(
-      before,
-      sensors[i],
-      request_for(before, wire, burst, settings.speed),
-      is_lone_choice(old sensors, before),
-    )
+    reaching = request_for(before, wire, burst, settings.speed)
+    has_acted(before, sensors[i], before.unless_deaf(reaching), is_lone_choice(old sensors, before))
+      and has_counted(before, sensors[i], reaching)
   }
 
   claim every i, before in old sensors {
-    request = request_for(before, wire, burst, settings.speed)
+    request = before.unless_deaf(request_for(before, wire, burst, settings.speed))
     due = due_reply(before, sensors[i], request, is_lone_choice(old sensors, before))
     step = next_step(old scripts, before.profile.serial)
     has_answered(before.profile, due, step, [], result, burst.parts[0].end, settings.timeout)
@@ -637,7 +686,7 @@ fn deliver(
       due = due_reply(
         before,
         sensors[i],
-        request_for(before, wire, burst, settings.speed),
+        before.unless_deaf(request_for(before, wire, burst, settings.speed)),
         is_lone_choice(old sensors, before),
       )
       spent = next_step(old scripts, before.profile.serial)
@@ -648,8 +697,8 @@ fn deliver(
     Profile { serial, speed, .. } = sensor.profile
     can_hear =
       sensor.is_listening(settings.speed, burst.start) and not wire.is_owed_reply_by(serial)
-    heard = if can_hear { sensor.hear(request) } else { none }
-    reply = sensor.receive(heard, frame_end, selected_count) else continue
+    offered = if can_hear { request } else { none }
+    reply = sensor.receive(offered, frame_end, selected_count) else continue
     step = fault.spend_step(edit scripts, serial)
     if step is :drop { continue }
     delay = sensor.profile.delay + step.added_delay()

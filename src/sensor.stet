@@ -57,15 +57,24 @@ pub fn Sensor.is_listening(self, speed: Speed, now: Int) -> Bool {
   @profile.speed == speed and @is_awake(now)
 }
 
+pub spec fn Sensor.with_deaf_count(self, deaf_count: DeafCount) -> Sensor {
+  Sensor { ..self, deaf_count }
+}
+
 pub fn Sensor.set_deaf_count(edit self, count: DeafCount) { @deaf_count = count }
 
-// Takes the request that the sensor would hear if it weren't deaf, and returns the one that it does
-// hear. A broadcast has to reach every awake device, so it's never lost this way, and doesn't
-// count.
-pub fn Sensor.hear(edit self, request: Request?) -> Request? {
-  if @deaf_count == 0 or request is none | some(:order(:everyone, _)) { return request }
-  @deaf_count -= 1
-  none
+// The request is the one that the sensor would hear if it weren't deaf.
+pub spec fn Sensor.is_deaf_to(self, request: Request?) -> Bool {
+  @deaf_count > 0 and request is some(:search(_) | :order(:unit(_) | :selected, _))
+}
+
+pub spec fn Sensor.unless_deaf(self, request: Request?) -> Request? {
+  if @is_deaf_to(request) { none } else { request }
+}
+
+// The count goes down by one for a frame that's missed just by being deaf, and for no other.
+pub spec fn has_counted(before: Sensor, after: Sensor, request: Request?) -> Bool {
+  after.deaf_count == before.deaf_count - Int(before.is_deaf_to(request))
 }
 
 pub fn Sensor.is_sought_by(self, search: Search) -> Bool {
@@ -138,16 +147,18 @@ pub spec fn due_reply(
 }
 
 // Every sensor is given every frame from the gateway, at its end. The request is none if this one
-// couldn't hear it or make sense of it. The count is of the whole wire, as the frame began.
-// Returns the sensor's reply.
+// couldn't hear it or make sense of it, deafness aside. The count is of the whole wire, as the
+// frame began. Returns the sensor's reply.
 pub fn Sensor.receive(edit self, request: Request?, now: Int, selected_count: Size) -> Reply? {
   spec is_lone_choice = old @is_selected and selected_count == 1
-  claim has_acted(old self, self, request, is_lone_choice)
-  claim result == due_reply(old self, self, request, is_lone_choice)
+  spec heard = (old self).unless_deaf(request)
+  claim has_acted(old self, self, heard, is_lone_choice)
+  claim result == due_reply(old self, self, heard, is_lone_choice)
+  claim has_counted(old self, self, request)
 
   @last_frame_end = now  // This wakes a dozing sensor, though too late for it to hear the frame.
 
-  match request {
+  match @hear(request) {
     none => {
       // It may have missed a search. If it stayed selected, it'd be an unseen second choice.
       @is_selected = false
@@ -163,6 +174,14 @@ pub fn Sensor.receive(edit self, request: Request?, now: Int, selected_count: Si
       if target is :everyone { none } else { Reply { from: @address, answer } }
     }
   }
+}
+
+// Returns none if the sensor misses the request by being deaf. A broadcast has to reach every awake
+// device, so it's never lost this way, and doesn't count.
+fn Sensor.hear(edit self, request: Request?) -> Request? {
+  if @deaf_count == 0 or request is none | some(:order(:everyone, _)) { return request }
+  @deaf_count -= 1
+  none
 }
 
 fn Sensor.is_target(self, target: Target) -> Bool {
