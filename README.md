@@ -75,7 +75,7 @@ What's heard comes as `LABEL start end hex`, in microseconds on the wire's simul
 | `LATE` | An intact reply that started at or after its own request's timeout |
 | `GARBLED` | Replies or noise that overlapped, or one at another speed, as a UART would read them. Also a cut reply, a flipped reply or noise by itself |
 
-Wherever you start and stop reading in a `GARBLED` or `CLASH` line, you never find a valid frame. No run of 4 to 256 consecutive bytes ends in the correct check for the rest of that run, and the line's bytes never pass as a whole, however many they are. Where what the UART read would pass, the last byte of that run is changed. The other bytes, and their number, are kept.
+Wherever you start and stop reading in a `GARBLED` or `CLASH` line, you never find a valid frame. No run of 4 to 256 consecutive bytes ends in the correct check for the rest of that run, and the line's bytes never pass as a whole, however many they are. Where what the UART read would pass, the last byte of that run is changed, which is called *spoiling* it. The other bytes, and their number, are kept.
 
 A trace line is `number start end baud fate hex sender`, with the bytes as they were sent: after any cut or flip, and before spoiling. The fate is `intact`, `damaged`, `collided` or `wrong_speed`. The sender is `gateway`, `noise`, or a serial number with its `delay=` and perhaps `late`. A slowed, cut or flipped reply's line ends `fault=slow`, `fault=cut` or `fault=flip`, whatever its fate. Of transmissions that start together, the gateway's comes first, and the rest as they were scheduled.
 
@@ -99,7 +99,7 @@ A frame is an address, a code, its data, and a CRC-16/MODBUS with the low byte f
 | `04 address` take an address, or `00` to drop it | `84 serial`, from the new address |
 | Anything refused | `ff`, then `01` malformed, `02` no sample yet, or `03` not alone selected |
 
-A sensor hears a frame if it's awake as the frame starts, is at that speed, isn't busy with a reply that it still owes, and isn't deaf to it. One that misses a frame stops being selected. NOTES.md has the finer rules.
+A sensor hears a frame if it's awake as the frame starts, is at that speed, isn't busy with a reply that it still owes, and isn't deaf to it. Every sensor misses an *unreadable* frame: one that's under 4 bytes, has a bad check, is a malformed search, or is to `00` or `f8` to `fc`. A sensor that misses a frame stops being selected. NOTES.md has the finer rules.
 
 ## Faults to order
 All callers share scripts, deaf counts and noise. `FAULT`, `DEAF`, `NOISE` and `FAULTS` don't move the clock, and one that's refused changes nothing.
@@ -128,16 +128,16 @@ A cut reply, a flipped reply or noise is always heard as `GARBLED`, or as part o
 - **The clock's end has no error.** It comes after about 2.5 billion of `LISTEN 3600s`. A command that would pass it resets its connection and changes nothing, so the wire is useless until a restart.
 
 ## What's proved
-An *exchange* is one frame and the listening after it. `SEND`, `RAW` and `SEARCH` each make one, and `ASSIGN` makes two. These hold for any bytes, sensors, timings and ordered faults.
+An *exchange* is one frame and the listening after it. `SEND`, `RAW` and `SEARCH` each make one, and `ASSIGN` makes two. A *transmission* is a frame, a reply or a noise, and a *burst* is one transmission, or several that overlap. The rules below hold for any bytes, sensors, timings and ordered faults.
 
 **Collisions**
-- In an exchange, `ASSIGN` or `LISTEN`, a transmission that overlaps no other, and is at the caller's speed, is heard unchanged, unless it's cut, flipped or noise. Those and all others are never heard as a valid frame: neither as a whole, nor in any run of 4 to 256 bytes.
+- In an exchange, `ASSIGN` or `LISTEN`, a transmission is never heard as a valid frame if it overlaps another, isn't at the caller's speed, or is cut, flipped or noise: neither as a whole, nor in any run of 4 to 256 bytes. Every other transmission is heard unchanged.
 - A cut reply, a flipped reply or noise that's alone and at the caller's speed is `damaged`. It keeps its number of bytes, and is heard as sent if it holds no frame.
 - Spoiling a burst never panics, keeps its number of bytes, and changes nothing in one that holds no frame.
 
 **Requests and replies**
-- A sensor hears an exchange's frame just when it's awake, is at that speed, owes no reply, isn't deaf to it, and no reply or noise runs into the frame. One that doesn't hear it keeps its address and sample, doesn't answer it, and is no longer selected.
-- A sensor that hears a request that's for it obeys, whatever its script. Unless it's a broadcast, it answers once, with the answer given above, at its own speed and after its own delay, except that its next step, if it has one, drops, slows, cuts or flips that reply just as ordered. The answer is marked late just when it starts at or after the timeout.
+- No sensor hears an unreadable frame. A sensor hears any other frame just when it's awake, is at that speed, owes no reply, isn't deaf to it, and no reply or noise runs into the frame. One that doesn't hear it keeps its address and sample, doesn't answer it, and is no longer selected.
+- A sensor that hears a request that's for it obeys, whatever its script. Unless the request is a broadcast, it answers once, with the answer given above, at its own speed and after its own delay. Its next step, if it has one, drops, slows, cuts or flips that reply just as ordered. The answer is marked late just when it starts at or after the timeout.
 - After an exchange or `LISTEN`, each reply that wasn't dropped, and each noise, has been heard once or is still to come, and none that starts within the time listened is left over. `ASSIGN` loses no reply that was owed.
 - `UNPLUG` removes that sensor, its reply, its script and its deaf count, and nothing else. `PLUG` changes no other sensor, reply, script or noise, and is refused only for a full bus or a serial number that's in use. No two sensors have the same one.
 
@@ -154,25 +154,26 @@ An *exchange* is one frame and the listening after it. `SEND`, `RAW` and `SEARCH
 - A search selects just the sensors that hear it and whose serial numbers begin with its prefix, and of those just the newcomers unless it's for all.
 - The empty prefix matches every serial number, each further bit sends a match to just one of two searches, and all 32 bits match just one.
 - A sensor's address only changes while it alone is selected. If it is, and it hears the order, it does take the address.
-- `ASSIGN` never changes another sensor's address, or that of one with a deaf count left. The sensor takes the address if it has no such count, no reply is owed, no noise runs into either frame, and it's always awake, at that speed and quicker than the timeout, counting any `slow` in its next step. That holds even if its replies are dropped or garbled.
+- `ASSIGN` never changes another sensor's address, or that of one with a deaf count left.
+- `ASSIGN` works on a quiet wire, where no sensor owes a reply and no noise runs into either frame, even if its replies are dropped or garbled. The sensor has to be always awake, not deaf, at that speed and quicker than the timeout, counting any `slow` in its next step.
 
 **Broadcasts**
 - A broadcast goes out intact and draws no reply, then or later. Every sensor at that speed that's awake as it goes out obeys it, deaf or not, whatever it asks, though only a lone selected one takes an address.
 
 **The trace**
 - Whatever the commands, the trace holds the last 10,000 transmissions that were on the wire, as they were sent, numbered in the order in which they started. Each is marked `collided` just when it overlapped another.
-- A page is the next 1,000 of those, or as many as there are, with none skipped.
+- Of those, `TRACE` lists the first 1,000 with numbers above `after`, or as many as there are, with none skipped.
 
 ### Where the proofs stop
-They begin where the gateway calls the bus or the trace, and end at the values that it gets back. They cover the calls that return. Only spoiling is proved never to panic, and a panic in the bus or the trace would end that connection and leave the wire as it was.
+The proofs cover the simulated bus and its trace, from after a command's line is read until before its answer is written. They cover the commands that finish. Only spoiling is proved never to panic, and a panic elsewhere in the bus or the trace would end that connection and leave the wire as it was.
 
 The rest is only tested, much of it by comparing the gateway's lines with a plain model's, in src/gateway.tests:
 - Reading and writing the lines above, with their labels and times and what `FAULTS` lists, and that each command calls the bus with that caller's arguments, speed and timeout.
-- The CRC, the byte layouts and the table of speeds. The claims use the same ones as the code, except that those on a broadcast's sample and address spell out their bytes.
+- The CRC, the table of speeds and the byte layouts: whom a frame is for, what it asks, which frames are unreadable, and how a reply is written. The proofs take these from the code, and so would miss a mistake in them. Only the layouts of a broadcast's sample and address are proved.
 - Which frames wake a dozer or keep it awake, that a frame goes out as soon as it may, and that the clock runs just as far as it should.
 - The order of transmissions that start together.
 - That with no fault ordered, every line is as it was before there were faults, and that with no sensor deaf, it's as it was before `DEAF`.
-- That `ASSIGN` sends just its two frames, and that its confirmation can be trusted.
+- That `ASSIGN` is just its two exchanges, and so spends steps and deaf counts as they do, and that its confirmation can be trusted.
 - What the UART reads of a garbled burst, which of those bytes are spoiled, and the temperatures.
 - That commands take turns, and the limits on a line's length, on idle time and on the number of callers.
 - That a whole driver finds every newcomer, in test/discover.stet.
