@@ -20,7 +20,7 @@ pub data Settings { speed: Speed = :baud_9600, timeout: Span = 100 * millisecond
 pub type Bus {
   pub readonly sensors: List<Sensor> = [],
   pub readonly scripts: Scripts = Map(),
-  pub readonly wire: Wire = Wire.new(),
+  pub readonly wire: Wire,
 }
   // No two sensors have the same serial number.
   claim have_own_serials(@sensors)
@@ -38,7 +38,9 @@ spec fn have_own_serials(sensors: [Sensor]) -> Bool {
   }
 }
 
-pub fn Bus.new() -> Bus { Bus {} }
+// Only tests start the clock later than zero, since running it to its end takes billions of
+// commands.
+pub fn Bus.new(now: Int = 0) -> Bus { Bus { wire: Wire.new(now) } }
 
 spec fn Bus.has(self, serial: Serial) -> Bool {
   any sensor in @sensors { sensor.profile.serial == serial }

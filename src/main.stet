@@ -4,9 +4,10 @@
 
 import cli
 import net
+import shared_state { SharedState }
 import tasks
 import server/listener
-import ./gateway { Shared }
+import ./gateway { Gateway, Shared }
 import ./stock
 import ./talk
 
@@ -19,7 +20,11 @@ data Options is cli.Cli {
 // The exit code is 2 for a bad option, and 1 for any other failure.
 fn main() {
   Options { listen: address, sensors, seed } = cli.read<Options>("sensor-bus")
-  with Shared = gateway.new(stock.build(sensors, seed)) {
+  serve(address, gateway.new(stock.build(sensors, seed)))
+}
+
+fn serve(address: net.Address, take state: SharedState<Gateway>) {
+  with Shared = take state {
     has_listened = listener.serve(
       address.host,
       address.port,

@@ -2,6 +2,7 @@
 import codec
 import tasks
 import server/scenarios { checkpoint, send_sigterm, write_bytes }
+import ./bus { Bus }
 import ./driver
 
 // The server starts with no sensors, so that each test can plug in its own.
@@ -907,5 +908,28 @@ test "callers who ask a deaf sensor at once each take one off its count" with sc
     replies = simulate(only: [], () => tasks.map_index(3, i => heard("caller-{i}", "SEND 01 01")))
     expect replies.sorted() == [["SENT"], ["SENT"], ["SENT", "REPLY from=1 serial=1a000001"]]
     expect ask("a", "FAULTS") == ["OK 0"]
+  })
+}
+
+// ## The clock's end
+
+const hour = 3_600_000_000
+
+fn late_main(now: Int) -> u8 {
+  serve(cli.read<Options>("sensor-bus").listen, gateway.new(Bus.new(now)))
+  0
+}
+
+// The server starts with no sensors, and with its clock as this many of `LISTEN 3600s` leave it.
+fn after_hours(hours: Int, scenario: fn()) {
+  scenarios.run(() => late_main(hours * hour), settings: ["--listen", "127.0.0.1:8090"], scenario)
+}
+
+test "times are exact with an hour left on the clock" with scenarios {
+  after_hours(2_499_999_999, () => {
+    prepare("a", ["PLUG 1a000001 1 9600 2ms", "PLUG 1a000002 2 9600 2ms doze:3600s"])
+    _ = drawn_by("SEND 01 01")
+    expect drawn_by("SEND 02 01")
+      == ["REPLY 8999999996400110334 8999999996400118668 02811a000002bb3e from=2 serial=1a000002"]
   })
 }

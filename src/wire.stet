@@ -144,7 +144,7 @@ pub type Wire {
     (event.fate is :collided) == (count_overlaps(@history, event.transmission) != 1)
   }
 
-pub fn Wire.new() -> Wire { Wire {} }
+pub fn Wire.new(now: Int = 0) -> Wire { Wire { now } }
 
 // This transmission of the history overlaps no other, whether past or still to come.
 pub spec fn Wire.is_alone(self, transmission: Transmission) -> Bool {
