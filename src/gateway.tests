@@ -102,6 +102,10 @@ fn Model.is_readable(self, talk: Talk) -> Bool { talk.is_fast == @is_fast and @i
 
 fn Model.is_clean(self, talk: Talk) -> Bool { @is_readable(talk) and not talk.is_damaged() }
 
+const end_of_time = 9_000_000_000_000_000_000
+
+fn Model.has_ended(self) -> Bool { @now >= end_of_time }
+
 fn Model.pass_time(edit self, until: Int) {
   @now = max(@now, until)
   while @talks.first_where(talk => talk.start < @now < talk.end()) is some(talk) {
@@ -407,10 +411,27 @@ fn command_for(message: Message) -> Text {
   "SEARCH {serial_of(slot)}/{bits}{scope}"
 }
 
+fn Static.bytes(self) -> List<u8> {
+  match self {
+    :stray(byte) => [byte]
+    :mimic(message) => bytes_of(message)
+  }
+}
+
+fn expect_ended(edit settings: Settings, line: Str) {
+  expect ask(edit settings, line) == ["ERR clock_ended"]
+}
+
 // Takes the step in both, and compares what it's answered with.
 fn take_step(edit settings: Settings, edit model: Model, step: Step) {
   began = model.now
   match step {
+    :send(message, _) if model.has_ended() => expect_ended(edit settings, command_for(message))
+    :renumber_slot(slot, number, _) if model.has_ended() =>
+      expect_ended(edit settings, "ASSIGN {serial_of(slot)} {address_of(number)}")
+    :wait(pause) if model.has_ended() => expect_ended(edit settings, "LISTEN {pause.micros}us")
+    :disturb(pause, static) if model.has_ended() =>
+      expect_ended(edit settings, "NOISE {pause.micros}us {codec.hex(static.bytes())}")
     :send(message, timeout) => {
       model.send(message, timeout)
       expect ask(edit settings, "TIMEOUT {timeout.micros}us") == []
@@ -451,11 +472,7 @@ fn take_step(edit settings: Settings, edit model: Model, step: Step) {
       expect ask(edit settings, "DEAF {serial_of(slot)} {count}") == model.deafen(slot, misses)
     }
     :disturb(pause, static) => {
-      bytes: List<u8> = match static {
-        :stray(byte) => [byte]
-        :mimic(message) => bytes_of(message)
-      }
-
+      bytes = static.bytes()
       expect ask(edit settings, "NOISE {pause.micros}us {codec.hex(bytes)}")
         == model.disturb(pause, bytes)
     }
@@ -493,7 +510,8 @@ fn expect_traced(edit settings: Settings, model: Model, since: Int) {
 }
 
 fn expect_agreement(plans: [Plan], steps: [Step]) {
-  var settings = Settings {}, model = Model {}
+  var settings = Settings {}
+  var model = Model { now: shared_state.read(Shared, gateway => gateway.bus.wire.now) }
   for slot, plan in plans { take_step(edit settings, edit model, :plug(slot, plan)) }
 
   // The last waits bring out every reply that's still owed.
@@ -553,4 +571,25 @@ test "the gateway agrees with the model when sensors are often deaf" (
   }
 
   expect_agreement(plans, steps)
+}
+
+// The clock is this close to its end, so that the steps often cross it.
+type TimeLeft = Int where 0 <= it <= 200_000
+
+test "the gateway agrees with the model as the clock ends" (
+  left: TimeLeft,
+  plans: [Plan; 4],
+  steps: List<Step>,
+) {
+  with Shared = new(Bus.new(end_of_time - left)) { expect_agreement(plans, steps) }
+}
+
+type ClockReading = Int where 0 <= it
+
+test "the gateway agrees with the model whatever the clock reads" (
+  now: ClockReading,
+  plans: [Plan; 4],
+  steps: List<Step>,
+) {
+  with Shared = new(Bus.new(now)) { expect_agreement(plans, steps) }
 }

@@ -2,6 +2,9 @@
 //
 // A gateway to simulated sensors on one wire. README.md describes its protocol.
 
+// A panic resets a caller's connection, so no sum may overflow, however far the clock has run.
+must only panic explicitly
+
 import cli
 import net
 import shared_state { SharedState }
