@@ -15,6 +15,7 @@
 9. Steps are spent in order, one for each reply that's due, and change only that reply, never what the sensor does with the request.
 10. With no fault ordered, every answer is as it was before there were faults. With no sensor made deaf, every answer is as it was before `DEAF`.
 11. A frame that a sensor misses by being deaf never changes its address or its sample, and draws no reply from it.
+12. However far the clock has run, no command loses its connection because of it. Until the clock has ended, every answer is as it was before there was `clock_ended`.
 
 ## Other rules
 - The gateway listens for the whole timeout, counted from the end of its own frame, even once a reply has come. A burst that has started by then is heard to its end.
@@ -31,6 +32,7 @@
 - Each of `ASSIGN`'s two replies spends a step. Scripts and noise only stop it from working if noise runs into one of its frames, a slowed reply is still owed or runs into one, or either holds the second frame back until the sensor is asleep.
 - Each of `ASSIGN`'s two frames counts for a deaf sensor. Even a count of 1 makes it fail, since the sensor misses the search.
 - A sensor that drops a reply is free at once, however long its delay. `slow:0us` changes nothing but the trace line, which ends `fault=slow`.
+- Noise may be ordered for a time past the clock's end. It's only heard if a command that began before the end runs that far.
 - The limit of 16 counts `NOISE` commands, not bytes. Noise is waiting until it has been on the wire, even if it's due right now, and keeps the speed that it was ordered at.
 - A frame that noise runs into is missed like any other: it deselects everybody, wakes dozers and spends no step.
 - A transmission enters the trace once it has been on the wire, so an owed reply or waiting noise isn't there yet.
@@ -45,4 +47,4 @@
 - **A broadcast waits for owed replies and waiting noise.** It has to reach every awake device, so the gateway holds it until they have all ended. Any other frame goes out at once, and can be garbled.
 - **The simulation knows who alone is selected,** which a real device couldn't. It counts over the whole wire, and a device that isn't alone refuses the address.
 - **Two devices may have one address.** It's a fault that a driver has to cope with, so both answer.
-- **Three limits stay,** as README.md gives them: spoiling covers one line, a broadcast reaches those awake as it goes out, and the clock's end has no error.
+- **Three limits stay,** as README.md gives them: spoiling covers one line, a broadcast reaches those awake as it goes out, and a clock that has ended needs a restart.

@@ -79,7 +79,7 @@ Wherever you start and stop reading in a `GARBLED` or `CLASH` line, you never fi
 
 A trace line is `number start end baud fate hex sender`, with the bytes as they were sent: after any cut or flip, and before spoiling. The fate is `intact`, `damaged`, `collided` or `wrong_speed`. The sender is `gateway`, `noise`, or a serial number with its `delay=` and perhaps `late`. A slowed, cut or flipped reply's line ends `fault=slow`, `fault=cut` or `fault=flip`, whatever its fate. Of transmissions that start together, the gateway's comes first, and the rest as they were scheduled.
 
-The errors are `usage`, `duplicate_serial`, `bus_full`, `no_such_sensor` and `too_much_noise`, and three that close the connection: `unknown_command`, `line_too_long` (over 1,024 bytes) and `too_many_callers`.
+The errors are `usage`, `duplicate_serial`, `bus_full`, `no_such_sensor`, `clock_ended` and `too_much_noise`, and three that close the connection: `unknown_command`, `line_too_long` (over 1,024 bytes) and `too_many_callers`.
 
 ## Frames
 A frame is an address, a code, its data, and a CRC-16/MODBUS with the low byte first, 256 bytes at most. Other numbers have the high byte first. A byte takes 10 bits on the wire.
@@ -125,7 +125,7 @@ A cut reply, a flipped reply or noise is always heard as `GARBLED`, or as part o
 ## Limits
 - **Spoiling covers one line.** A driver that joins the bytes of two lines can find a frame across the join, as on a real wire. By luck, about one such run in 65,536 passes, and noise can be ordered to complete one.
 - **A broadcast reaches those who are awake as it goes out.** The gateway holds it until nothing is left to run into it. A sensor that falls asleep during that wait misses it, with no sign.
-- **The clock's end has no error.** It comes after about 2.5 billion of `LISTEN 3600s`. A command that would pass it resets its connection and changes nothing, so the wire is useless until a restart.
+- **The clock ends at 9,000,000,000,000,000,000us,** which is 2,500,000,000 hours. Once it reads that or more, `SEND`, `RAW`, `SEARCH`, `ASSIGN`, `LISTEN` and a `NOISE` with bytes get `ERR clock_ended`, on every connection, until a restart. The connection stays open, and nothing changes. `usage` comes before this error, and `too_much_noise` after it. Every other command, including `NOISE none`, works as usual. One that begins before the end runs whole, even past it, including both frames of an `ASSIGN` and a broadcast that's held.
 
 ## What's proved
 An *exchange* is one frame and the listening after it. `SEND`, `RAW` and `SEARCH` each make one, and `ASSIGN` makes two. A *transmission* is a frame, a reply or a noise, and a *burst* is one transmission, or several that overlap. The rules below hold for any bytes, sensors, timings and ordered faults.
@@ -143,7 +143,7 @@ An *exchange* is one frame and the listening after it. `SEND`, `RAW` and `SEARCH
 
 **Scripts and noise**
 - In an exchange, a sensor spends its next step if a reply is due from it, and otherwise none. The step goes to the back just when the script repeats. `LISTEN` changes no sensor or script, whatever noise it hears.
-- `FAULT` replaces just that sensor's script, and is refused only for an unknown serial number. `NOISE` adds just that noise, and is refused only if 16 are waiting. `NOISE none` removes just the noise. None of them moves the clock or changes an owed reply, and a refusal changes nothing.
+- `FAULT` replaces just that sensor's script, and is refused only for an unknown serial number. `NOISE` adds just that noise, and is refused only if 16 are waiting or the clock has ended. `NOISE none` removes just the noise. None of them moves the clock or changes an owed reply, and a refusal changes nothing.
 
 **Deaf sensors**
 - In an exchange that isn't a broadcast, a sensor with a count left keeps its address, its sample and its script, makes no new reply and is no longer selected. A reply that it owed is heard or is still to come.

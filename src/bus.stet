@@ -3,7 +3,7 @@ import ./checksum
 import ./fault { Script, Scripts, Step, is_one_step_on, next_step, script_of }
 import ./frame { Address, Reply, Request, Search, Serial }
 import ./sensor { DeafCount, Profile, Sensor, due_reply, has_acted, has_counted, has_obeyed }
-import ./timing { Span, Speed, millisecond }
+import ./timing { Span, Speed, clock_end, millisecond }
 import ./wire {
   Burst, Responder, Transmission, Wire, events_of, history_bears_out, noise_in, overlap, parts_of,
   sent_by,
@@ -12,7 +12,7 @@ import ./wire {
 pub const max_sensors = 247  // There's an address for each.
 const max_waiting_noise = 16
 
-pub type Rejection = duplicate_serial | bus_full | no_such_sensor | too_much_noise
+pub type Rejection = duplicate_serial | bus_full | no_such_sensor | clock_ended | too_much_noise
 
 // How a caller uses the wire. The timeout is how long the gateway listens after each frame.
 pub data Settings { speed: Speed = :baud_9600, timeout: Span = 100 * millisecond }
@@ -118,10 +118,18 @@ pub fn Bus.set_deaf_count(edit self, serial: Serial, count: DeafCount) fails Rej
   @sensors[index].set_deaf_count(count)
 }
 
+// A command that needs time asks this once, as it begins, and then runs whole.
+pub fn Bus.check_clock(self) fails Rejection {
+  claim fails == (@wire.now >= 9_000_000_000_000_000_000)
+
+  if @wire.now >= clock_end { fail Rejection.clock_ended }
+}
+
 pub fn Bus.add_noise(edit self, span: Span, bytes: [u8], speed: Speed) fails Rejection {
   require not bytes.is_empty()
 
-  claim succeeds == (noise_in(old @wire.pending).size < 16)
+  claim succeeds
+    == (old @wire.now < 9_000_000_000_000_000_000 and noise_in(old @wire.pending).size < 16)
   claim if fails { identical(self, old self) }
   claim if succeeds {
     noise = Transmission(:noise, speed, bytes, old @wire.now + span)
@@ -130,6 +138,7 @@ pub fn Bus.add_noise(edit self, span: Span, bytes: [u8], speed: Speed) fails Rej
 
   claim @differs_only_in_pending(old self)
 
+  @check_clock()
   if @wire.waiting_noise().size >= max_waiting_noise { fail Rejection.too_much_noise }
   @wire.schedule_all([Transmission(:noise, speed, bytes, @wire.now + span)])
 }

@@ -69,9 +69,11 @@ pub fn run(command: Command, edit settings: Settings) -> List<Text> fails Reject
   }
 }
 
-// Every use of the wire goes through here, so that the trace has all of it.
-fn use_wire(action: pure fn(edit Bus) -> List<Burst>) -> List<Text> {
+// Every use of the wire goes through here, so that the trace has all of it, and none begins once
+// the clock has ended.
+fn use_wire(action: pure fn(edit Bus) -> List<Burst>) -> List<Text> fails Rejection {
   shared_state.change(Shared, (gateway, _) => {
+    gateway.bus.check_clock()
     bursts = action(edit gateway.bus)
     gateway.trace.record_all(bursts)
     bursts.map(report.burst_line)

@@ -4,6 +4,7 @@ import tasks
 import server/scenarios { checkpoint, send_sigterm, write_bytes }
 import ./bus { Bus }
 import ./driver
+import ./timing { hour }
 
 // The server starts with no sensors, so that each test can plug in its own.
 fn with_server(scenario: fn()) {
@@ -912,8 +913,6 @@ test "callers who ask a deaf sensor at once each take one off its count" with sc
 }
 
 // ## The clock's end
-
-const hour = 3_600_000_000
 
 fn late_main(now: Int) -> u8 {
   serve(cli.read<Options>("sensor-bus").listen, gateway.new(Bus.new(now)))

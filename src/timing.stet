@@ -2,7 +2,11 @@
 
 pub const millisecond = 1000
 pub const second = 1_000_000
-pub const max_span = 3600 * second
+pub const hour = 3600 * second
+pub const max_span = hour
+
+// No command may begin to use the wire from this time on.
+pub const clock_end = 2_500_000_000 * hour
 
 // A length of time that a caller can give.
 pub type Span = Int where 0 <= it <= max_span
