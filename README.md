@@ -164,13 +164,18 @@ An *exchange* is one frame and the listening after it. `SEND`, `RAW` and `SEARCH
 - Whatever the commands, the trace holds the last 10,000 transmissions that were on the wire, as they were sent, numbered in the order in which they started. Each is marked `collided` just when it overlapped another.
 - Of those, `TRACE` lists the first 1,000 with numbers above `after`, or as many as there are, with none skipped.
 
+**The clock**
+- Whatever the clock reads, no command overflows a time, from reading its line to writing its answer. Nor does any other sum or index in src/ go out of range, apart from the trace's count of transmissions, which has room for 9 billion billion.
+- The test for the clock's end refuses just from 9,000,000,000,000,000,000us on. A `NOISE` with bytes is then refused, and changes nothing.
+
 ### Where the proofs stop
-The proofs cover the simulated bus and its trace, from after a command's line is read until before its answer is written. They cover the commands that finish. Only spoiling is proved never to panic, and a panic elsewhere in the bus or the trace would end that connection and leave the wire as it was.
+Apart from the rule on overflow, the proofs cover the simulated bus and its trace, from after a command's line is read until before its answer is written. They cover the commands that finish. They don't rule out a panic in a library, as when memory runs out, which would end that connection and leave the wire as it was.
 
 The rest is only tested, much of it by comparing the gateway's lines with a plain model's, in src/gateway.tests:
 - Reading and writing the lines above, with their labels and times and what `FAULTS` lists, and that each command calls the bus with that caller's arguments, speed and timeout.
 - The CRC, the table of speeds and the byte layouts: whom a frame is for, what it asks, which frames are unreadable, and how a reply is written. The proofs take these from the code, and so would miss a mistake in them. Only the layouts of a broadcast's sample and address are proved.
 - Which frames wake a dozer or keep it awake, that a frame goes out as soon as it may, and that the clock runs just as far as it should.
+- Which other commands get `clock_ended`, that they change nothing, and that one that began in time runs whole.
 - The order of transmissions that start together.
 - That with no fault ordered, every line is as it was before there were faults, and that with no sensor deaf, it's as it was before `DEAF`.
 - That `ASSIGN` is just its two exchanges, and so spends steps and deaf counts as they do, and that its confirmation can be trusted.

@@ -1,12 +1,12 @@
 // The string of sensors on its wire. It decides who hears each frame, and when they reply.
-import ./checksum
+import ./checksum { max_frame_size }
 import ./fault { Script, Scripts, Step, is_one_step_on, next_step, script_of }
 import ./frame { Address, Reply, Request, Search, Serial }
 import ./sensor { DeafCount, Profile, Sensor, due_reply, has_acted, has_counted, has_obeyed }
-import ./timing { Span, Speed, clock_end, millisecond }
+import ./timing { Span, Speed, clock_end, max_time, millisecond }
 import ./wire {
-  Burst, Responder, Transmission, Wire, events_of, history_bears_out, noise_in, overlap, parts_of,
-  sent_by,
+  Burst, Responder, Transmission, Wire, events_of, history_bears_out, max_wait, noise_in, overlap,
+  parts_of, sent_by,
 }
 
 pub const max_sensors = 247  // There's an address for each.
@@ -127,6 +127,7 @@ pub fn Bus.check_clock(self) fails Rejection {
 
 pub fn Bus.add_noise(edit self, span: Span, bytes: [u8], speed: Speed) fails Rejection {
   require not bytes.is_empty()
+  proved require bytes.size <= max_frame_size
 
   claim succeeds
     == (old @wire.now < 9_000_000_000_000_000_000 and noise_in(old @wire.pending).size < 16)
@@ -309,9 +310,15 @@ spec fn all_spent(
 
 // ## Using the wire
 
+// An exchange can wait three times: before a broadcast, through a clash, and for replies.
+const max_exchange = 3 * max_wait
+
 // Sends a frame and listens until the timeout. Returns all that was on the wire meanwhile.
 pub fn Bus.exchange(edit self, bytes: [u8], settings: Settings) -> List<Burst> {
   require not bytes.is_empty()
+  proved require bytes.size <= max_frame_size and @wire.now + max_exchange <= max_time
+
+  claim @wire.now <= old @wire.now + max_exchange
 
   // The caller is told of all that was on the wire, which includes the frame as it was given.
   claim @wire.history == old @wire.history + events_of(result)
@@ -461,6 +468,8 @@ spec fn is_quiet_for(waiting: [Transmission], bursts: [Burst]) -> Bool {
 
 // Selects one sensor by its whole serial number, and tells it to take the address.
 pub fn Bus.assign(edit self, serial: Serial, address: Address?, settings: Settings) -> List<Burst> {
+  proved require @wire.now < clock_end
+
   claim @wire.history == old @wire.history + events_of(result)
 
   claim @wire.bears_out(result, settings.speed) by {
@@ -541,6 +550,8 @@ proof fn quiet_for_both(waiting: [Transmission], first: [Burst], second: [Burst]
 }
 
 pub fn Bus.listen(edit self, span: Span, speed: Speed) -> List<Burst> {
+  proved require @wire.now < clock_end
+
   // Each owed reply or waiting noise is either heard, once, or still to come after that long.
   claim parts_of(result) + @wire.pending == old @wire.pending
   claim every reply in @wire.pending { old @wire.now + span <= reply.start }
@@ -556,7 +567,9 @@ pub fn Bus.listen(edit self, span: Span, speed: Speed) -> List<Burst> {
 // Sends a frame, has the sensors that hear it act on it, and schedules their replies.
 fn Bus.transmit(edit self, bytes: [u8], settings: Settings) -> Burst {
   require not bytes.is_empty()
+  proved require bytes.size <= max_frame_size and @wire.now + 2 * max_wait <= max_time
 
+  claim result.parts[0].end <= @wire.now <= old @wire.now + max_wait
   claim @wire.history == old @wire.history + result.events()
   claim result.was_heard_at(settings.speed)
   claim every part in result.parts {
@@ -655,7 +668,11 @@ fn deliver(
   burst: Burst,
   settings: Settings,
 ) -> List<Transmission> {
-  proved require have_own_serials(sensors)
+  proved require have_own_serials(sensors) and burst.parts[0].end + max_wait <= max_time
+
+  claim every reply in result {
+    burst.parts[0].end <= reply.start and reply.end <= burst.parts[0].end + max_wait
+  }
 
   claim every i, before in old sensors {
     reaching = request_for(before, wire, burst, settings.speed)

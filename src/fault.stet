@@ -29,6 +29,8 @@ pub spec fn Step.turns_into(self, usual: [u8], sent: [u8]) -> Bool {
 
 // Returns the bytes that are sent in place of the reply's.
 pub fn Step.distort(self, take bytes: List<u8>) -> List<u8> {
+  proved require not bytes.is_empty()
+
   claim @turns_into(old bytes, result)
 
   match self {

@@ -1,6 +1,6 @@
 // One simulated device.
 import ./frame { Address, Answer, Order, Reply, Request, Sample, Search, Serial, Target }
-import ./timing { Span, Speed, second }
+import ./timing { Span, Speed, Time, second }
 
 // The sensor is awake for the first part of each period, counting from time zero.
 pub data Cycle { awake: Span, period: Span } where 0 < awake <= period
@@ -27,7 +27,7 @@ pub type Sensor {
   pub readonly is_selected: Bool = false,
   pub readonly sample: Sample? = none,
   pub readonly deaf_count: DeafCount = 0,
-  last_frame_end: Int? = none,  // of any frame from the gateway, heard or not
+  last_frame_end: Time? = none,  // of any frame from the gateway, heard or not
 }
 
 pub fn Sensor.new(profile: Profile, address: Address?) -> Sensor { Sensor { profile, address } }
@@ -149,7 +149,7 @@ pub spec fn due_reply(
 // Every sensor is given every frame from the gateway, at its end. The request is none if this one
 // couldn't hear it or make sense of it, deafness aside. The count is of the whole wire, as the
 // frame began. Returns the sensor's reply.
-pub fn Sensor.receive(edit self, request: Request?, now: Int, selected_count: Size) -> Reply? {
+pub fn Sensor.receive(edit self, request: Request?, now: Time, selected_count: Size) -> Reply? {
   spec is_lone_choice = old @is_selected and selected_count == 1
   spec heard = (old self).unless_deaf(request)
   claim has_acted(old self, self, heard, is_lone_choice)

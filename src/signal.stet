@@ -1,16 +1,19 @@
 // The voltage on the wire, and what a receiver makes of it. The wire rests high, and is low
 // whenever any transmitter pulls it low.
-import ./timing { Speed, bits_per_byte }
+import ./checksum { max_frame_size }
+import ./timing { Speed, Time, bits_per_byte, max_airtime, max_time }
 
 // A time when a transmitter holds the wire low. The end isn't part of it.
-data Pulse { start: Int, end: Int }
+data Pulse { start: Time, end: Int }
 
 pub type Signal { pulses: List<Pulse> = [] }
 
 pub fn Signal.new() -> Signal { Signal {} }
 
 // Adds a transmitter's bytes, each with its lowest bit first.
-pub fn Signal.add(edit self, start: Int, speed: Speed, bytes: [u8]) {
+pub fn Signal.add(edit self, start: Time, speed: Speed, bytes: [u8]) {
+  proved require bytes.size <= max_frame_size and start + max_airtime <= max_time
+
   for index, byte in bytes {
     levels = (1 << 9) | (Int(byte) << 1)  // The start bit is low, and the stop bit is high.
     for bit in 0..bits_per_byte {
@@ -43,7 +46,11 @@ pub fn Signal.decode(self, speed: Speed) -> List<u8> {
   bytes
 }
 
-fn middle_of_bit(speed: Speed, bit: Size) -> Int { speed.time_for_bits(2 * bit + 1) / 2 }
+fn middle_of_bit(speed: Speed, bit: Size) -> Int {
+  proved require bit < bits_per_byte
+
+  speed.time_for_bits(2 * bit + 1) / 2
+}
 
 // Sorts the pulses and joins those that touch, so that each start is a falling edge.
 fn merged(pulses: [Pulse]) -> List<Pulse> {

@@ -1,4 +1,5 @@
 // Time on the wire. It's simulated, and counted in whole microseconds.
+import ./checksum { max_frame_size }
 
 pub const millisecond = 1000
 pub const second = 1_000_000
@@ -10,6 +11,12 @@ pub const clock_end = 2_500_000_000 * hour
 
 // A length of time that a caller can give.
 pub type Span = Int where 0 <= it <= max_span
+
+// A command that begins before the end runs whole, and none takes a day.
+pub const max_time = clock_end + 24 * hour
+
+// When something happens on the wire. There's room in an Int to add any span to it.
+pub type Time = Int where it <= max_time
 
 pub table Speed | baud: Int {
   baud_1200     | 1200
@@ -25,5 +32,14 @@ pub table Speed | baud: Int {
 // A byte is a start bit, eight data bits and a stop bit.
 pub const bits_per_byte = 10
 
+// The longest frame takes less than this, at the slowest speed.
+pub const max_airtime = 3 * second
+
 // How long this many bits take, rounded up.
-pub fn Speed.time_for_bits(self, bits: Size) -> Int { (bits * second).ceil_div(@baud) }
+pub fn Speed.time_for_bits(self, bits: Size) -> Int {
+  proved require bits <= max_frame_size * bits_per_byte
+
+  claim 0 <= result <= max_airtime
+
+  (bits * second).ceil_div(@baud)
+}

@@ -1,10 +1,10 @@
 // The shared wire: its clock, the replies and noise that are still to come, and what the gateway
 // hears of them. Nothing else can move the clock or make a Burst.
-import ./checksum
+import ./checksum { max_frame_size }
 import ./fault { Step }
 import ./frame { Serial }
 import ./signal { Signal }
-import ./timing { Speed, bits_per_byte }
+import ./timing { Speed, Time, bits_per_byte, hour, max_airtime, max_time }
 
 // A reply is late if it starts after the gateway has stopped waiting for it.
 pub data Responder {
@@ -17,8 +17,8 @@ pub data Responder {
 pub type Sender = gateway | sensor(Responder) | noise
 
 // It's on the wire from `start` until just before `end`.
-pub data Transmission { sender: Sender, speed: Speed, bytes: List<u8>, start: Int, end: Int }
-  where start < end
+pub data Transmission { sender: Sender, speed: Speed, bytes: List<u8>, start: Time, end: Time }
+  where start < end and bytes.size <= max_frame_size and start + max_airtime <= max_time
 
 // Each byte takes 10 bits.
 pub spec fn Transmission.carries(self, bytes: [u8], speed: Speed) -> Bool {
@@ -29,6 +29,7 @@ pub spec fn Transmission.carries(self, bytes: [u8], speed: Speed) -> Bool {
 
 pub fn Transmission.new(sender: Sender, speed: Speed, bytes: [u8], start: Int) -> Transmission {
   require not bytes.is_empty()
+  proved require bytes.size <= max_frame_size and start + max_airtime <= max_time
 
   claim result.sender == sender and result.start == start and result.carries(bytes, speed)
 
@@ -78,6 +79,8 @@ pub type Burst {
   pub readonly fate: Fate,
   pub readonly heard: List<u8>,  // what the gateway's receiver made of it
 }
+  claim not @parts.is_empty()
+
   // Garbage never passes for a frame, in whole or in part.
   claim if @fate is not :intact { checksum.holds_no_frame(@heard) }
   claim if @fate is :intact { @parts.size == 1 and @heard == @parts[0].bytes }
@@ -120,6 +123,9 @@ spec fn count_overlaps(events: [Event], transmission: Transmission) -> Int {
   events.count(event => overlap(event.transmission, transmission))
 }
 
+// Nothing that's still to come ends later than this from now. A slowed reply can wait two hours.
+pub const max_wait = 3 * hour
+
 pub type Wire {
   pub readonly now: Int = 0,
   pub readonly pending: List<Transmission> = [],
@@ -132,6 +138,8 @@ pub type Wire {
   claim every i in 0..@pending.size {
     every j in 0..i { @pending[j].start <= @pending[i].start }
   }
+
+  claim every each in @pending { each.end <= @now + max_wait }
 
   // **History.** It's in order, and just the transmissions that overlap another have collided.
   claim every i in 0..@history.size {
@@ -180,6 +188,8 @@ pub proof fn history_bears_out(wire: Wire, earlier: [Event], bursts: [Burst], sp
 }
 
 pub fn Wire.schedule_all(edit self, replies: [Transmission]) {
+  proved require every reply in replies { @now <= reply.start and reply.end <= @now + max_wait }
+
   claim is_permutation(@pending, old @pending + replies)
   claim every serial: Serial {
     if sent_by(replies, serial).is_empty() {
@@ -195,6 +205,7 @@ pub fn Wire.schedule_all(edit self, replies: [Transmission]) {
 
 fn Wire.schedule(edit self, take reply: Transmission) {
   require @now <= reply.start
+  proved require reply.end <= @now + max_wait
 
   claim is_permutation(@pending, old @pending + [old reply])
   claim every serial: Serial {
@@ -224,7 +235,9 @@ pub fn Wire.cancel_noise(edit self) { @pending.retain(each => not each.is_noise(
 // Sends the gateway's frame now, and returns the burst that it's part of.
 pub fn Wire.send(edit self, speed: Speed, bytes: [u8]) -> Burst {
   require not bytes.is_empty()
+  proved require bytes.size <= max_frame_size and @now + max_airtime <= max_time
 
+  claim result.parts[0].end <= @now <= old @now + max_wait
   claim result.heard == bytes or not checksum.is_valid(result.heard)
   claim result.start == old @now and result.end == @now and result.was_heard_at(speed)
   claim result.begins_with_frame(bytes, speed)
@@ -259,6 +272,7 @@ pub fn Wire.listen_until(edit self, deadline: Int, speed: Speed) -> List<Burst> 
   claim @history == old @history + events_of(result)
   claim every burst in result { burst.was_heard_at(speed) }
   claim deadline <= @now and old @now <= @now
+  claim @now <= max(deadline, old @now + max_wait)
   claim every part in parts_of(result) { part.end <= @now }
   claim if old @pending.is_empty() { result.is_empty() and @pending.is_empty() }
 
@@ -273,6 +287,7 @@ pub fn Wire.listen_until(edit self, deadline: Int, speed: Speed) -> List<Burst> 
 pub fn Wire.drain(edit self, speed: Speed) -> List<Burst> {
   claim @pending.is_empty() and parts_of(result) == old @pending
   claim every reply in old @pending { reply.end <= @now }
+  claim @now <= old @now + max_wait
   claim @history == old @history + events_of(result)
   claim every burst in result { burst.was_heard_at(speed) }
 
@@ -300,6 +315,7 @@ fn Wire.next_burst(edit self, speed: Speed) -> Burst {
   claim @history == old @history + result.events()
   claim every part in result.parts { old @now <= part.start and part.end <= @now }
   claim result.start == first.start and result.end == @now and old @now < @now
+  claim any part in result.parts { part.end == @now }
 
   var count = 1, end = @pending[0].end
   while count < @pending.size and @pending[count].start < end {
@@ -327,6 +343,8 @@ fn Wire.next_burst(edit self, speed: Speed) -> Burst {
 }
 
 fn receive(take parts: List<Transmission>, end: Int, speed: Speed) -> Burst {
+  proved require not parts.is_empty()
+
   claim result.parts == old parts and result.was_heard_at(speed)
   claim (result.fate is :collided) == ((old parts).size != 1)
 
