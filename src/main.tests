@@ -764,6 +764,45 @@ test "noise can hold a frame back until a dozer is asleep" with scenarios {
   })
 }
 
+fn first_address() -> Text { copy ask("a", "SENSORS")[1].words().list()[1] }
+
+test "a drop or a cut can bring ASSIGN's second frame forward into a sleep" with scenarios {
+  search = "SENT 0 9375 fe06201a00000143b6"
+  early_order = "SENT 14375 19584 fd040522f3"
+  step = each("drop", "cut:1", "none")
+  with_server(() => {
+    prepare("a", ["PLUG 1a000001 1 9600 2ms cycle:10ms/18ms", "TIMEOUT 5ms"])
+    if step != "none" { prepare("a", ["FAULT 1a000001 {step}"]) }
+    lines = ask("a", "ASSIGN 1a000001 5")
+    match step {
+      "drop" => expect lines == ["OK 2", search, early_order]
+      "cut:1" => expect lines == ["OK 3", search, "GARBLED 11375 12417 01", early_order]
+      else => expect lines[3] == "SENT 19709 24918 fd040522f3"
+    }
+
+    expect first_address() == if step == "none" { "5" } else { "1" }
+  })
+}
+
+test "noise can hold ASSIGN's second frame back into a late answer" with scenarios {
+  is_noisy = each(true, false)
+  with_one_sensor(() => {
+    prepare("a", ["PLUG 1a800002 2 9600 232ms"])
+    expect drawn_by("SEND 02 01") == []
+    if is_noisy { prepare("a", ["NOISE 109ms {"55".repeat(20)}"]) }
+    lines = ask("a", "ASSIGN 1a000001 5")
+    if is_noisy {
+      expect lines is ["OK 4", _, _, noise, order]
+        and noise.starts_with("GARBLED 213167 234001 ")
+        and order.starts_with("CLASH 234001 244501 ")
+    } else {
+      expect lines[3] == "SENT 213542 218751 fd040522f3"
+    }
+
+    expect first_address() == if is_noisy { "1" } else { "5" }
+  })
+}
+
 test "of callers who order the sixteenth noise at once, one succeeds" with scenarios {
   with_server(() => {
     for i in 0..15 { prepare("a", ["NOISE {i}s 00"]) }
