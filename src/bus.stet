@@ -219,6 +219,14 @@ spec fn all_counted(
   }
 }
 
+spec fn all_roused(sensors: [Sensor], sent: Transmission) -> Bool {
+  every sensor in sensors { sensor == sensor.after_frame(sent.end) }
+}
+
+spec fn frames_in(traffic: [Transmission]) -> [Transmission] {
+  traffic.filter(each => each.sender is :gateway)
+}
+
 spec fn is_lone_choice(sensors: [Sensor], sensor: Sensor) -> Bool {
   sensor.is_selected and sensors.count(each => each.is_selected) == 1
 }
@@ -325,6 +333,13 @@ pub fn Bus.exchange(edit self, bytes: [u8], settings: Settings) -> List<Burst> {
 
   spec outgoing = frame_in(result, bytes)
   claim outgoing is some(ours) and ours.sender is :gateway and ours.carries(bytes, settings.speed)
+
+  claim outgoing is some(ours) and frames_in(parts_of(result)) == [ours]
+  claim outgoing is some(ours) and (frame.is_broadcast(bytes) or ours.start == old @wire.now)
+  claim every part in parts_of(result) { part.end <= @wire.now }
+
+  // Every sensor counts its idle time from the frame's end, whether it heard the frame or not.
+  claim outgoing is some(ours) and all_roused(@sensors, ours)
 
   // **Requests.** Each sensor that hears the frame does what it asks of that sensor. One that
   // doesn't keeps its address and its sample, and isn't selected.
@@ -433,6 +448,9 @@ pub fn Bus.exchange(edit self, bytes: [u8], settings: Settings) -> List<Burst> {
   sent = @transmit(bytes, settings)
   spec own_frame = sent.parts[0]
   spec traffic = parts_of(earlier) + sent.parts + @wire.pending
+  prove frames_in(traffic) == [own_frame] by {
+    prove frames_in(parts_of(earlier)).is_empty() and frames_in(@wire.pending).is_empty()
+  }
 
   // The timeout counts from the end of the frame itself, even if a clash went on for longer.
   deadline = sent.parts[0].end + settings.timeout
@@ -442,6 +460,15 @@ pub fn Bus.exchange(edit self, bytes: [u8], settings: Settings) -> List<Burst> {
   // drained had ended before the frame, so it kept no sensor from hearing.
   prove frame_in(bursts, bytes) == own_frame
   prove parts_of(bursts) + @wire.pending == traffic
+  prove if frame.is_broadcast(bytes) {
+    every serial: Serial {
+      sent_by(traffic, serial) == sent_by(old @wire.pending, serial)
+    }
+  } by {
+    prove traffic == old @wire.pending + [own_frame]
+  }
+
+  prove frames_in(parts_of(bursts)) == [own_frame] by { prove frames_in(@wire.pending).is_empty() }
   prove every sensor in old @sensors {
     request_reaching(sensor, old @wire.pending, own_frame)
       == request_reaching(sensor, owed, own_frame)
@@ -466,6 +493,20 @@ spec fn is_quiet_for(waiting: [Transmission], bursts: [Burst]) -> Bool {
   }
 }
 
+// The sensor hears each frame as it would any other. The first keeps a dozer awake, and unless its
+// reply to that is dropped, it's busy until the reply has gone out.
+spec fn hears_both(
+  sensor: Sensor,
+  step: Step,
+  owed: [Transmission],
+  first: Transmission,
+  second: Transmission,
+) -> Bool {
+  request_heard(sensor, owed, first) is not none
+    and request_heard(sensor.after_frame(first.end), owed, second) is not none
+    and (step is :drop or first.end + step.delay_from(sensor.profile.delay) < second.start)
+}
+
 // Selects one sensor by its whole serial number, and tells it to take the address.
 pub fn Bus.assign(edit self, serial: Serial, address: Address?, settings: Settings) -> List<Burst> {
   proved require @wire.now < clock_end
@@ -477,6 +518,15 @@ pub fn Bus.assign(edit self, serial: Serial, address: Address?, settings: Settin
   }
 
   claim every reply in old @wire.pending { parts_of(result).has(reply) or @wire.pending.has(reply) }
+
+  // The sensor takes the address just when it hears both frames, and otherwise keeps its own.
+  claim frames_in(parts_of(result)) is [one, two] and every i, before in old @sensors {
+    step = next_step(old @scripts, serial)
+    has_heard = hears_both(before, step, old @wire.pending, one, two)
+    if before.profile.serial == serial {
+      @sensors[i].address == if has_heard { address } else { before.address }
+    }
+  }
 
   // No other sensor's address changes, whatever was selected before and whatever is lost.
   claim every i, before in old @sensors {
@@ -523,11 +573,109 @@ pub fn Bus.assign(edit self, serial: Serial, address: Address?, settings: Settin
     prove every each in @wire.pending { noise_in(parts_of(selecting) + @wire.pending).has(each) }
   }
 
+  spec midway = self
   order = frame.set_address_request(address)
   ordering = @exchange(order, settings)
+  spec first = frames_in(parts_of(selecting))[0]
+  spec second = frames_in(parts_of(ordering))[0]
+  prove frames_in(parts_of(selecting + ordering)) == [first, second]
+  prove every i, before in old @sensors {
+    step = next_step(old @scripts, serial)
+    has_heard = hears_both(before, step, old @wire.pending, first, second)
+    if before.profile.serial == serial {
+      @sensors[i].address == if has_heard { address } else { before.address }
+    }
+  } by {
+    ready_for_order(old self, midway, parts_of(selecting), first, second, settings.timeout, i)
+  }
+
   proof frame_is_clear(old @wire.pending, ordering, order)
   proof quiet_for_both(old @wire.pending, selecting, ordering)
   selecting + ordering
+}
+
+// After a search for its whole serial number, a sensor is the lone choice and hears the next frame
+// just if it hears both.
+proof fn ready_for_order(
+  before: Bus,
+  after: Bus,
+  heard: [Transmission],
+  first: Transmission,
+  second: Transmission,
+  timeout: Span,
+  at: Int,
+) {
+  spec waiting = before.wire.pending
+  spec owed = after.wire.pending
+
+  require 0 <= at < before.sensors.size
+  require all_acted(before.sensors, after.sensors, waiting, first)
+  require all_counted(before.sensors, after.sensors, waiting, first)
+  require all_roused(after.sensors, first)
+  require all_answered(
+    before.sensors,
+    after.sensors,
+    before.scripts,
+    waiting,
+    heard + owed,
+    first,
+    timeout,
+  )
+  require noise_in(heard + owed) == noise_in(waiting)
+  require every each in waiting { heard.has(each) or owed.has(each) }
+  require every part in heard { part.end <= second.start }
+  require first.start == before.wire.now and second.start == after.wire.now
+
+  spec sensor = before.sensors[at]
+  spec serial = sensor.profile.serial
+  spec step = next_step(before.scripts, serial)
+  spec seeks_it = frame.parse_request(first.bytes) is some(:search(search))
+    and search.scope is :any_sensor
+    and every each: Serial { search.is_prefix_of(each) == (each == serial) }
+
+  claim if seeks_it {
+    after.sensors[at].address == sensor.address
+      and after.sensors[at].is_selected == (request_heard(sensor, waiting, first) is not none)
+  }
+
+  claim if seeks_it and after.sensors[at].is_selected {
+    is_lone_choice(after.sensors, after.sensors[at])
+      and (request_heard(after.sensors[at], owed, second) is not none)
+        == hears_both(sensor, step, waiting, first, second)
+  }
+
+  if seeks_it and after.sensors[at].is_selected {
+    prove every j, other in after.sensors { other.is_selected == (j == at) }
+    prove every j, other in after.sensors {
+      if j != at {
+        sent_by(heard + owed, other.profile.serial) == sent_by(waiting, other.profile.serial)
+      }
+    }
+
+    prove every each in owed {
+      if each.sender is :noise { noise_in(heard + owed).has(each) }
+    }
+
+    prove every each in owed {
+      every other in after.sensors {
+        if each.is_from(other.profile.serial) {
+          sent_by(heard + owed, other.profile.serial).has(each)
+        }
+      }
+    }
+
+    prove every each in owed { waiting.has(each) or each.is_from(serial) }
+    prove sent_by(waiting, serial).is_empty()
+    prove if step is :drop {
+      sent_by(heard + owed, serial).is_empty()
+    } else {
+      sent_by(heard + owed, serial) is [own]
+        and own.start == first.end + step.delay_from(sensor.profile.delay)
+    }
+
+    prove sent_by(owed, serial).is_empty()
+      == (step is :drop or first.end + step.delay_from(sensor.profile.delay) < second.start)
+  }
 }
 
 // On a quiet wire, nothing keeps a sensor from hearing an exchange's frame.
@@ -580,6 +728,8 @@ fn Bus.transmit(edit self, bytes: [u8], settings: Settings) -> Burst {
   claim result.begins_with_frame(bytes, settings.speed) and result.start == old @wire.now
   claim all_acted(old @sensors, @sensors, old @wire.pending, result.parts[0])
   claim all_counted(old @sensors, @sensors, old @wire.pending, result.parts[0])
+  claim all_roused(@sensors, result.parts[0])
+  claim frames_in(result.parts) == [result.parts[0]]
   claim all_answered(
     old @sensors,
     @sensors,
@@ -604,6 +754,7 @@ fn Bus.transmit(edit self, bytes: [u8], settings: Settings) -> Burst {
   }
 
   burst = @wire.send(settings.speed, bytes)
+  proof only_first_is_frame(burst.parts, @wire.pending, old @wire.pending)
   replies = deliver(edit @sensors, edit @scripts, @wire, burst, settings)
   spec owed = @wire.pending
 
@@ -617,6 +768,17 @@ fn Bus.transmit(edit self, bytes: [u8], settings: Settings) -> Burst {
   @wire.schedule_all(replies)
   proof replies_are_added(old @wire.pending, burst.parts, owed, replies, @wire.pending)
   burst
+}
+
+proof fn only_first_is_frame(parts: [Transmission], owed: [Transmission], before: [Transmission]) {
+  require parts.first() is some(first) and first.sender is :gateway
+  require parts + owed == [parts[0]] + before
+  require every each in before { each.sender is not :gateway }
+
+  claim frames_in(parts) == [parts[0]]
+
+  prove parts == [parts[0]] + before[..parts.size - 1]
+  prove frames_in(before[..parts.size - 1]).is_empty()
 }
 
 // Of the replies that were owed `before`, some have been heard and the rest are still `owed`. Then
@@ -694,6 +856,7 @@ fn deliver(
     }
   }
 
+  claim all_roused(sensors, burst.parts[0])
   claim every i, sensor in sensors { sensor.profile == (old sensors)[i].profile }
   claim only_lone_choice_moved(old sensors, sensors)
   claim if frame.is_broadcast(burst.heard) { result.is_empty() }

@@ -43,6 +43,9 @@ pub spec fn Sensor.can_hear(self, speed: Speed, time: Int) -> Bool {
   @profile.speed == speed and not is_asleep
 }
 
+// The sensor as it is once a frame has ended at this time, if the frame changes nothing else.
+pub spec fn Sensor.after_frame(self, end: Time) -> Sensor { Sensor { ..self, last_frame_end: end } }
+
 pub fn Sensor.is_awake(self, now: Int) -> Bool {
   match @profile.habit {
     :always_awake => true
@@ -155,6 +158,7 @@ pub fn Sensor.receive(edit self, request: Request?, now: Time, selected_count: S
   claim has_acted(old self, self, heard, is_lone_choice)
   claim result == due_reply(old self, self, heard, is_lone_choice)
   claim has_counted(old self, self, request)
+  claim self == @after_frame(now)
 
   @last_frame_end = now  // This wakes a dozing sensor, though too late for it to hear the frame.
 
