@@ -16,6 +16,7 @@
 10. With no fault ordered, every answer is as it was before there were faults. With no sensor made deaf, every answer is as it was before `DEAF`.
 11. A frame that a sensor misses by being deaf never changes its address or its sample, and draws no reply from it.
 12. However far the clock has run, no command loses its connection because of it. Until the clock has ended, every answer is as it was before there was `clock_ended`.
+13. `ASSIGN` gives its sensor the address just when that sensor hears both frames, as it would hear any other. Scripts and noise matter only through that, and they can move the second frame earlier as well as later.
 
 ## Other rules
 - The gateway listens for the whole timeout, counted from the end of its own frame, even once a reply has come. A burst that has started by then is heard to its end.
@@ -27,9 +28,9 @@
 - A selected sensor that has since fallen asleep, or been made deaf, still counts against another being alone, for the one frame that it then misses.
 - A sensor that heard a request replies even if it falls asleep first. One that's unplugged doesn't.
 - Cycles count from time zero, and a dozer is asleep when it's plugged in. Any frame from the gateway wakes a dozer, at any speed, even a garbled one.
-- `ASSIGN` always sends both its frames, and doesn't retry. The second follows the timeout, or a burst that runs past it. A sensor that's asleep for either, or still owes a reply at either, keeps its old address.
+- `ASSIGN` always sends both its frames, and doesn't retry. The second follows the timeout, or a burst that runs past it.
 - An `ASSIGN` that isn't confirmed may still have worked, since the confirmation can be late, garbled or dropped.
-- Each of `ASSIGN`'s two replies spends a step. Scripts and noise only stop it from working if noise runs into one of its frames, a slowed reply is still owed or runs into one, or either holds the second frame back until the sensor is asleep.
+- Each of `ASSIGN`'s two replies spends a step.
 - Each of `ASSIGN`'s two frames counts for a deaf sensor. Even a count of 1 makes it fail, since the sensor misses the search.
 - A sensor that drops a reply is free at once, however long its delay. `slow:0us` changes nothing but the trace line, which ends `fault=slow`.
 - Noise may be ordered for a time past the clock's end. It's only heard if a command that began before the end runs that far.

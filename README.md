@@ -101,6 +101,8 @@ A frame is an address, a code, its data, and a CRC-16/MODBUS with the low byte f
 
 A sensor hears a frame if it's awake as the frame starts, is at that speed, isn't busy with a reply that it still owes, and isn't deaf to it. Every sensor misses an *unreadable* frame: one that's under 4 bytes, has a bad check, is a malformed search, or is to `00` or `f8` to `fc`. A sensor that misses a frame stops being selected. NOTES.md has the finer rules.
 
+**`ASSIGN`'s sensor takes the address just when it hears both frames,** as it would hear any other. This is proved. Scripts and noise matter only through that, and they can move the second frame earlier as well as later, since it follows the timeout or a burst that runs past it. Those timings are only tested.
+
 ## Faults to order
 All callers share scripts, deaf counts and noise. `FAULT`, `DEAF`, `NOISE` and `FAULTS` don't move the clock, and one that's refused changes nothing.
 
@@ -137,6 +139,7 @@ An *exchange* is one frame and the listening after it. `SEND`, `RAW` and `SEARCH
 
 **Requests and replies**
 - No sensor hears an unreadable frame. A sensor hears any other frame just when it's awake, is at that speed, owes no reply, isn't deaf to it, and no reply or noise runs into the frame. One that doesn't hear it keeps its address and sample, doesn't answer it, and is no longer selected.
+- An exchange's frame goes out at once, unless it's a broadcast. It wakes every dozer, heard or not, whose idle time then counts from its end.
 - A sensor that hears a request that's for it obeys, whatever its script. Unless the request is a broadcast, it answers once, with the answer given above, at its own speed and after its own delay. Its next step, if it has one, drops, slows, cuts or flips that reply just as ordered. The answer is marked late just when it starts at or after the timeout.
 - After an exchange or `LISTEN`, each reply that wasn't dropped, and each noise, has been heard once or is still to come, and none that starts within the time listened is left over. `ASSIGN` loses no reply that was owed.
 - `UNPLUG` removes that sensor, its reply, its script and its deaf count, and nothing else. `PLUG` changes no other sensor, reply, script or noise, and is refused only for a full bus or a serial number that's in use. No two sensors have the same one.
@@ -154,6 +157,7 @@ An *exchange* is one frame and the listening after it. `SEND`, `RAW` and `SEARCH
 - A search selects just the sensors that hear it and whose serial numbers begin with its prefix, and of those just the newcomers unless it's for all.
 - The empty prefix matches every serial number, each further bit sends a match to just one of two searches, and all 32 bits match just one.
 - A sensor's address only changes while it alone is selected. If it is, and it hears the order, it does take the address.
+- `ASSIGN` sends two frames. Its sensor takes the address if it hears both, and otherwise keeps its own, whatever the scripts, noise, sleep habits and owed replies.
 - `ASSIGN` never changes another sensor's address, or that of one with a deaf count left.
 - `ASSIGN` works on a quiet wire, where no sensor owes a reply and no noise runs into either frame, even if its replies are dropped or garbled. The sensor has to be always awake, not deaf, at that speed and quicker than the timeout, counting any `slow` in its next step.
 
@@ -174,7 +178,7 @@ Apart from the rule on overflow, the proofs cover the simulated bus and its trac
 The rest is only tested, much of it by comparing the gateway's lines with a plain model's, in src/gateway.tests:
 - Reading and writing the lines above, with their labels and times and what `FAULTS` lists, and that each command calls the bus with that caller's arguments, speed and timeout.
 - The CRC, the table of speeds and the byte layouts: whom a frame is for, what it asks, which frames are unreadable, and how a reply is written. The proofs take these from the code, and so would miss a mistake in them. Only the layouts of a broadcast's sample and address are proved.
-- Which frames wake a dozer or keep it awake, that a frame goes out as soon as it may, and that the clock runs just as far as it should.
+- That a held broadcast and `ASSIGN`'s second frame go out as soon as they may, and that the clock runs just as far as it should.
 - Which other commands get `clock_ended`, that they change nothing, and that one that began in time runs whole.
 - The order of transmissions that start together.
 - That with no fault ordered, every line is as it was before there were faults, and that with no sensor deaf, it's as it was before `DEAF`.
