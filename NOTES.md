@@ -1,8 +1,5 @@
 # Notes
 
-## Open questions
-1. **Should a deaf sensor miss a broadcast?** The ticket for `DEAF` has it miss the next frames "that it would otherwise have heard", and doesn't mention broadcasts. SPEC.md and rule 4 say that a broadcast reaches every awake device at that speed. The rule is kept: a deaf sensor obeys a broadcast, which leaves its count and its selection alone. So `DEAF` can't be used to try a lost broadcast. If it should, SPEC.md and rule 4 need that exception.
-
 ## Rules that must always hold
 1. Two replies that overlap in time never reach me as a valid frame. Wherever my driver starts and stops reading in a garbled burst or a clash, it never finds one.
 2. A reply that overlaps nothing reaches me unchanged if I'm listening at its speed, however late it is, unless it was ordered cut or flipped. No reply is heard twice, or lost unless it was ordered dropped.
@@ -44,8 +41,9 @@
 
 ### Decided by the owner
 - **Time is simulated.** The wire has its own clock, which only moves while a caller sends or listens. So the same commands always give the same results, and an hour's wait costs nothing.
-- **Callers share one wire,** with no sign-in. Commands take turns on it, each one whole.
+- **Callers share one wire,** with no sign-in. Commands take turns on it, each one whole. They share selection and late answers too.
 - **A broadcast waits for owed replies and waiting noise.** It has to reach every awake device, so the gateway holds it until they have all ended. Any other frame goes out at once, and can be garbled.
 - **The simulation knows who alone is selected,** which a real device couldn't. It counts over the whole wire, and a device that isn't alone refuses the address.
 - **Two devices may have one address.** It's a fault that a driver has to cope with, so both answer.
+- **A deaf sensor obeys a broadcast, and keeps its count,** since a broadcast reaches every awake device at that speed. So `DEAF` can't be used to try a lost broadcast.
 - **Three limits stay,** as README.md gives them: spoiling covers one line, a broadcast reaches those awake as it goes out, and a clock that has ended needs a restart.

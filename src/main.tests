@@ -942,6 +942,16 @@ test "a broadcast reaches a deaf sensor, and doesn't count" with scenarios {
   })
 }
 
+test "a deaf sensor takes an address from a broadcast, and keeps its whole count" with scenarios {
+  with_one_sensor(() => {
+    _ = drawn_by("SEARCH 1a all")
+    prepare("a", ["DEAF 1a000001 5"])
+    expect drawn_by("SEND ff 04 09") == []
+    expect ask("a", "SENSORS") == ["OK 1", "1a000001 9 9600 2000us always awake selected"]
+    expect ask("a", "FAULTS") == ["OK 1", "deaf 1a000001 5"]
+  })
+}
+
 test "callers who ask a deaf sensor at once each take one off its count" with scenarios {
   with_one_sensor(() => {
     prepare("a", ["DEAF 1a000001 2"])
