@@ -778,7 +778,6 @@ proof fn only_first_is_frame(parts: [Transmission], owed: [Transmission], before
   claim frames_in(parts) == [parts[0]]
 
   prove parts == [parts[0]] + before[..parts.size - 1]
-  prove frames_in(before[..parts.size - 1]).is_empty()
 }
 
 // Of the replies that were owed `before`, some have been heard and the rest are still `owed`. Then
