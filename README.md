@@ -170,7 +170,7 @@ An *exchange* is one frame and the listening after it. `SEND`, `RAW` and `SEARCH
 
 **The clock**
 - Whatever the clock reads, no command overflows a time, from reading its line to writing its answer. Nor does any other sum or index in src/ go out of range, apart from the trace's count of transmissions, which has room for 9 billion billion.
-- The test for the clock's end refuses just from 9,000,000,000,000,000,000us on. A `NOISE` with bytes is then refused, and changes nothing.
+- The clock has ended just when it reads 9,000,000,000,000,000,000us or more. A `NOISE` with bytes is then refused, and changes nothing.
 
 ### Where the proofs stop
 Apart from the rule on overflow, the proofs cover the simulated bus and its trace, from after a command's line is read until before its answer is written. They cover the commands that finish. They don't rule out a panic in a library, as when memory runs out, which would end that connection and leave the wire as it was.
@@ -179,7 +179,7 @@ The rest is only tested, much of it by comparing the gateway's lines with a plai
 - Reading and writing the lines above, with their labels and times and what `FAULTS` lists, and that each command calls the bus with that caller's arguments, speed and timeout.
 - The CRC, the table of speeds and the byte layouts: whom a frame is for, what it asks, which frames are unreadable, and how a reply is written. The proofs take these from the code, and so would miss a mistake in them. Only the layouts of a broadcast's sample and address are proved.
 - That a held broadcast and `ASSIGN`'s second frame go out as soon as they may, and that the clock runs just as far as it should.
-- Which other commands get `clock_ended`, that they change nothing, and that one that began in time runs whole.
+- Which commands get `clock_ended`, that it comes between `usage` and `too_much_noise`, and that a refused `SEND`, `RAW`, `SEARCH`, `ASSIGN` or `LISTEN` changes nothing. These tests start the clock late, where a caller would have to run it there.
 - The order of transmissions that start together.
 - That with no fault ordered, every line is as it was before there were faults, and that with no sensor deaf, it's as it was before `DEAF`.
 - That `ASSIGN` is just its two exchanges, and so spends steps and deaf counts as they do, and that its confirmation can be trusted.

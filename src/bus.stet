@@ -326,6 +326,7 @@ pub fn Bus.exchange(edit self, bytes: [u8], settings: Settings) -> List<Burst> {
   require not bytes.is_empty()
   proved require bytes.size <= max_frame_size and @wire.now + max_exchange <= max_time
 
+  // The clock stays where no time can overflow.
   claim @wire.now <= old @wire.now + max_exchange
 
   // The caller is told of all that was on the wire, which includes the frame as it was given.
@@ -334,6 +335,7 @@ pub fn Bus.exchange(edit self, bytes: [u8], settings: Settings) -> List<Burst> {
   spec outgoing = frame_in(result, bytes)
   claim outgoing is some(ours) and ours.sender is :gateway and ours.carries(bytes, settings.speed)
 
+  // There's no other frame. It goes out at once unless it's held, and all that's heard has ended.
   claim outgoing is some(ours) and frames_in(parts_of(result)) == [ours]
   claim outgoing is some(ours) and (frame.is_broadcast(bytes) or ours.start == old @wire.now)
   claim every part in parts_of(result) { part.end <= @wire.now }
@@ -645,6 +647,7 @@ proof fn ready_for_order(
   }
 
   if seeks_it and after.sensors[at].is_selected {
+    // No other sensor answered the search, so only this one's reply can have joined what's owed.
     prove every j, other in after.sensors { other.is_selected == (j == at) }
     prove every j, other in after.sensors {
       if j != at {
@@ -665,6 +668,8 @@ proof fn ready_for_order(
     }
 
     prove every each in owed { waiting.has(each) or each.is_from(serial) }
+
+    // That reply is still owed unless it was dropped, or started before the second frame.
     prove sent_by(waiting, serial).is_empty()
     prove if step is :drop {
       sent_by(heard + owed, serial).is_empty()
