@@ -1,19 +1,16 @@
 # Notes
 
 ## Rules that must always hold
-1. Two replies that overlap in time never reach me as a valid frame. Wherever my driver starts and stops reading in a garbled burst or a clash, it never finds one.
-2. A reply that overlaps nothing reaches me unchanged if I'm listening at its speed, however late it is, unless it was ordered cut or flipped. No reply is heard twice, or lost unless it was ordered dropped.
-3. A device takes a new address only while it alone is selected.
-4. A broadcast reaches every awake device at that speed, even a deaf one, and draws no reply.
-5. A device that's asleep, or at another speed, neither obeys nor answers.
-6. A search selects just the devices that hear it and match its prefix, so narrowing finds every newcomer that isn't deaf and whose answers aren't ordered to fail.
-7. The trace tells me what really happened on the wire, in order.
-8. A cut reply, a flipped reply or noise never reaches me as a valid frame, wherever in its line I start and stop reading.
-9. Steps are spent in order, one for each reply that's due, and change only that reply, never what the sensor does with the request.
-10. With no fault ordered, every answer is as it was before there were faults. With no sensor made deaf, every answer is as it was before `DEAF`.
-11. A frame that a sensor misses by being deaf never changes its address or its sample, and draws no reply from it.
-12. However far the clock has run, no command loses its connection because of it. Until the clock has ended, every answer is as it was before there was `clock_ended`.
-13. `ASSIGN` gives its sensor the address just when that sensor hears both frames, as it would hear any other. Scripts and noise matter only through that, and they can move the second frame earlier as well as later.
+1. Replies that overlap in time, a cut reply, a flipped reply and noise never reach a caller as a valid frame, wherever in their line a driver starts and stops reading.
+2. A reply that overlaps nothing reaches a caller who's listening at its speed unchanged, however late it is, unless it was ordered cut or flipped. No reply is heard twice, or lost unless it was ordered dropped.
+3. A sensor takes a new address only while it alone is selected.
+4. A broadcast reaches every awake sensor at that speed, even a deaf one, and draws no reply.
+5. A sensor that misses a frame, by being asleep, at another speed or deaf to it, neither obeys nor answers. It keeps its address and its sample.
+6. A search selects just the sensors that hear it and match its prefix, so narrowing finds every newcomer that isn't deaf and whose answers aren't ordered to fail.
+7. `ASSIGN` gives its sensor the address just when that sensor hears both frames, as it would hear any other. Scripts and noise matter only through that.
+8. Steps are spent in order, one for each reply that's due, and change only that reply, never what the sensor does with the request.
+9. The trace tells what really happened on the wire, in order.
+10. However far the clock has run, no command loses its connection because of it.
 
 ## Other rules
 - The gateway listens for the whole timeout, counted from the end of its own frame, even once a reply has come. A burst that has started by then is heard to its end.
