@@ -1,33 +1,21 @@
 // These tests run the real main on a simulated network.
-import codec
 import tasks
 import server/scenarios { checkpoint, send_sigterm, write_bytes }
 import ./bus { Bus }
-import ./driver
+import ./scenes/caller { ask, drawn_by, expect_spoiled, heard, prepare }
 import ./timing { hour }
 
+pub fn with_options(options: [Text], scenario: fn()) {
+  scenarios.run(main, settings: ["--listen", "127.0.0.1:8090"] + options, scenario)
+}
+
 // The server starts with no sensors, so that each test can plug in its own.
-fn with_server(scenario: fn()) {
-  scenarios.run(main, settings: ["--listen", "127.0.0.1:8090", "--sensors", "0"], scenario)
-}
+pub fn with_server(scenario: fn()) { with_options(["--sensors", "0"], scenario) }
 
-// Sends a line on the named connection, which stays open, and returns the reply's lines.
-fn ask(caller: Str, line: Str) -> List<Text> {
-  write_bytes(caller, "{line}\n", 1s).bytes().utf8_lossy().lines().map(each => copy each)
-}
-
-// Runs commands that have nothing to report.
-fn prepare(caller: Str, lines: [Str]) {
-  for line in lines { expect ask(caller, line) == ["OK 0"] }
-}
-
-// Returns the bursts in a reply without their times and bytes, as in "REPLY from=5 tag=1 value=9".
-fn heard(caller: Str, line: Str) -> List<Text> {
-  lines = ask(caller, line)
-  expect lines[0] == "OK {lines.size - 1}"
-  lines[1..].map(each => {
-    words = each.words().list()
-    (words[..1] + words[4..]).join(" ")
+pub fn with_one_sensor(scenario: fn()) {
+  with_server(() => {
+    prepare("a", ["PLUG 1a000001 1 9600 2ms"])
+    scenario()
   })
 }
 
@@ -88,13 +76,6 @@ test "a frame and its reply take 10 bits a byte, at each speed" with scenarios {
   })
 }
 
-test "sensors with the same address garble each other" with scenarios {
-  with_server(() => {
-    prepare("a", ["PLUG 000000a1 5 9600 2ms", "PLUG 000000b2 5 9600 3ms"])
-    expect heard("a", "SEND 05 01") == ["SENT", "GARBLED"]
-  })
-}
-
 test "a late answer arrives during the retry, which its sensor is too busy for" with scenarios {
   with_server(() => {
     prepare("a", ["PLUG 000000a1 5 9600 150ms"])
@@ -116,76 +97,6 @@ test "a late answer can ruin the next request, or be heard at the wrong speed" w
     expect heard("a", "SEND 05 01") == ["SENT"]
     prepare("a", ["SPEED 1200"])
     expect heard("a", "LISTEN 1s") == ["GARBLED"]
-  })
-}
-
-// Expects a line with this label and these times, and this many bytes, which hold no frame.
-fn expect_spoiled(line: Str, heading: Str, size: Int) {
-  hex = line.strip_prefix("{heading} ") else panic("{line} doesn't begin with {heading}")
-  bytes = codec.from_hex(hex) else panic("{line} doesn't end in bytes")
-  expect bytes.size == size
-  expect not driver.finds_frame(bytes)
-}
-
-// Returns the bursts that follow a search for two newcomers, the first of which waits 2ms.
-fn search_for_pair(second_delay: Str) -> List<Text> {
-  prepare("a", ["PLUG 1a000001 new 9600 2ms", "PLUG 1a800002 new 9600 {second_delay}"])
-  lines = ask("a", "SEARCH 1a")
-  expect lines[1] == "SENT 0 9375 fe05081a000000e243"
-  copy lines[2..]
-}
-
-test "a collision doesn't begin with a whole reply" with scenarios {
-  scenarios.run(main, settings: ["--listen", "127.0.0.1:8090"], () => {
-    garbled = ask("a", "SEARCH 9").filter(line => line.starts_with("GARBLED"))
-    expect_spoiled(garbled[0], "GARBLED 14062 30674", 15)
-  })
-}
-
-test "a collision doesn't end in a whole reply" with scenarios {
-  with_server(() => expect_spoiled(search_for_pair("8199us")[0], "GARBLED 11375 25908", 14))
-}
-
-test "replies that barely overlap are both spoiled, but not in the trace" with scenarios {
-  with_server(() => {
-    expect_spoiled(search_for_pair("10333us")[0], "GARBLED 11375 28042", 16)
-    expect ask("a", "TRACE 1") == [
-      "OK 2",
-      "2 11375 19709 9600 collided 00811a000001fadd 1a000001 delay=2000",
-      "3 19708 28042 9600 collided 00811a800002bb34 1a800002 delay=10333",
-    ]
-  })
-}
-
-test "replies that only touch both arrive unchanged" with scenarios {
-  with_server(() => {
-    expect search_for_pair("10334us") == [
-      "REPLY 11375 19709 00811a000001fadd from=new serial=1a000001",
-      "REPLY 19709 28043 00811a800002bb34 from=new serial=1a800002",
-    ]
-  })
-}
-
-test "a collision that holds no frame arrives as the UART read it" with scenarios {
-  with_server(() => {
-    expect search_for_pair("3ms") == ["GARBLED 11375 20709 000000000000029934"]
-  })
-}
-
-test "readings that barely overlap are both spoiled" with scenarios {
-  with_server(() => {
-    prepare("a", ["PLUG 1a000001 7 9600 2ms", "PLUG 1a800002 7 9600 9291us"])
-    lines = ask("a", "SEND 07 03 01")
-    expect lines[..2] == ["OK 2", "SENT 0 5209 0703010131"]
-    expect_spoiled(lines[2], "GARBLED 7209 21792", 14)
-  })
-}
-
-test "a clash holds neither the caller's frame nor the reply" with scenarios {
-  with_server(() => {
-    prepare("a", ["PLUG 1a000001 1 9600 4166us", "TIMEOUT 0us"])
-    expect heard("a", "SEND 01 01") == ["SENT"]
-    expect_spoiled(ask("a", "SEND 01 01")[1], "CLASH 4167 16667", 12)
   })
 }
 
@@ -481,14 +392,11 @@ test "a connection is closed once it has paused for a minute inside a line" with
 }
 
 test "by default, the server starts with three dozen sensors" with scenarios {
-  scenarios.run(main, settings: ["--listen", "127.0.0.1:8090"], () => {
-    expect ask("a", "SENSORS")[0] == "OK 36"
-  })
+  with_options([], () => expect ask("a", "SENSORS")[0] == "OK 36")
 }
 
 test "the options choose the string of sensors" with scenarios {
-  options = ["--listen", "127.0.0.1:8090", "--sensors", "3", "--seed", "2"]
-  scenarios.run(main, settings: options, () => {
+  with_options(["--sensors", "3", "--seed", "2"], () => {
     expect ask("a", "SENSORS")[1..].map(line => line[..8].parse_digits(16) else panic("no serial"))
       == stock.build(3, 2).sensors.map(sensor => Int(sensor.profile.serial))
   })
@@ -505,20 +413,6 @@ test "a shutdown doesn't wait for an idle caller" with scenarios {
 }
 
 // ## Ordered faults
-
-fn with_one_sensor(scenario: fn()) {
-  with_server(() => {
-    prepare("a", ["PLUG 1a000001 1 9600 2ms"])
-    scenario()
-  })
-}
-
-// Returns the lines that follow the caller's own frame.
-fn drawn_by(line: Str) -> List<Text> {
-  lines = ask("a", line)
-  expect lines[0] == "OK {lines.size - 1}" and lines[1].starts_with("SENT ")
-  copy lines[2..]
-}
 
 test "a sensor whose acknowledgement is lost has still taken its address" with scenarios {
   with_one_sensor(() => {
