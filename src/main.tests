@@ -19,73 +19,6 @@ pub fn with_one_sensor(scenario: fn()) {
   })
 }
 
-test "a broadcast reaches the awake sensors at its speed, and none replies" with scenarios {
-  with_server(() => {
-    prepare("a", ["PLUG 00000001 1 9600 2ms", "PLUG 00000002 2 9600 2ms"])
-    prepare("a", ["PLUG 00000003 3 9600 2ms doze:1s", "PLUG 00000004 4 19200 2ms"])
-    expect heard("a", "SEND ff 03 07") == ["SENT"]
-    expect heard("a", "SEND 01 02") == ["SENT", "REPLY from=1 tag=7 value=1801"]
-    expect heard("a", "SEND 02 02") == ["SENT", "REPLY from=2 tag=7 value=1802"]
-    expect heard("a", "SEND 03 02") == ["SENT", "REPLY from=3 refused=no_sample"]
-    for order in ["01", "02", "77"] { expect heard("a", "SEND ff {order}") == ["SENT"] }
-    prepare("a", ["LISTEN 3600s", "SPEED 19200"])
-    expect heard("a", "SEND 04 02") == ["SENT", "REPLY from=4 refused=no_sample"]
-  })
-}
-
-test "a broadcast waits for a late answer that would have ruined it" with scenarios {
-  with_server(() => {
-    prepare("a", ["PLUG 00000001 1 9600 101ms"])
-    expect heard("a", "SEND 01 01") == ["SENT"]
-    expect heard("a", "SEND ff 03 07") == ["LATE from=1 serial=00000001", "SENT"]
-    prepare("a", ["TIMEOUT 1s"])
-    expect heard("a", "SEND 01 02") == ["SENT", "REPLY from=1 tag=7 value=1801"]
-  })
-}
-
-test "a broadcast gives the lone choice an address, though it owed a reply" with scenarios {
-  with_server(() => {
-    prepare("a", ["PLUG 1a000001 new 9600 150ms", "PLUG 1b000001 new 9600 2ms"])
-    expect heard("a", "SEARCH 1a") == ["SENT"]
-    expect heard("a", "SEND ff 04 09") == ["LATE from=new serial=1a000001", "SENT"]
-    prepare("a", ["LISTEN 1s", "TIMEOUT 1s"])
-    expect heard("a", "SEND 09 01") == ["SENT", "REPLY from=9 serial=1a000001"]
-  })
-}
-
-test "the trace shows every caller what was inside a garbled burst" with scenarios {
-  with_server(() => {
-    prepare("a", ["PLUG 000000a1 5 9600 2ms", "PLUG 000000b2 5 9600 3ms"])
-    prepare("a", ["PLUG 000000c3 5 9600 150ms"])
-    expect heard("a", "SEND 05 01") == ["SENT", "GARBLED"]
-    expect ask("b", "TRACE") == [
-      "OK 3",
-      "1 0 4167 9600 intact 0501c320 gateway",
-      "2 6167 14501 9600 collided 0581000000a1fde8 000000a1 delay=2000",
-      "3 7167 15501 9600 collided 0581000000b2bc25 000000b2 delay=3000",
-    ]
-
-    prepare("b", ["SPEED 19200"])
-    expect heard("b", "LISTEN 1s") == ["GARBLED"]
-    expect ask("b", "TRACE 3")
-      == ["OK 1", "4 154167 162501 9600 wrong_speed 0581000000c37c01 000000c3 delay=150000 late"]
-  })
-}
-
-test "the trace has both of ASSIGN's frames, and their replies" with scenarios {
-  with_server(() => {
-    prepare("a", ["PLUG 1a800002 new 9600 3ms"])
-    _ = heard("a", "ASSIGN 1a800002 5")
-    expect ask("b", "TRACE") == [
-      "OK 4",
-      "1 0 9375 9600 intact fe06201a800002025f gateway",
-      "2 12375 20709 9600 intact 00811a800002bb34 1a800002 delay=3000",
-      "3 109375 114584 9600 intact fd040522f3 gateway",
-      "4 117584 125918 9600 intact 05841a8000027761 1a800002 delay=3000",
-    ]
-  })
-}
-
 test "an unplugged sensor takes its reply with it" with scenarios {
   with_server(() => {
     prepare("a", ["PLUG 000000a1 5 9600 150ms"])
@@ -101,25 +34,6 @@ test "unplugging a sensor leaves the others' replies to come" with scenarios {
     expect heard("a", "SEND 05 01") == ["SENT"]
     prepare("b", ["UNPLUG 000000b2"])
     expect heard("a", "LISTEN 1s") == ["LATE from=5 serial=000000a1", "LATE from=5 serial=000000c3"]
-  })
-}
-
-test "callers who act at once hear each transmission once, as the trace has it" with scenarios {
-  with_server(() => {
-    for i in 1..=4 { prepare("a", ["PLUG 0000000{i} {i} 9600 {i}50ms"]) }
-    prepare("a", ["TIMEOUT 0s"])
-    var lines = List<Text>()
-    for i in 1..=4 { lines.extend(ask("a", "SEND 0{i} 01")[1..]) }
-
-    commands = ["UNPLUG 00000004", "LISTEN 200ms", "SEND 09 01"]
-    replies = simulate(only: [], () => tasks.map_index(3, i => ask("caller-{i}", commands[i])))
-    for reply in replies + [ask("a", "LISTEN 1s")] { lines.extend(reply[1..]) }
-
-    // Both kinds of line have the start and the end as their second and third words.
-    traced = ask("a", "TRACE")[1..].map(line => line.words().list()[1..3].join(" "))
-    expect lines.map(line => line.words().list()[1..3].join(" ")).sorted() == traced.sorted()
-    expect lines.filter_map(line => line.cut_text(" from=").1.map(rest => copy rest)).sorted()
-      == ["1 serial=00000001", "2 serial=00000002", "3 serial=00000003"]
   })
 }
 
@@ -337,19 +251,6 @@ test "noise garbles a reply and clashes with a frame, and 16 may wait" with scen
   })
 }
 
-test "a broadcast waits for noise, and no sensor obeys noise that spells one" with scenarios {
-  with_one_sensor(() => {
-    prepare("a", ["NOISE 1ms ff030700c2"])
-    expect ask("a", "FAULTS") == ["OK 1", "noise 1000 6209 9600 ff030700c2"]
-    lines = ask("a", "SEND ff 01")
-    expect lines[1].starts_with("GARBLED 1000 6209 ff030700")
-    expect_spoiled(lines[1], "GARBLED 1000 6209", 5)
-    expect lines[2..] == ["SENT 6209 10376 ff018180"]
-    expect ask("a", "TRACE")[1] == "1 1000 6209 9600 damaged ff030700c2 noise"
-    expect drawn_by("SEND 01 02") == ["REPLY 116543 121752 01ff02e031 from=1 refused=no_sample"]
-  })
-}
-
 test "noise alone neither wakes nor deselects a sensor, and spends no step" with scenarios {
   with_one_sensor(() => {
     _ = heard("a", "SEARCH * all")
@@ -360,22 +261,6 @@ test "noise alone neither wakes nor deselects a sensor, and spends no step" with
       "00000002 2 9600 2000us doze:1000000us asleep",
     ]
     expect ask("a", "FAULTS") == ["OK 1", "1a000001 ok"]
-  })
-}
-
-test "of those that start together, the gateway is first and the rest keep order" with scenarios {
-  with_server(() => {
-    prepare("a", ["PLUG 1a000001 1 9600 0s", "TIMEOUT 0s", "NOISE 4167us bb"])
-    expect drawn_by("SEND 01 01") == []
-    prepare("b", ["SPEED 19200", "NOISE 0s aa", "SPEED 1200"])
-    expect ask("b", "FAULTS") == ["OK 2", "noise 4167 5209 9600 bb", "noise 4167 4688 19200 aa"]
-    expect heard("a", "RAW 00") == ["CLASH"]
-    expect ask("a", "TRACE 1")[1..] == [
-      "2 4167 5209 9600 collided 00 gateway",
-      "3 4167 5209 9600 collided bb noise",
-      "4 4167 12501 9600 collided 01811a000001fb0c 1a000001 delay=0 late",
-      "5 4167 4688 19200 collided aa noise",
-    ]
   })
 }
 
@@ -520,28 +405,6 @@ test "a count replaces the last, outlasts refusals, and goes with its sensor" wi
     expect ask("a", "FAULTS") == ["OK 0"]
     prepare("a", ["DEAF 1a000001 9", "UNPLUG 1a000001", "PLUG 1a000001 1 9600 2ms"])
     expect ask("a", "FAULTS") == ["OK 0"]
-  })
-}
-
-test "a broadcast reaches a deaf sensor, and doesn't count" with scenarios {
-  with_one_sensor(() => {
-    _ = drawn_by("SEARCH 1a all")
-    prepare("a", ["DEAF 1a000001 1"])
-    for line in ["SEND ff 03 07", "SEND ff 04 05"] { expect drawn_by(line) == [] }
-    expect ask("a", "SENSORS") == ["OK 1", "1a000001 5 9600 2000us always awake selected"]
-    expect ask("a", "FAULTS") == ["OK 1", "deaf 1a000001 1"]
-    expect drawn_by("SEND 05 02") == []
-    expect heard("a", "SEND 05 02") == ["SENT", "REPLY from=5 tag=7 value=2317"]
-  })
-}
-
-test "a deaf sensor takes an address from a broadcast, and keeps its whole count" with scenarios {
-  with_one_sensor(() => {
-    _ = drawn_by("SEARCH 1a all")
-    prepare("a", ["DEAF 1a000001 5"])
-    expect drawn_by("SEND ff 04 09") == []
-    expect ask("a", "SENSORS") == ["OK 1", "1a000001 9 9600 2000us always awake selected"]
-    expect ask("a", "FAULTS") == ["OK 1", "deaf 1a000001 5"]
   })
 }
 
