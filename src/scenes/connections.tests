@@ -1,0 +1,38 @@
+// How lines are read, and when a connection is closed.
+import server/scenarios { write_bytes }
+import ../main { with_server }
+import ./caller { ask, prepare }
+
+test "a misused command keeps the connection, and a line that isn't one closes it" with scenarios {
+  with_server(() => {
+    expect ask("a", "UNPLUG\n\nSENSORS") == ["ERR usage UNPLUG serial", "OK 0"]
+
+    unknown = write_bytes("a", "HELLO\nSENSORS\n", 1s)
+    expect unknown.bytes() == "ERR unknown_command\n" and unknown.is_closed()
+
+    long = write_bytes("b", "SENSORS{" ".repeat(1024)}\n", 1s)
+    expect long.bytes() == "ERR line_too_long\n" and long.is_closed()
+  })
+}
+
+test "a line may have 1,024 bytes, and no more" with scenarios {
+  with_server(() => {
+    expect ask("a", "SENSORS".pad_end(1024)) == ["OK 0"]
+    expect ask("a", "SENSORS".pad_end(1025)) == ["ERR line_too_long"]
+  })
+}
+
+test "a connection is closed once it has been idle for 30 minutes" with scenarios {
+  with_server(() => {
+    prepare("a", ["SENSORS"])
+    expect not write_bytes("a", "", 29m).is_closed()
+    expect write_bytes("a", "", 2m).is_closed()
+  })
+}
+
+test "a connection is closed once it has paused for a minute inside a line" with scenarios {
+  with_server(() => {
+    expect not write_bytes("a", "SENS", 59s).is_closed()
+    expect write_bytes("a", "", 2s).is_closed()
+  })
+}
