@@ -50,24 +50,18 @@ test "a broadcast waits for noise, and no sensor obeys noise that spells one" wi
   })
 }
 
-test "a broadcast reaches a deaf sensor, and doesn't count" with scenarios {
+test "a deaf sensor obeys a broadcast, and keeps its whole count" with scenarios {
+  (count, address) = each((1, 5), (5, 9))
   with_one_sensor(() => {
     _ = drawn_by("SEARCH 1a all")
-    prepare("a", ["DEAF 1a000001 1"])
-    for line in ["SEND ff 03 07", "SEND ff 04 05"] { expect drawn_by(line) == [] }
-    expect ask("a", "SENSORS") == ["OK 1", "1a000001 5 9600 2000us always awake selected"]
-    expect ask("a", "FAULTS") == ["OK 1", "deaf 1a000001 1"]
-    expect drawn_by("SEND 05 02") == []
-    expect heard("a", "SEND 05 02") == ["SENT", "REPLY from=5 tag=7 value=2317"]
-  })
-}
+    prepare("a", ["DEAF 1a000001 {count}"])
+    for line in ["SEND ff 04 0{address}", "SEND ff 03 07"] {
+      expect drawn_by(line) == []
+      expect ask("a", "SENSORS") == ["OK 1", "1a000001 {address} 9600 2000us always awake selected"]
+      expect ask("a", "FAULTS") == ["OK 1", "deaf 1a000001 {count}"]
+    }
 
-test "a deaf sensor takes an address from a broadcast, and keeps its whole count" with scenarios {
-  with_one_sensor(() => {
-    _ = drawn_by("SEARCH 1a all")
-    prepare("a", ["DEAF 1a000001 5"])
-    expect drawn_by("SEND ff 04 09") == []
-    expect ask("a", "SENSORS") == ["OK 1", "1a000001 9 9600 2000us always awake selected"]
-    expect ask("a", "FAULTS") == ["OK 1", "deaf 1a000001 5"]
+    for _ in 0..count { expect drawn_by("SEND 0{address} 02") == [] }
+    expect heard("a", "SEND 0{address} 02") == ["SENT", "REPLY from={address} tag=7 value=2317"]
   })
 }

@@ -10,8 +10,8 @@ test "a count replaces the last, outlasts refusals, and goes with its sensor" wi
     listed: List<Text> = ["OK 1", "deaf 1a000001 255"]
     expect ask("a", "FAULTS") == listed
 
-    for rest in ["1", "1 0", "1 256", "9 0"] {
-      expect ask("a", "DEAF 1a00000{rest}") == ["ERR usage DEAF serial none|count"]
+    for line in ["DEAF 1a000001", "DEAF 1a000001 0", "DEAF 1a000001 256", "DEAF 1a000009 0"] {
+      expect ask("a", line) == ["ERR usage DEAF serial none|count"]
       expect ask("a", "FAULTS") == listed
     }
 

@@ -24,8 +24,13 @@ test "a script repeats, outlasts refused commands, and goes with its sensor" wit
     listed: List<Text> = ["OK 1", "1a000001 slow:1000us ok drop repeat"]
     expect ask("b", "FAULTS") == listed
 
-    for rest in ["1 repeat", "1 ok cut:8", "9 flip:0", "1{" ok".repeat(17)}"] {
-      expect ask("a", "FAULT 1a00000{rest}") == ["ERR usage FAULT serial none|step... [repeat]"]
+    for line in [
+      "FAULT 1a000001 repeat",
+      "FAULT 1a000001 ok cut:8",
+      "FAULT 1a000009 flip:0",  // `usage` comes before `no_such_sensor`.
+      "FAULT 1a000001{" ok".repeat(17)}",
+    ] {
+      expect ask("a", line) == ["ERR usage FAULT serial none|step... [repeat]"]
       expect ask("b", "FAULTS") == listed
     }
 
