@@ -85,6 +85,15 @@ test "a broadcast that's held past the clock's end still goes out" with scenario
   })
 }
 
+test "noise past the clock's end is heard only by a command that began in time" with scenarios {
+  with_an_hour_left(() => {
+    prepare("a", ["LISTEN 3599s", "NOISE 2s 55", "NOISE 5s aa"])
+    expect ask("a", "LISTEN 3s") == ["OK 1", "GARBLED 9000000000001000000 9000000000001001042 55"]
+    expect ask("a", "LISTEN 3s") == clock_ended
+    expect ask("a", "FAULTS") == ["OK 1", "noise 9000000000004000000 9000000000004001042 9600 aa"]
+  })
+}
+
 test "of callers who want the clock's last hour at once, one gets it" with scenarios {
   with_an_hour_left(() => {
     replies = simulate(only: [], () => tasks.map_index(3, i => ask("caller-{i}", "LISTEN 3600s")))

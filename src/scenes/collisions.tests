@@ -1,5 +1,6 @@
 // Replies that overlap each other or the caller's frame, and how their bytes are spoiled.
 import server/scenarios
+import ../checksum
 import ../main { with_options, with_server }
 import ./caller { ask, expect_spoiled, heard, prepare }
 
@@ -69,5 +70,13 @@ test "a clash holds neither the caller's frame nor the reply" with scenarios {
     prepare("a", ["PLUG 1a000001 1 9600 4166us", "TIMEOUT 0us"])
     expect heard("a", "SEND 01 01") == ["SENT"]
     expect_spoiled(ask("a", "SEND 01 01")[1], "CLASH 4167 16667", 12)
+  })
+}
+
+test "spoiling covers one line, so two can join into a frame" with scenarios {
+  with_server(() => {
+    prepare("a", ["NOISE 0us 0101", "NOISE 2084us c1e0"])
+    expect ask("a", "LISTEN 1s") == ["OK 2", "GARBLED 0 2084 0101", "GARBLED 2084 4168 c1e0"]
+    expect checksum.is_valid([0x01, 0x01, 0xc1, 0xe0])
   })
 }

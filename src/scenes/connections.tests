@@ -1,5 +1,5 @@
 // How lines are read, and when a connection is closed.
-import server/scenarios { write_bytes }
+import server/scenarios { close, write_bytes }
 import ../main { with_server }
 import ./caller { ask, prepare }
 
@@ -12,6 +12,19 @@ test "a misused command keeps the connection, and a line that isn't one closes i
 
     long = write_bytes("b", "SENSORS{" ".repeat(1024)}\n", 1s)
     expect long.bytes() == "ERR line_too_long\n" and long.is_closed()
+  })
+}
+
+test "a line may end in CRLF, and none is run without an ending or after HTTP" with scenarios {
+  with_server(() => {
+    expect write_bytes("a", "PLUG 1a000001 1 9600 2ms\r\n", 1s).bytes() == "OK 0\n"
+
+    expect write_bytes("b", "UNPLUG 1a000001", 1s).bytes().is_empty()
+    close("b")
+
+    http = write_bytes("c", "GET / HTTP/1.1\r\nUNPLUG 1a000001\r\n", 1s)
+    expect http.bytes().is_empty() and http.is_closed()
+    expect ask("a", "SENSORS") == ["OK 1", "1a000001 1 9600 2000us always awake"]
   })
 }
 

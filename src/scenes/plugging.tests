@@ -25,6 +25,14 @@ test "of callers who plug in the same serial number at once, one succeeds" with 
   })
 }
 
+test "on a full bus, duplicate_serial comes before bus_full" with scenarios {
+  with_server(() => {
+    for serial in 0x01..=0xf7 { prepare("a", ["PLUG {serial.hex(8)} new 9600 2ms"]) }
+    expect ask("a", "PLUG 000000f8 new 9600 2ms") == ["ERR bus_full"]
+    expect ask("a", "PLUG 00000001 new 9600 2ms") == ["ERR duplicate_serial"]
+  })
+}
+
 test "an unplugged sensor takes its reply with it" with scenarios {
   with_server(() => {
     prepare("a", ["PLUG 000000a1 5 9600 150ms"])

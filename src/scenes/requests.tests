@@ -2,7 +2,7 @@
 import tasks
 import server/scenarios
 import ../main { with_server }
-import ./caller { ask, heard, prepare }
+import ./caller { ask, drawn_by, heard, prepare }
 
 // ## Answers
 
@@ -111,6 +111,15 @@ test "a dozing sensor misses the frame that wakes it" with scenarios {
     expect heard("a", "SEND 05 01") == ["SENT", "REPLY from=5 serial=000000a1"]
     prepare("a", ["LISTEN 900ms"])
     expect heard("a", "SEND 05 01") == ["SENT"]
+  })
+}
+
+test "a garbled frame at another speed wakes a dozer" with scenarios {
+  with_server(() => {
+    prepare("a", ["PLUG 1a000001 1 9600 2ms doze:1s", "SPEED 19200", "NOISE 0us 55"])
+    expect ask("a", "SEND 01 01") == ["OK 1", "CLASH 0 2084 0101c11f"]
+    prepare("a", ["SPEED 9600"])
+    expect drawn_by("SEND 01 01") == ["REPLY 108251 116585 01811a000001fb0c from=1 serial=1a000001"]
   })
 }
 

@@ -61,7 +61,18 @@ test "callers who ask a flaky sensor at once each spend one step" with scenarios
   })
 }
 
-// ## Slowed replies
+// ## Dropped and slowed replies
+
+test "a drop frees its sensor at once, and slow:0us shows only in the trace" with scenarios {
+  with_server(() => {
+    prepare("a", ["PLUG 1a000001 1 9600 150ms", "FAULT 1a000001 drop slow:0us"])
+    expect drawn_by("SEND 01 01") == []
+    prepare("a", ["TIMEOUT 1s"])
+    expect drawn_by("SEND 01 01") == ["REPLY 258334 266668 01811a000001fb0c from=1 serial=1a000001"]
+    expect ask("a", "TRACE 2")
+      == ["OK 1", "3 258334 266668 9600 intact 01811a000001fb0c 1a000001 delay=150000 fault=slow"]
+  })
+}
 
 test "a slowed reply is late by the sum, and a new script doesn't change it" with scenarios {
   with_one_sensor(() => {
