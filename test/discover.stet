@@ -1,9 +1,6 @@
 // A whole driver, run against the built server. It finds every newcomer by narrowing serial
 // numbers, gives each an address, and then checks its work against SENSORS.
-import exec
-import net
-import settings
-import server/listener { Connection }
+import ./harness { Gateway }
 
 const sensor_count = 247
 
@@ -13,21 +10,11 @@ const bauds = [2400, 9600, 19_200, 115_200]
 const timeout = "500ms"
 const tries_per_cycle = 12
 
-// Returns the lines that follow "OK n".
-fn ask(edit gateway: Connection, command: Str) -> List<Text> {
-  gateway.send("{command}\n")
-  status = gateway.read_line(100).utf8_lossy()
-  count = status.strip_prefix("OK ")?.to_int() else panic("{command}: {status}")
-  var lines = List<Text>()
-  for _ in 0..count { lines.push(gateway.read_line(1000).utf8_lossy()) }
-  lines
-}
-
 // Collects the serial numbers of the newcomers under this prefix. Silence only counts once it has
 // lasted for a whole sleep cycle.
-fn narrow(edit gateway: Connection, edit found: Set<Text>, prefix: Int, bits: Int) {
+fn narrow(edit gateway: Gateway, edit found: Set<Text>, prefix: Int, bits: Int) {
   for _ in 0..tries_per_cycle {
-    for line in ask(edit gateway, "SEARCH {prefix.hex(8)}/{bits}") {
+    for line in gateway.ask("SEARCH {prefix.hex(8)}/{bits}") {
       if line.cut_text("serial=").1 is some(serial) { found.add(serial) }
       if line.starts_with("GARBLED") {
         if bits == 32 { panic("a whole serial number drew a collision") }
@@ -39,21 +26,21 @@ fn narrow(edit gateway: Connection, edit found: Set<Text>, prefix: Int, bits: In
 }
 
 // It takes two frames, and the sensor has to be awake for both.
-fn assign(edit gateway: Connection, serial: Str, address: Int) {
+fn assign(edit gateway: Gateway, serial: Str, address: Int) {
   for _ in 0..100 {
-    lines = ask(edit gateway, "ASSIGN {serial} {address}")
+    lines = gateway.ask("ASSIGN {serial} {address}")
     if lines.any(line => line.ends_with("from={address} assigned={serial}")) { return }
-    _ = ask(edit gateway, "LISTEN 300ms")  // so as not to keep in step with its sleep
+    _ = gateway.ask("LISTEN 300ms")  // so as not to keep in step with its sleep
   }
 
   panic("{serial} never took its address")
 }
 
-fn address_all_newcomers(edit gateway: Connection) {
+fn address_all_newcomers(edit gateway: Gateway) {
   var next_address = sensor_count.ceil_div(3) + 1  // Every third sensor comes with one.
-  _ = ask(edit gateway, "TIMEOUT {timeout}")
+  _ = gateway.ask("TIMEOUT {timeout}")
   for baud in bauds {
-    _ = ask(edit gateway, "SPEED {baud}")
+    _ = gateway.ask("SPEED {baud}")
     var found = Set<Text>()
     narrow(edit gateway, edit found, 0, 0)
     for serial in found {
@@ -64,22 +51,13 @@ fn address_all_newcomers(edit gateway: Connection) {
 }
 
 fn main() {
-  program = Env.get("PROGRAM") else panic("PROGRAM isn't set")
-  port = settings.port("PORT") else panic("PORT isn't set")
-  arguments = ["--listen", "127.0.0.1:{port}", "--sensors", "{sensor_count}"]
-  command = exec.any_program(program, arguments)
-  :started(server) = exec.start(command, exec.Start { output: :pipe, error: :inherit })
-    else panic("the server didn't start")
-  if Exec.stream(server, :output)?.next() is none { panic("the server didn't start") }
+  harness.with_server(sensor_count, port => {
+    var gateway = harness.connect(port, timeout: 30s)
+    address_all_newcomers(edit gateway)
 
-  socket = net.connect("127.0.0.1", port)
-  var gateway = listener.wrap_outgoing(socket.id(), 30s)
-  address_all_newcomers(edit gateway)
-
-  addresses = ask(edit gateway, "SENSORS").filter_map(line => line.words().get(1)?.to_int())
-  if addresses.sorted() != List.filled_by(sensor_count, i => i + 1) {
-    panic("the sensors don't have one address each: {addresses}")
-  }
-
-  if exec.stop(server, :term, 10s) is not :exited(0) { panic("the server didn't stop cleanly") }
+    addresses = gateway.ask("SENSORS").filter_map(line => line.words().get(1)?.to_int())
+    if addresses.sorted() != List.filled_by(sensor_count, i => i + 1) {
+      panic("the sensors don't have one address each: {addresses}")
+    }
+  })
 }

@@ -1,22 +1,9 @@
 // Has the built server chain a whole bus of replies into one burst, with and without noise, and
 // searches it for a frame.
 import codec
-import exec
-import net
-import settings
-import server/listener { Connection }
+import ./harness { Gateway }
 
 const sensor_count = 247
-
-// Returns the lines that follow "OK n".
-fn ask(edit gateway: Connection, command: Str) -> List<Text> {
-  gateway.send("{command}\n")
-  status = gateway.read_line(100).utf8_lossy()
-  count = status.strip_prefix("OK ")?.to_int() else panic("{command}: {status}")
-  var lines = List<Text>()
-  for _ in 0..count { lines.push(gateway.read_line(100_000).utf8_lossy()) }
-  lines
-}
 
 // This is a driver's own check, and not the server's: the CRC of a frame with its check is zero.
 fn finds_frame(bytes: [u8]) -> Bool {
@@ -34,27 +21,27 @@ fn finds_frame(bytes: [u8]) -> Bool {
 }
 
 // Each one's reply overlaps the next one's.
-fn plug_chain(edit gateway: Connection) {
+fn plug_chain(edit gateway: Gateway) {
   for i in 0..sensor_count {
-    _ = ask(edit gateway, "PLUG {(0x1a00_0001 + i).hex(8)} new 1200 {i * 60}ms")
+    _ = gateway.ask("PLUG {(0x1a00_0001 + i).hex(8)} new 1200 {i * 60}ms")
   }
 }
 
 // All the noise that may wait carries the chain on, from just before the last reply ends.
-fn add_noise_chain(edit gateway: Connection) {
-  _ = ask(edit gateway, "SPEED 1200")
+fn add_noise_chain(edit gateway: Gateway) {
+  _ = gateway.ask("SPEED 1200")
   for i in 0..16 {
-    _ = ask(edit gateway, "NOISE {14_800 + i * 2100}ms {"0101c1e0".repeat(64)}")
+    _ = gateway.ask("NOISE {14_800 + i * 2100}ms {"0101c1e0".repeat(64)}")
   }
 }
 
-fn hear_chain(edit gateway: Connection, baud: Int, min_size: Int) {
+fn hear_chain(edit gateway: Gateway, baud: Int, min_size: Int) {
   for command in ["SPEED 1200", "TIMEOUT 0us", "SEARCH *", "SPEED {baud}"] {
-    _ = ask(edit gateway, command)
+    _ = gateway.ask(command)
   }
 
   began = Clock.monotonic()
-  lines = ask(edit gateway, "LISTEN 100s")
+  lines = gateway.ask("LISTEN 100s")
   took = Clock.monotonic() - began
   if took > 1s { panic("the burst took {took}") }
 
@@ -66,22 +53,14 @@ fn hear_chain(edit gateway: Connection, baud: Int, min_size: Int) {
 }
 
 fn main() {
-  program = Env.get("PROGRAM") else panic("PROGRAM isn't set")
-  port = settings.port("PORT") else panic("PORT isn't set")
-  command = exec.any_program(program, ["--listen", "127.0.0.1:{port}", "--sensors", "0"])
-  :started(server) = exec.start(command, exec.Start { output: :pipe, error: :inherit })
-    else panic("the server didn't start")
-  if Exec.stream(server, :output)?.next() is none { panic("the server didn't start") }
-
-  socket = net.connect("127.0.0.1", port)
-  var gateway = listener.wrap_outgoing(socket.id(), 60s)
-  plug_chain(edit gateway)
-  hear_chain(edit gateway, 115_200, min_size: 2000)  // This gives the most bytes, but only zeros.
-  hear_chain(edit gateway, 1200, min_size: 1000)
-  for baud in [115_200, 1200] {
-    add_noise_chain(edit gateway)
-    hear_chain(edit gateway, baud, min_size: 5000)
-  }
-
-  if exec.stop(server, :term, 10s) is not :exited(0) { panic("the server didn't stop cleanly") }
+  harness.with_server(sensor_count: 0, port => {
+    var gateway = harness.connect(port)
+    plug_chain(edit gateway)
+    hear_chain(edit gateway, 115_200, min_size: 2000)  // This gives the most bytes, but only zeros.
+    hear_chain(edit gateway, 1200, min_size: 1000)
+    for baud in [115_200, 1200] {
+      add_noise_chain(edit gateway)
+      hear_chain(edit gateway, baud, min_size: 5000)
+    }
+  })
 }
