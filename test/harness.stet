@@ -53,3 +53,13 @@ pub fn Gateway.read_reply(edit self, command: Str) -> List<Text> {
 }
 
 pub fn Gateway.read_line(edit self) -> Text { @connection.read_line(max_line_size).utf8_lossy() }
+
+// Closes the sending side, and returns all that the server says before it closes its own.
+pub fn Gateway.hang_up(edit self) -> Text {
+  Net.shutdown(@socket)
+  var said = ""
+  loop {
+    bytes = @connection.read_some(max_line_size) catch :closed { return said }
+    said.add(bytes.utf8_lossy())
+  }
+}
