@@ -66,8 +66,10 @@ data Device {
 // A reply's code and data, and the words that spell them out.
 data Answer { bytes: List<u8>, words: Text }
 
+type Talker = gateway | device(Slot) | noise
+
 data Talk {
-  slot: Int,  // The gateway's is -1, and noise has -2.
+  talker: Talker,
   is_fast: Bool,
   bytes: List<u8>,
   start: Int,
@@ -96,7 +98,7 @@ fn Model.is_alone(self, talk: Talk) -> Bool {
   @talks.count(other => other.start < talk.end() and talk.start < other.end()) == 1
 }
 
-fn Talk.is_damaged(self) -> Bool { @slot == -2 or @trick is :stop_after(_) | :invert(_) }
+fn Talk.is_damaged(self) -> Bool { @talker is :noise or @trick is :stop_after(_) | :invert(_) }
 
 fn Model.is_readable(self, talk: Talk) -> Bool { talk.is_fast == @is_fast and @is_alone(talk) }
 
@@ -118,13 +120,15 @@ fn Model.is_awake(self, device: Device, time: Int) -> Bool {
     :never_sleeps => true
     :cycles => time % 50_000 < 30_000
     :dozes => @talks.any(talk => {
-      talk.slot == -1 and device.plugged_at <= talk.start and 0 <= time - talk.end() < 20_000
+      talk.talker is :gateway
+        and device.plugged_at <= talk.start
+        and 0 <= time - talk.end() < 20_000
     })
   }
 }
 
 fn Model.hears(self, device: Device, request: Talk) -> Bool {
-  is_busy = @talks.any(talk => talk.slot == device.slot and talk.end() > request.start)
+  is_busy = @talks.any(talk => talk.talker == :device(device.slot) and talk.end() > request.start)
   @is_awake(device, request.start)
     and not is_busy
     and device.plan.is_fast == @is_fast
@@ -142,7 +146,7 @@ fn Model.unplug(edit self, slot: Slot) -> List<Text> {
   if @devices.all(device => device.slot != slot) { return ["ERR no_such_sensor"] }
   @devices.retain(device => device.slot != slot)
   now = @now
-  @talks.retain(talk => talk.slot != slot or talk.start < now)
+  @talks.retain(talk => talk.talker != :device(slot) or talk.start < now)
   []
 }
 
@@ -160,12 +164,12 @@ fn Model.deafen(edit self, slot: Slot, misses: Misses) -> List<Text> {
 
 fn Model.disturb(edit self, pause: Pause, bytes: [u8]) -> List<Text> {
   if @noise_to_come().size == 16 { return ["ERR too_much_noise"] }
-  @talks.push(Talk { slot: -2, is_fast: @is_fast, bytes, start: @now + pause.micros })
+  @talks.push(Talk { talker: :noise, is_fast: @is_fast, bytes, start: @now + pause.micros })
   []
 }
 
 fn Model.noise_to_come(self) -> List<Talk> {
-  @talks.filter(talk => talk.slot == -2 and talk.start >= @now).sorted_by(talk => talk.start)
+  @talks.filter(talk => talk.talker is :noise and talk.start >= @now).sorted_by(talk => talk.start)
 }
 
 fn Device.tricks_left(self) -> List<Trick> {
@@ -185,7 +189,7 @@ fn Trick.bytes_sent(self, reply: [u8]) -> List<u8> {
   sent
 }
 
-fn naming(slot: Int, code: u8, word: Str) -> Answer {
+fn naming(slot: Slot, code: u8, word: Str) -> Answer {
   Answer { bytes: [code, u8(slot << 6), 0, 0, 0], words: "{word}={serial_of(slot)}" }
 }
 
@@ -199,7 +203,7 @@ fn Device.last_reading(self) -> Answer {
 }
 
 // README.md doesn't give the temperatures. Each sensor's climbs for five minutes, and then falls.
-fn temperature(slot: Int, time: Int) -> Int {
+fn temperature(slot: Slot, time: Int) -> Int {
   seconds = time / 1_000_000 % 600
   1800 + (slot << 30) % 700 + min(seconds, 600 - seconds)
 }
@@ -223,7 +227,7 @@ fn Device.carry_out(edit self, ask: Ask, is_only_choice: Bool, time: Int) -> Ans
 
 fn Model.send(edit self, message: Message, timeout: Pause) {
   if message is :tell(:all, _) { @pass_time(@talks.map(talk => talk.end()).max() else 0) }
-  request = Talk { slot: -1, is_fast: @is_fast, bytes: bytes_of(message), start: @now }
+  request = Talk { talker: :gateway, is_fast: @is_fast, bytes: bytes_of(message), start: @now }
   @talks.push(request)
   deadline = request.end() + timeout.micros
   chosen = @devices.filter(device => device.is_chosen).map(device => device.slot)
@@ -259,7 +263,7 @@ fn Model.send(edit self, message: Message, timeout: Pause) {
     if trick is :swallow { continue }
     delay = device.plan.delay.micros + (if trick is :dawdle(pause) { pause.micros } else { 0 })
     @talks.push(Talk {
-      slot,
+      talker: :device(slot),
       is_fast: device.plan.is_fast,
       bytes: trick.bytes_sent(checksum.seal(concat([[u8(device.number)], bytes]))),
       start: request.end() + delay,
@@ -298,7 +302,7 @@ fn bytes_of(message: Message) -> List<u8> {
 
 // ## The model's lines
 
-fn serial_of(slot: Int) -> Text { (slot << 30).hex(8) }
+fn serial_of(slot: Slot) -> Text { (slot << 30).hex(8) }
 
 fn address_of(number: Int) -> Text {
   if number == 0 { "new" } else { "{number}" }
@@ -350,7 +354,7 @@ fn Model.fault_lines(self) -> List<Text> {
 
 fn Talk.intact_line(self) -> Text {
   heard = "{@start} {@end()} {codec.hex(@bytes)}"
-  if @slot == -1 { return "SENT {heard}" }
+  if @talker is :gateway { return "SENT {heard}" }
   label = if @is_late { "LATE" } else { "REPLY" }
   "{label} {heard} {@words}"
 }
@@ -368,12 +372,10 @@ fn Model.trace_line(self, number: Int, talk: Talk) -> Text {
 
   lateness = if talk.is_late { " late" } else { "" }
   blame = if talk.trick is :behave { "" } else { " fault={talk.trick.word().cut(':').0}" }
-  sender = if talk.slot == -1 {
-    "gateway"
-  } else if talk.slot == -2 {
-    "noise"
-  } else {
-    "{serial_of(talk.slot)} delay={talk.delay}{lateness}{blame}"
+  sender = match talk.talker {
+    :gateway => "gateway"
+    :noise => "noise"
+    :device(slot) => "{serial_of(slot)} delay={talk.delay}{lateness}{blame}"
   }
 
   "{number} {talk.start} {talk.end()} {baud_of(talk.is_fast)} {fate} {codec.hex(talk.bytes)} {sender}"
@@ -381,7 +383,8 @@ fn Model.trace_line(self, number: Int, talk: Talk) -> Text {
 
 // All that has started since this time, in order. The gateway comes first in a tie.
 fn Model.talks_since(self, time: Int) -> List<Talk> {
-  @talks.filter(talk => time <= talk.start < @now).sorted_by(talk => (talk.start, talk.slot != -1))
+  started = @talks.filter(talk => time <= talk.start < @now)
+  started.sorted_by(talk => (talk.start, talk.talker is not :gateway))
 }
 
 // Talks that are chained together by overlaps make one line.
@@ -477,7 +480,7 @@ fn take_step(edit settings: Settings, edit model: Model, step: Step) {
         == model.disturb(pause, bytes)
     }
     :hush => {
-      model.talks.retain(talk => talk.slot != -2 or talk.start < began)
+      model.talks.retain(talk => talk.talker is not :noise or talk.start < began)
       expect ask(edit settings, "NOISE none") == []
     }
   }
@@ -492,7 +495,7 @@ fn expect_heard(lines: [Text], model: Model, since: Int) {
       continue
     }
 
-    label = if chain[0].slot == -1 { "CLASH" } else { "GARBLED" }
+    label = if chain[0].talker is :gateway { "CLASH" } else { "GARBLED" }
     (heading, hex) = lines[i].cut_last(' ')
     expect heading == "{label} {chain[0].start} {chain.map(talk => talk.end()).max() else 0}"
     expect codec.from_hex(hex else "") is some(bytes) and not driver.finds_frame(bytes)
