@@ -5,7 +5,7 @@ import ./checksum
 import ./driver
 
 // ## What's generated
-// The ranges are small, so that steps often name the same sensor and replies often meet.
+// The ranges are small, so that actions often name the same sensor and replies often meet.
 
 type Slot = Int where 0 <= it <= 3    // A sensor's serial number is its slot in the top two bits.
 type Number = Int where 0 <= it <= 2  // An address, or 0 for none.
@@ -34,9 +34,10 @@ type Misses = Int where 0 <= it <= 3  // how many frames, or 0 for none
 
 type Static = stray(u8) | mimic(Message)
 
-type Step =
+// One command from a caller.
+type Action =
   | send(Message, timeout: Pause)
-  | renumber_slot(Slot, Number, timeout: Pause)
+  | assign(Slot, Number, timeout: Pause)
   | wait(Pause)
   | switch_speed
   | plug(Slot, Plan)
@@ -47,6 +48,8 @@ type Step =
   | hush
 
 // ## The model
+
+const end_of_time = 9_000_000_000_000_000_000
 
 data Reading { tag: u8, value: Int }
 
@@ -104,10 +107,6 @@ fn Model.is_readable(self, talk: Talk) -> Bool { talk.is_fast == @is_fast and @i
 
 fn Model.is_clean(self, talk: Talk) -> Bool { @is_readable(talk) and not talk.is_damaged() }
 
-const end_of_time = 9_000_000_000_000_000_000
-
-fn Model.has_ended(self) -> Bool { @now >= end_of_time }
-
 fn Model.pass_time(edit self, until: Int) {
   @now = max(@now, until)
   while @talks.first_where(talk => talk.start < @now < talk.end()) is some(talk) {
@@ -133,39 +132,6 @@ fn Model.hears(self, device: Device, request: Talk) -> Bool {
     and not is_busy
     and device.plan.is_fast == @is_fast
     and @is_clean(request)
-}
-
-// These return the refusal, if there is one.
-fn Model.plug(edit self, device: Device) -> List<Text> {
-  if @devices.any(other => other.slot == device.slot) { return ["ERR duplicate_serial"] }
-  @devices.push(device)
-  []
-}
-
-fn Model.unplug(edit self, slot: Slot) -> List<Text> {
-  if @devices.all(device => device.slot != slot) { return ["ERR no_such_sensor"] }
-  @devices.retain(device => device.slot != slot)
-  now = @now
-  @talks.retain(talk => talk.talker != :device(slot) or talk.start < now)
-  []
-}
-
-fn Model.script(edit self, slot: Slot, tricks: [Trick], repeats: Bool) -> List<Text> {
-  edit device = @devices.first_where(each => each.slot == slot) else return ["ERR no_such_sensor"]
-  device = Device { ..device, tricks, repeats, answer_count: 0 }
-  []
-}
-
-fn Model.deafen(edit self, slot: Slot, misses: Misses) -> List<Text> {
-  edit device = @devices.first_where(each => each.slot == slot) else return ["ERR no_such_sensor"]
-  device.misses_left = misses
-  []
-}
-
-fn Model.disturb(edit self, pause: Pause, bytes: [u8]) -> List<Text> {
-  if @noise_to_come().size == 16 { return ["ERR too_much_noise"] }
-  @talks.push(Talk { talker: :noise, is_fast: @is_fast, bytes, start: @now + pause.micros })
-  []
 }
 
 fn Model.noise_to_come(self) -> List<Talk> {
@@ -277,6 +243,59 @@ fn Model.send(edit self, message: Message, timeout: Pause) {
   @pass_time(deadline)
 }
 
+fn Model.has(self, slot: Slot) -> Bool { @devices.any(device => device.slot == slot) }
+
+// Returns the error that the action gets, if it's refused. The first that applies wins.
+fn Model.error_for(self, action: Action) -> Text? {
+  match action {
+    :send(_, _) | :assign(_, _, _) | :wait(_) | :disturb(_, _) if @now >= end_of_time =>
+      "clock_ended"
+    :disturb(_, _) if @noise_to_come().size == 16 => "too_much_noise"
+    :plug(slot, _) if @has(slot) => "duplicate_serial"
+    :unplug(slot) | :script(slot, _, _) | :deafen(slot, _) if not @has(slot) => "no_such_sensor"
+    else => none
+  }
+}
+
+// Carries out an action that isn't refused.
+fn Model.apply(edit self, action: Action) {
+  now = @now
+  match action {
+    :send(message, timeout) => @send(message, timeout)
+    :assign(slot, number, timeout) => {
+      @send(:seek(slot, 32, false), timeout)
+      @send(:tell(:chosen, :renumber(number)), timeout)
+    }
+    :wait(pause) => @pass_time(now + pause.micros)
+    :switch_speed => @is_fast = not @is_fast
+    :plug(slot, plan) => @devices.push(Device { slot, plan, plugged_at: now, number: plan.number })
+    :unplug(slot) => {
+      @devices.retain(device => device.slot != slot)
+      @talks.retain(talk => talk.talker != :device(slot) or talk.start < now)
+    }
+    :script(slot, tricks, repeats) => {
+      edit device = @devices.first_where(each => each.slot == slot) else panic("no such device")
+      device = Device { ..device, tricks, repeats, answer_count: 0 }
+    }
+    :deafen(slot, misses) => {
+      edit device = @devices.first_where(each => each.slot == slot) else panic("no such device")
+      device.misses_left = misses
+    }
+    :disturb(pause, static) => {
+      start = now + pause.micros
+      @talks.push(Talk { talker: :noise, is_fast: @is_fast, bytes: static.bytes(), start })
+    }
+    :hush => @talks.retain(talk => talk.talker is not :noise or talk.start < now)
+  }
+}
+
+fn Static.bytes(self) -> List<u8> {
+  match self {
+    :stray(byte) => [byte]
+    :mimic(message) => bytes_of(message)
+  }
+}
+
 fn bytes_of(message: Message) -> List<u8> {
   match message {
     :seek(slot, bits, only_new) => {
@@ -309,20 +328,20 @@ fn address_of(number: Int) -> Text {
 }
 
 // What PLUG takes, and SENSORS begins with.
-fn Device.description(self) -> Text {
-  habit = match @plan.sleeper {
+fn description(slot: Slot, number: Int, plan: Plan) -> Text {
+  habit = match plan.sleeper {
     :never_sleeps => "always"
     :cycles => "cycle:30000us/50000us"
     :dozes => "doze:20000us"
   }
 
-  "{serial_of(@slot)} {address_of(@number)} {baud_of(@plan.is_fast)} {@plan.delay.micros}us {habit}"
+  "{serial_of(slot)} {address_of(number)} {baud_of(plan.is_fast)} {plan.delay.micros}us {habit}"
 }
 
 fn Model.sensor_line(self, device: Device) -> Text {
   state = if @is_awake(device, @now) { "awake" } else { "asleep" }
   selection = if device.is_chosen { " selected" } else { "" }
-  "{device.description()} {state}{selection}"
+  "{description(device.slot, device.number, device.plan)} {state}{selection}"
 }
 
 fn Trick.word(self) -> Text {
@@ -408,80 +427,46 @@ fn ask(edit settings: Settings, line: Str) -> List<Text> {
   run(command, edit settings) catch rejection { ["ERR {rejection.name}"] }
 }
 
-fn command_for(message: Message) -> Text {
-  :seek(slot, bits, only_new) = message else return "RAW {codec.hex(bytes_of(message))}"
-  scope = if only_new { "" } else { " all" }
-  "SEARCH {serial_of(slot)}/{bits}{scope}"
-}
-
-fn Static.bytes(self) -> List<u8> {
-  match self {
-    :stray(byte) => [byte]
-    :mimic(message) => bytes_of(message)
+fn Model.command_for(self, action: Action) -> Text {
+  match action {
+    :send(:seek(slot, bits, true), _) => "SEARCH {serial_of(slot)}/{bits}"
+    :send(:seek(slot, bits, false), _) => "SEARCH {serial_of(slot)}/{bits} all"
+    :send(message, _) => "RAW {codec.hex(bytes_of(message))}"
+    :assign(slot, number, _) => "ASSIGN {serial_of(slot)} {address_of(number)}"
+    :wait(pause) => "LISTEN {pause.micros}us"
+    :switch_speed => "SPEED {baud_of(not @is_fast)}"
+    :plug(slot, plan) => "PLUG {description(slot, plan.number, plan)}"
+    :unplug(slot) => "UNPLUG {serial_of(slot)}"
+    :script(slot, tricks, repeats) => "FAULT {script_text(slot, tricks, repeats)}"
+    :deafen(slot, 0) => "DEAF {serial_of(slot)} none"
+    :deafen(slot, misses) => "DEAF {serial_of(slot)} {misses}"
+    :disturb(pause, static) => "NOISE {pause.micros}us {codec.hex(static.bytes())}"
+    :hush => "NOISE none"
   }
 }
 
-fn expect_ended(edit settings: Settings, line: Str) {
-  expect ask(edit settings, line) == ["ERR clock_ended"]
-}
+// Takes the action in both, and compares what it's answered with.
+fn take_action(edit settings: Settings, edit model: Model, action: Action) {
+  if action is :send(_, timeout) | :assign(_, _, timeout) {
+    expect ask(edit settings, "TIMEOUT {timeout.micros}us") == []
+  }
 
-// Takes the step in both, and compares what it's answered with.
-fn take_step(edit settings: Settings, edit model: Model, step: Step) {
+  lines = ask(edit settings, model.command_for(action))
+  if model.error_for(action) is some(error) {
+    expect lines == ["ERR {error}"]
+    return
+  }
+
+  // An action that takes no time hears nothing, and so has no lines.
   began = model.now
-  match step {
-    :send(message, _) if model.has_ended() => expect_ended(edit settings, command_for(message))
-    :renumber_slot(slot, number, _) if model.has_ended() =>
-      expect_ended(edit settings, "ASSIGN {serial_of(slot)} {address_of(number)}")
-    :wait(pause) if model.has_ended() => expect_ended(edit settings, "LISTEN {pause.micros}us")
-    :disturb(pause, static) if model.has_ended() =>
-      expect_ended(edit settings, "NOISE {pause.micros}us {codec.hex(static.bytes())}")
-    :send(message, timeout) => {
-      model.send(message, timeout)
-      expect ask(edit settings, "TIMEOUT {timeout.micros}us") == []
-      expect_heard(ask(edit settings, command_for(message)), model, began)
-    }
-    :renumber_slot(slot, number, timeout) => {
-      model.send(:seek(slot, 32, false), timeout)
-      model.send(:tell(:chosen, :renumber(number)), timeout)
-      expect ask(edit settings, "TIMEOUT {timeout.micros}us") == []
-      lines = ask(edit settings, "ASSIGN {serial_of(slot)} {address_of(number)}")
-      expect_heard(lines, model, began)
+  model.apply(action)
+  expect_heard(lines, model, began)
 
-      // A driver can trust a confirmation, even a late one, if it names both.
-      confirmation = "from={address_of(number)} assigned={serial_of(slot)}"
-      if lines.any(line => line.ends_with(confirmation)) {
-        expect model.devices.any(device => device.slot == slot and device.number == number)
-      }
-    }
-    :wait(pause) => {
-      model.pass_time(model.now + pause.micros)
-      expect_heard(ask(edit settings, "LISTEN {pause.micros}us"), model, began)
-    }
-    :switch_speed => {
-      model.is_fast = not model.is_fast
-      expect ask(edit settings, "SPEED {baud_of(model.is_fast)}") == []
-    }
-    :plug(slot, plan) => {
-      device = Device { slot, plan, plugged_at: model.now, number: plan.number }
-      expect ask(edit settings, "PLUG {device.description()}") == model.plug(device)
-    }
-    :unplug(slot) => expect ask(edit settings, "UNPLUG {serial_of(slot)}") == model.unplug(slot)
-    :script(slot, tricks, repeats) => {
-      expect ask(edit settings, "FAULT {script_text(slot, tricks, repeats)}")
-        == model.script(slot, tricks, repeats)
-    }
-    :deafen(slot, misses) => {
-      count = if misses == 0 { "none" } else { "{misses}" }
-      expect ask(edit settings, "DEAF {serial_of(slot)} {count}") == model.deafen(slot, misses)
-    }
-    :disturb(pause, static) => {
-      bytes = static.bytes()
-      expect ask(edit settings, "NOISE {pause.micros}us {codec.hex(bytes)}")
-        == model.disturb(pause, bytes)
-    }
-    :hush => {
-      model.talks.retain(talk => talk.talker is not :noise or talk.start < began)
-      expect ask(edit settings, "NOISE none") == []
+  // A driver can trust a confirmation, even a late one, if it names both.
+  if action is :assign(slot, number, _) {
+    confirmation = "from={address_of(number)} assigned={serial_of(slot)}"
+    if lines.any(line => line.ends_with(confirmation)) {
+      expect model.devices.any(device => device.slot == slot and device.number == number)
     }
   }
 }
@@ -512,15 +497,15 @@ fn expect_traced(edit settings: Settings, model: Model, since: Int) {
     == List.filled_by(talks.size, i => model.trace_line(earlier + 1 + i, talks[i]))
 }
 
-fn expect_agreement(plans: [Plan], steps: [Step]) {
+fn expect_agreement(plans: [Plan], actions: [Action]) {
   var settings = Settings {}
   var model = Model { now: shared_state.read(Shared, gateway => gateway.bus.wire.now) }
-  for slot, plan in plans { take_step(edit settings, edit model, :plug(slot, plan)) }
+  for slot, plan in plans { take_action(edit settings, edit model, :plug(slot, plan)) }
 
   // The last waits bring out every reply that's still owed.
-  for step in steps + [:wait(:long), :wait(:long)] {
+  for action in actions + [:wait(:long), :wait(:long)] {
     began = model.now
-    take_step(edit settings, edit model, step)
+    take_action(edit settings, edit model, action)
     expect ask(edit settings, "SENSORS") == model.devices.map(device => model.sensor_line(device))
     expect ask(edit settings, "FAULTS") == model.fault_lines()
     expect_traced(edit settings, model, began)
@@ -535,56 +520,64 @@ fn expect_agreement(plans: [Plan], steps: [Step]) {
 
 with Shared = new(Bus.new())
 
-test "the gateway agrees with the model" (plans: [Plan; 4], steps: List<Step>) {
-  expect_agreement(plans, steps)
+test "the gateway agrees with the model" (plans: [Plan; 4], actions: List<Action>) {
+  expect_agreement(plans, actions)
 }
 
-// Generated steps seldom find several replies owed, so here every step is tried just then.
-test "the gateway agrees with the model while replies are owed" (steps: List<Step>) {
+// Generated actions seldom find several replies owed, so here every action is tried just then.
+test "the gateway agrees with the model while replies are owed" (actions: List<Action>) {
   plan = Plan { is_fast: false, delay: :instant, sleeper: :never_sleeps, number: 1 }
   plans = Pause.all.map(delay => Plan { ..plan, delay })
-  everyone: Step = :send(:seek(0, 0, false), :instant)
-  expect_agreement(plans, steps.flat_map(step => [everyone, step, :wait(:long), :wait(:long)]))
+  everyone: Action = :send(:seek(0, 0, false), :instant)
+  expect_agreement(plans, actions.flat_map(action => [
+    everyone,
+    action,
+    :wait(:long),
+    :wait(:long),
+  ]))
 }
 
 // Nor do they often spend a whole script, so here every sensor has one, and is asked often.
 test "the gateway agrees with the model when every sensor is flaky" (
   sensors: [(Pause, Tricks, Bool); 4],
-  steps: List<(Step, Pause)>,
+  actions: List<(Action, Pause)>,
 ) {
-  var plans = List<Plan>(), all_steps = List<Step>()
+  var plans = List<Plan>(), all_actions = List<Action>()
   for slot, (delay, tricks, repeats) in sensors {
     plans.push(Plan { is_fast: false, delay, sleeper: :never_sleeps, number: 1 })
-    all_steps.push(:script(slot, tricks, repeats))
+    all_actions.push(:script(slot, tricks, repeats))
   }
 
-  for (step, timeout) in steps { all_steps.extend([step, :send(:seek(0, 0, false), timeout)]) }
-  expect_agreement(plans, all_steps)
+  for (action, timeout) in actions {
+    all_actions.extend([action, :send(:seek(0, 0, false), timeout)])
+  }
+
+  expect_agreement(plans, all_actions)
 }
 
 // Nor do they often send much to a deaf sensor, so here one is made deaf before each two frames.
 test "the gateway agrees with the model when sensors are often deaf" (
   plans: [Plan; 4],
-  rounds: List<(Slot, Misses, Step, [(Message, Pause); 2])>,
+  rounds: List<(Slot, Misses, Action, [(Message, Pause); 2])>,
 ) {
-  var steps = List<Step>()
-  for (slot, misses, step, frames) in rounds {
-    steps.extend([:deafen(slot, misses), step])
-    for (message, timeout) in frames { steps.push(:send(message, timeout)) }
+  var actions = List<Action>()
+  for (slot, misses, action, frames) in rounds {
+    actions.extend([:deafen(slot, misses), action])
+    for (message, timeout) in frames { actions.push(:send(message, timeout)) }
   }
 
-  expect_agreement(plans, steps)
+  expect_agreement(plans, actions)
 }
 
-// The clock is this close to its end, so that the steps often cross it.
+// The clock is this close to its end, so that the actions often cross it.
 type TimeLeft = Int where 0 <= it <= 200_000
 
 test "the gateway agrees with the model as the clock ends" (
   left: TimeLeft,
   plans: [Plan; 4],
-  steps: List<Step>,
+  actions: List<Action>,
 ) {
-  with Shared = new(Bus.new(end_of_time - left)) { expect_agreement(plans, steps) }
+  with Shared = new(Bus.new(end_of_time - left)) { expect_agreement(plans, actions) }
 }
 
 type ClockReading = Int where 0 <= it
@@ -592,7 +585,7 @@ type ClockReading = Int where 0 <= it
 test "the gateway agrees with the model whatever the clock reads" (
   now: ClockReading,
   plans: [Plan; 4],
-  steps: List<Step>,
+  actions: List<Action>,
 ) {
-  with Shared = new(Bus.new(now)) { expect_agreement(plans, steps) }
+  with Shared = new(Bus.new(now)) { expect_agreement(plans, actions) }
 }
