@@ -28,8 +28,8 @@ pub type Bus {
   // Only a sensor that's plugged in can owe a reply.
   claim every each in @wire.pending { each.sender is :noise or is_from_one_of(each, @sensors) }
 
-spec fn is_from_one_of(reply: Transmission, sensors: [Sensor]) -> Bool {
-  any sensor in sensors { reply.is_from(sensor.profile.serial) }
+spec fn is_from_one_of(part: Transmission, sensors: [Sensor]) -> Bool {
+  any sensor in sensors { part.is_from(sensor.profile.serial) }
 }
 
 spec fn have_own_serials(sensors: [Sensor]) -> Bool {
@@ -64,7 +64,7 @@ pub fn Bus.unplug(edit self, serial: Serial) fails Rejection {
   // The sensor takes its own reply with it, and every other sensor and reply stays as it was.
   claim if succeeds {
     @sensors == (old @sensors).filter(sensor => sensor.profile.serial != serial)
-      and @wire.pending == (old @wire.pending).filter(reply => not reply.is_from(serial))
+      and @wire.pending == (old @wire.pending).filter(each => not each.is_from(serial))
       and @wire.now == old @wire.now
       and @wire.history == old @wire.history
   }
@@ -191,10 +191,9 @@ spec fn frame_in(bursts: [Burst], bytes: [u8]) -> Transmission? {
 
 // A frame reaches a sensor if it's awake and at that speed, nothing runs into the frame, and its
 // own reply isn't still to come. This is what it makes of it, unless it's deaf.
-spec fn request_reaching(sensor: Sensor, owed: [Transmission], sent: Transmission) -> Request? {
-  is_undisturbed = every reply in owed {
-    reply.end <= sent.start
-      or (sent.end <= reply.start and not reply.is_from(sensor.profile.serial))
+spec fn request_reaching(sensor: Sensor, pending: [Transmission], sent: Transmission) -> Request? {
+  is_undisturbed = every each in pending {
+    each.end <= sent.start or (sent.end <= each.start and not each.is_from(sensor.profile.serial))
   }
 
   if sensor.can_hear(sent.speed, sent.start) and is_undisturbed {
@@ -204,18 +203,18 @@ spec fn request_reaching(sensor: Sensor, owed: [Transmission], sent: Transmissio
   }
 }
 
-spec fn request_heard(sensor: Sensor, owed: [Transmission], sent: Transmission) -> Request? {
-  sensor.unless_deaf(request_reaching(sensor, owed, sent))
+spec fn request_heard(sensor: Sensor, pending: [Transmission], sent: Transmission) -> Request? {
+  sensor.unless_deaf(request_reaching(sensor, pending, sent))
 }
 
 spec fn all_counted(
   before: [Sensor],
   after: [Sensor],
-  owed: [Transmission],
+  pending: [Transmission],
   sent: Transmission,
 ) -> Bool {
   after.size == before.size and every i, sensor in before {
-    has_counted(sensor, after[i], request_reaching(sensor, owed, sent))
+    has_counted(sensor, after[i], request_reaching(sensor, pending, sent))
   }
 }
 
@@ -234,11 +233,16 @@ spec fn is_lone_choice(sensors: [Sensor], sensor: Sensor) -> Bool {
 spec fn all_acted(
   before: [Sensor],
   after: [Sensor],
-  owed: [Transmission],
+  pending: [Transmission],
   sent: Transmission,
 ) -> Bool {
   after.size == before.size and every i, sensor in before {
-    has_acted(sensor, after[i], request_heard(sensor, owed, sent), is_lone_choice(before, sensor))
+    has_acted(
+      sensor,
+      after[i],
+      request_heard(sensor, pending, sent),
+      is_lone_choice(before, sensor),
+    )
   }
 }
 
@@ -248,14 +252,14 @@ spec fn has_answered(
   profile: Profile,
   due: Reply?,
   step: Step,
-  owed: [Transmission],
+  pending: [Transmission],
   traffic: [Transmission],
   frame_end: Int,
   timeout: Span,
 ) -> Bool {
   own = sent_by(traffic, profile.serial)
-  reply = due else return own == sent_by(owed, profile.serial)
-  if step is :drop { return own == sent_by(owed, profile.serial) }
+  reply = due else return own == sent_by(pending, profile.serial)
+  if step is :drop { return own == sent_by(pending, profile.serial) }
   own is [only] and delivers(only, reply, step, profile, frame_end, timeout)
 }
 
@@ -282,16 +286,16 @@ spec fn all_answered(
   before: [Sensor],
   after: [Sensor],
   scripts: Scripts,
-  owed: [Transmission],
+  pending: [Transmission],
   traffic: [Transmission],
   sent: Transmission,
   timeout: Span,
 ) -> Bool {
   after.size == before.size and every i, sensor in before {
-    request = request_heard(sensor, owed, sent)
+    request = request_heard(sensor, pending, sent)
     due = due_reply(sensor, after[i], request, is_lone_choice(before, sensor))
     step = next_step(scripts, sensor.profile.serial)
-    has_answered(sensor.profile, due, step, owed, traffic, sent.end, timeout)
+    has_answered(sensor.profile, due, step, pending, traffic, sent.end, timeout)
   }
 }
 
@@ -306,11 +310,11 @@ spec fn all_spent(
   after: [Sensor],
   scripts_before: Scripts,
   scripts_after: Scripts,
-  owed: [Transmission],
+  pending: [Transmission],
   sent: Transmission,
 ) -> Bool {
   after.size == before.size and every i, sensor in before {
-    request = request_heard(sensor, owed, sent)
+    request = request_heard(sensor, pending, sent)
     due = due_reply(sensor, after[i], request, is_lone_choice(before, sensor))
     has_spent(sensor.profile.serial, due, scripts_before, scripts_after)
   }
@@ -389,8 +393,8 @@ pub fn Bus.exchange(edit self, bytes: [u8], settings: Settings) -> List<Burst> {
   }
 
   claim outgoing is some(ours)
-    and every reply in @wire.pending { ours.end + settings.timeout <= reply.start }
-  claim every reply in old @wire.pending { parts_of(result).has(reply) or @wire.pending.has(reply) }
+    and every each in @wire.pending { ours.end + settings.timeout <= each.start }
+  claim every each in old @wire.pending { parts_of(result).has(each) or @wire.pending.has(each) }
 
   // **Collisions.** Just what's undamaged, overlaps nothing and is at the caller's speed is a
   // frame.
@@ -446,7 +450,7 @@ pub fn Bus.exchange(edit self, bytes: [u8], settings: Settings) -> List<Burst> {
   // Nothing acknowledges a broadcast, so a caller couldn't tell who had missed one. The gateway
   // holds it until no reply or noise can run into it, and no sensor is busy.
   earlier = if frame.is_broadcast(bytes) { @wire.drain(settings.speed) } else { [] }
-  spec owed = @wire.pending
+  spec pending = @wire.pending
   sent = @transmit(bytes, settings)
   spec own_frame = sent.parts[0]
   spec traffic = parts_of(earlier) + sent.parts + @wire.pending
@@ -458,7 +462,7 @@ pub fn Bus.exchange(edit self, bytes: [u8], settings: Settings) -> List<Burst> {
   deadline = sent.parts[0].end + settings.timeout
   bursts = earlier + [sent] + @wire.listen_until(deadline, settings.speed)
 
-  // Draining and listening only move replies from those to come to those heard. One that was
+  // Draining and listening only move transmissions from those to come to those heard. One that was
   // drained had ended before the frame, so it kept no sensor from hearing.
   prove frame_in(bursts, bytes) == own_frame
   prove parts_of(bursts) + @wire.pending == traffic
@@ -473,7 +477,7 @@ pub fn Bus.exchange(edit self, bytes: [u8], settings: Settings) -> List<Burst> {
   prove frames_in(parts_of(bursts)) == [own_frame] by { prove frames_in(@wire.pending).is_empty() }
   prove every sensor in old @sensors {
     request_reaching(sensor, old @wire.pending, own_frame)
-      == request_reaching(sensor, owed, own_frame)
+      == request_reaching(sensor, pending, own_frame)
   }
 
   bursts
@@ -500,12 +504,12 @@ spec fn is_quiet_for(waiting: [Transmission], bursts: [Burst]) -> Bool {
 spec fn hears_both(
   sensor: Sensor,
   step: Step,
-  owed: [Transmission],
+  pending: [Transmission],
   first: Transmission,
   second: Transmission,
 ) -> Bool {
-  request_heard(sensor, owed, first) is not none
-    and request_heard(sensor.after_frame(first.end), owed, second) is not none
+  request_heard(sensor, pending, first) is not none
+    and request_heard(sensor.after_frame(first.end), pending, second) is not none
     and (step is :drop or first.end + step.delay_from(sensor.profile.delay) < second.start)
 }
 
@@ -519,7 +523,7 @@ pub fn Bus.assign(edit self, serial: Serial, address: Address?, settings: Settin
     history_bears_out(@wire, old @wire.history, result, settings.speed)
   }
 
-  claim every reply in old @wire.pending { parts_of(result).has(reply) or @wire.pending.has(reply) }
+  claim every each in old @wire.pending { parts_of(result).has(each) or @wire.pending.has(each) }
 
   // The sensor takes the address just when it hears both frames, and otherwise keeps its own.
   claim frames_in(parts_of(result)) is [one, two] and every i, before in old @sensors {
@@ -567,8 +571,8 @@ pub fn Bus.assign(edit self, serial: Serial, address: Address?, settings: Settin
     }
   } by {
     prove every j, sensor in @sensors { sensor.is_selected == (j == i) }
-    prove every reply in @wire.pending {
-      reply.sender is :noise or sent_by(parts_of(selecting) + @wire.pending, serial).has(reply)
+    prove every each in @wire.pending {
+      each.sender is :noise or sent_by(parts_of(selecting) + @wire.pending, serial).has(each)
     }
 
     prove every each in @wire.pending { each.sender is :noise }
@@ -608,7 +612,7 @@ proof fn ready_for_order(
   at: Int,
 ) {
   spec waiting = before.wire.pending
-  spec owed = after.wire.pending
+  spec pending = after.wire.pending
 
   require 0 <= at < before.sensors.size
   require all_acted(before.sensors, after.sensors, waiting, first)
@@ -619,12 +623,12 @@ proof fn ready_for_order(
     after.sensors,
     before.scripts,
     waiting,
-    heard + owed,
+    heard + pending,
     first,
     timeout,
   )
-  require noise_in(heard + owed) == noise_in(waiting)
-  require every each in waiting { heard.has(each) or owed.has(each) }
+  require noise_in(heard + pending) == noise_in(waiting)
+  require every each in waiting { heard.has(each) or pending.has(each) }
   require every part in heard { part.end <= second.start }
   require first.start == before.wire.now and second.start == after.wire.now
 
@@ -642,7 +646,7 @@ proof fn ready_for_order(
 
   claim if seeks_it and after.sensors[at].is_selected {
     is_lone_choice(after.sensors, after.sensors[at])
-      and (request_heard(after.sensors[at], owed, second) is not none)
+      and (request_heard(after.sensors[at], pending, second) is not none)
         == hears_both(sensor, step, waiting, first, second)
   }
 
@@ -651,34 +655,34 @@ proof fn ready_for_order(
     prove every j, other in after.sensors { other.is_selected == (j == at) }
     prove every j, other in after.sensors {
       if j != at {
-        sent_by(heard + owed, other.profile.serial) == sent_by(waiting, other.profile.serial)
+        sent_by(heard + pending, other.profile.serial) == sent_by(waiting, other.profile.serial)
       }
     }
 
-    prove every each in owed {
-      if each.sender is :noise { noise_in(heard + owed).has(each) }
+    prove every each in pending {
+      if each.sender is :noise { noise_in(heard + pending).has(each) }
     }
 
-    prove every each in owed {
+    prove every each in pending {
       every other in after.sensors {
         if each.is_from(other.profile.serial) {
-          sent_by(heard + owed, other.profile.serial).has(each)
+          sent_by(heard + pending, other.profile.serial).has(each)
         }
       }
     }
 
-    prove every each in owed { waiting.has(each) or each.is_from(serial) }
+    prove every each in pending { waiting.has(each) or each.is_from(serial) }
 
     // That reply is still owed unless it was dropped, or started before the second frame.
     prove sent_by(waiting, serial).is_empty()
     prove if step is :drop {
-      sent_by(heard + owed, serial).is_empty()
+      sent_by(heard + pending, serial).is_empty()
     } else {
-      sent_by(heard + owed, serial) is [own]
+      sent_by(heard + pending, serial) is [own]
         and own.start == first.end + step.delay_from(sensor.profile.delay)
     }
 
-    prove sent_by(owed, serial).is_empty()
+    prove sent_by(pending, serial).is_empty()
       == (step is :drop or first.end + step.delay_from(sensor.profile.delay) < second.start)
   }
 }
@@ -707,7 +711,7 @@ pub fn Bus.listen(edit self, span: Span, speed: Speed) -> List<Burst> {
 
   // Each owed reply or waiting noise is either heard, once, or still to come after that long.
   claim parts_of(result) + @wire.pending == old @wire.pending
-  claim every reply in @wire.pending { old @wire.now + span <= reply.start }
+  claim every each in @wire.pending { old @wire.now + span <= each.start }
   claim @wire.history == old @wire.history + events_of(result)
   claim identical(@sensors, old @sensors) and identical(@scripts, old @scripts)
   claim @wire.bears_out(result, speed) by {
@@ -729,7 +733,7 @@ fn Bus.transmit(edit self, bytes: [u8], settings: Settings) -> Burst {
     part == result.parts[0] or part.sender is :noise or is_from_one_of(part, @sensors)
   }
 
-  claim every reply in old @wire.pending { result.parts.has(reply) or @wire.pending.has(reply) }
+  claim every each in old @wire.pending { result.parts.has(each) or @wire.pending.has(each) }
   claim result.begins_with_frame(bytes, settings.speed) and result.start == old @wire.now
   claim all_acted(old @sensors, @sensors, old @wire.pending, result.parts[0])
   claim all_counted(old @sensors, @sensors, old @wire.pending, result.parts[0])
@@ -761,7 +765,7 @@ fn Bus.transmit(edit self, bytes: [u8], settings: Settings) -> Burst {
   burst = @wire.send(settings.speed, bytes)
   proof only_first_is_frame(burst.parts, @wire.pending, old @wire.pending)
   replies = deliver(edit @sensors, edit @scripts, @wire, burst, settings)
-  spec owed = @wire.pending
+  spec pending = @wire.pending
 
   // The two ways to say who's reached agree, and a sensor that's reached owed nothing.
   prove every sensor in old @sensors {
@@ -771,13 +775,17 @@ fn Bus.transmit(edit self, bytes: [u8], settings: Settings) -> Burst {
   }
 
   @wire.schedule_all(replies)
-  proof replies_are_added(old @wire.pending, burst.parts, owed, replies, @wire.pending)
+  proof replies_are_added(old @wire.pending, burst.parts, pending, replies, @wire.pending)
   burst
 }
 
-proof fn only_first_is_frame(parts: [Transmission], owed: [Transmission], before: [Transmission]) {
+proof fn only_first_is_frame(
+  parts: [Transmission],
+  pending: [Transmission],
+  before: [Transmission],
+) {
   require parts.first() is some(first) and first.sender is :gateway
-  require parts + owed == [parts[0]] + before
+  require parts + pending == [parts[0]] + before
   require every each in before { each.sender is not :gateway }
 
   claim frames_in(parts) == [parts[0]]
@@ -785,19 +793,19 @@ proof fn only_first_is_frame(parts: [Transmission], owed: [Transmission], before
   prove parts == [parts[0]] + before[..parts.size - 1]
 }
 
-// Of the replies that were owed `before`, some have been heard and the rest are still `owed`. Then
-// new ones are scheduled. Each sensor's traffic is what it was, or else its one new reply.
+// Of what was pending `before`, some has been heard and the rest is still `pending`. Then new
+// replies are scheduled. Each sensor's traffic is what it was, or else its one new reply.
 proof fn replies_are_added(
   before: [Transmission],
   heard: [Transmission],
-  owed: [Transmission],
+  pending: [Transmission],
   replies: [Transmission],
   after: [Transmission],
 ) {
-  require is_permutation(after, owed + replies)
-  require every serial: Serial { sent_by(heard + owed, serial) == sent_by(before, serial) }
+  require is_permutation(after, pending + replies)
+  require every serial: Serial { sent_by(heard + pending, serial) == sent_by(before, serial) }
   require every serial: Serial {
-    if sent_by(replies, serial).is_empty() { sent_by(after, serial) == sent_by(owed, serial) }
+    if sent_by(replies, serial).is_empty() { sent_by(after, serial) == sent_by(pending, serial) }
   }
 
   claim every serial: Serial {
@@ -813,7 +821,7 @@ proof fn replies_are_added(
   }
 
   prove every serial: Serial {
-    is_permutation(sent_by(after, serial), sent_by(owed, serial) + sent_by(replies, serial))
+    is_permutation(sent_by(after, serial), sent_by(pending, serial) + sent_by(replies, serial))
   }
 }
 
@@ -890,9 +898,9 @@ fn deliver(
     }
 
     Profile { serial, speed, .. } = sensor.profile
-    can_hear =
+    is_reached =
       sensor.is_listening(settings.speed, burst.start) and not wire.is_owed_reply_by(serial)
-    offered = if can_hear { request } else { none }
+    offered = if is_reached { request } else { none }
     reply = sensor.receive(offered, frame_end, selected_count) else continue
     step = fault.spend_step(edit scripts, serial)
     if step is :drop { continue }

@@ -58,37 +58,37 @@ spec fn no_run_is_frame(bytes: [u8]) -> Bool {
   }
 }
 
-// Noise can pass the check by luck, and a short overlap leaves whole replies in it. This changes
-// each byte that would end a frame, and no other. It goes forward, so a change can only make a
-// frame that ends later, which is then found in its turn.
-pub fn spoil(take noise: List<u8>) -> List<u8> {
+// Garbled bytes can pass the check by luck, and a short overlap leaves whole replies in them. This
+// changes each byte that would end a frame, and no other. It goes forward, so a change can only
+// make a frame that ends later, which is then found in its turn.
+pub fn spoil(take garbled: List<u8>) -> List<u8> {
   claim holds_no_frame(result)
-  claim result.size == (old noise).size
-  claim if holds_no_frame(old noise) { result == old noise }
+  claim result.size == (old garbled).size
+  claim if holds_no_frame(old garbled) { result == old garbled }
   claim never panics
 
   // Each round looks at the runs whose check would be the two bytes from `at` on.
   var sums = List<u16>()
-  for at in min_body_size..noise.size - 1 {
-    invariant if at < noise.size - 1 { are_body_crcs(sums, noise[..at - 1]) }
-    invariant if at <= noise.size - 1 { no_run_is_frame(noise[..at + 1]) }
-    invariant if at >= noise.size - 1 { not is_valid(noise) }
+  for at in min_body_size..garbled.size - 1 {
+    invariant if at < garbled.size - 1 { are_body_crcs(sums, garbled[..at - 1]) }
+    invariant if at <= garbled.size - 1 { no_run_is_frame(garbled[..at + 1]) }
+    invariant if at >= garbled.size - 1 { not is_valid(garbled) }
 
-    advance(edit sums, noise[..at])
+    advance(edit sums, garbled[..at])
 
     // The bytes mustn't pass as a whole either, however many they are.
-    if at == noise.size - 2 { sums.push(crc(noise[..at])) }
-    noise[at + 1] = bad_high_byte(noise[at], noise[at + 1], sums)
+    if at == garbled.size - 2 { sums.push(crc(garbled[..at])) }
+    garbled[at + 1] = bad_high_byte(garbled[at], garbled[at + 1], sums)
 
     // No run that ends here was left out.
     prove every start in 0..at - 1 {
       if at - start <= max_body_size {
-        sums[at - min_body_size - start] == running_crc(noise[start..at])
+        sums[at - min_body_size - start] == running_crc(garbled[start..at])
       }
     }
   }
 
-  noise
+  garbled
 }
 
 // There's a CRC for each frame's body that could end where these bytes do, the shortest first.

@@ -48,16 +48,16 @@ test "spoiling one frame doesn't make another" {
 type Piece = byte(u8) | check(body_size: u8)
 type Pieces = List<Piece> where it.size <= 40
 
-test "noise that's full of frames is spoiled, and other noise is kept" (pieces: Pieces) {
-  var noise = List<u8>()
+test "bytes that are full of frames are spoiled, and others are kept" (pieces: Pieces) {
+  var garbled = List<u8>()
   for piece in pieces {
     match piece {
-      :byte(byte) => noise.push(byte)
-      :check(body_size) => noise.put_le16(crc(noise.last_items(body_size)))
+      :byte(byte) => garbled.push(byte)
+      :check(body_size) => garbled.put_le16(crc(garbled.last_items(body_size)))
     }
   }
 
-  spoiled = spoil(noise)
-  expect spoiled.size == noise.size and not driver.finds_frame(spoiled)
-  expect (spoiled == noise) == not driver.finds_frame(noise)
+  spoiled = spoil(garbled)
+  expect spoiled.size == garbled.size and not driver.finds_frame(spoiled)
+  expect (spoiled == garbled) == not driver.finds_frame(garbled)
 }

@@ -128,7 +128,7 @@ pub const max_wait = 3 * hour
 
 pub type Wire {
   pub readonly now: Int = 0,
-  pub readonly pending: List<Transmission> = [],
+  pub readonly pending: List<Transmission> = [],  // the owed replies and the waiting noise
   pub readonly history: ProofOnly<List<Event>> = proof_only([]),  // Only proofs have it.
 }
   // The clock only stops between bursts, so nothing that's still to come can overlap what has
@@ -157,7 +157,7 @@ pub fn Wire.new(now: Int = 0) -> Wire { Wire { now } }
 // This transmission of the history overlaps no other, whether past or still to come.
 pub spec fn Wire.is_alone(self, transmission: Transmission) -> Bool {
   count_overlaps(@history, transmission) == 1
-    and every reply in @pending { not overlap(reply, transmission) }
+    and every each in @pending { not overlap(each, transmission) }
 }
 
 // A transmission that's alone and at the listener's speed is heard as it was sent, unless it's cut,
@@ -187,37 +187,38 @@ pub proof fn history_bears_out(wire: Wire, earlier: [Event], bursts: [Burst], sp
   claim wire.bears_out(bursts, speed)
 }
 
-pub fn Wire.schedule_all(edit self, replies: [Transmission]) {
-  proved require every reply in replies { @now <= reply.start and reply.end <= @now + max_wait }
+pub fn Wire.schedule_all(edit self, added: [Transmission]) {
+  proved require every each in added { @now <= each.start and each.end <= @now + max_wait }
 
-  claim is_permutation(@pending, old @pending + replies)
+  claim is_permutation(@pending, old @pending + added)
   claim every serial: Serial {
-    if sent_by(replies, serial).is_empty() {
+    if sent_by(added, serial).is_empty() {
       sent_by(@pending, serial) == sent_by(old @pending, serial)
     }
   }
 
-  claim if noise_in(replies).is_empty() { noise_in(@pending) == noise_in(old @pending) }
+  claim if noise_in(added).is_empty() { noise_in(@pending) == noise_in(old @pending) }
   claim @history == old @history and @now == old @now
 
-  for reply in replies { @schedule(reply) }
+  for each in added { @schedule(each) }
 }
 
-fn Wire.schedule(edit self, take reply: Transmission) {
-  require @now <= reply.start
-  proved require reply.end <= @now + max_wait
+// It goes after any that start at the same time.
+fn Wire.schedule(edit self, take added: Transmission) {
+  require @now <= added.start
+  proved require added.end <= @now + max_wait
 
-  claim is_permutation(@pending, old @pending + [old reply])
+  claim is_permutation(@pending, old @pending + [old added])
   claim every serial: Serial {
-    if not (old reply).is_from(serial) {
+    if not (old added).is_from(serial) {
       sent_by(@pending, serial) == sent_by(old @pending, serial)
     }
   }
 
-  claim if (old reply).sender is not :noise { noise_in(@pending) == noise_in(old @pending) }
+  claim if (old added).sender is not :noise { noise_in(@pending) == noise_in(old @pending) }
 
-  at = @pending.find_where(each => reply.start < each.start) else @pending.size
-  @pending.insert(at, reply)
+  at = @pending.find_where(each => added.start < each.start) else @pending.size
+  @pending.insert(at, added)
 }
 
 pub fn Wire.is_owed_reply_by(self, serial: Serial) -> Bool {
@@ -247,8 +248,7 @@ pub fn Wire.send(edit self, speed: Speed, bytes: [u8]) -> Burst {
   }
 
   claim noise_in(result.parts + @pending) == noise_in(old @pending)
-  claim (result.fate is :intact)
-    == every reply in old @pending { result.parts[0].end <= reply.start }
+  claim (result.fate is :intact) == every each in old @pending { result.parts[0].end <= each.start }
   claim if result.fate is :intact {
     @pending == old @pending
   } else {
@@ -286,7 +286,7 @@ pub fn Wire.listen_until(edit self, deadline: Int, speed: Speed) -> List<Burst> 
 // Listens until every owed reply and all waiting noise has ended.
 pub fn Wire.drain(edit self, speed: Speed) -> List<Burst> {
   claim @pending.is_empty() and parts_of(result) == old @pending
-  claim every reply in old @pending { reply.end <= @now }
+  claim every each in old @pending { each.end <= @now }
   claim @now <= old @now + max_wait
   claim @history == old @history + events_of(result)
   claim every burst in result { burst.was_heard_at(speed) }
