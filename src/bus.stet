@@ -46,13 +46,17 @@ spec fn Bus.has(self, serial: Serial) -> Bool {
   any sensor in @sensors { sensor.profile.serial == serial }
 }
 
+fn Bus.index_of(self, serial: Serial) -> Size? {
+  @sensors.find_where(sensor => sensor.profile.serial == serial)
+}
+
 pub fn Bus.plug(edit self, profile: Profile, address: Address?) fails Rejection {
   claim succeeds == (not (old self).has(profile.serial) and old @sensors.size < 247)
   claim if succeeds { @sensors == old @sensors + [Sensor.new(profile, address)] }
   claim if fails { identical(self, old self) }
   claim identical(@wire, old @wire) and identical(@scripts, old @scripts)
 
-  if @sensors.any(each => each.profile.serial == profile.serial) { fail Rejection.duplicate_serial }
+  if @index_of(profile.serial) is not none { fail Rejection.duplicate_serial }
   if @sensors.size >= max_sensors { fail Rejection.bus_full }
   @sensors.push(Sensor.new(profile, address))
 }
@@ -76,8 +80,7 @@ pub fn Bus.unplug(edit self, serial: Serial) fails Rejection {
     }
   }
 
-  index =
-    @sensors.find_where(each => each.profile.serial == serial) else fail Rejection.no_such_sensor
+  index = @index_of(serial) else fail Rejection.no_such_sensor
   _ = @sensors.remove(index)
   _ = @scripts.swap_remove(serial)
   @wire.cancel_reply(serial)
@@ -96,7 +99,7 @@ pub fn Bus.set_script(edit self, serial: Serial, script: Script) fails Rejection
   // The clock doesn't move, and a reply that's already owed doesn't change.
   claim identical(@wire, old @wire) and identical(@sensors, old @sensors)
 
-  if @sensors.all(each => each.profile.serial != serial) { fail Rejection.no_such_sensor }
+  if @index_of(serial) is none { fail Rejection.no_such_sensor }
   @scripts[serial] = script
 }
 
@@ -113,8 +116,7 @@ pub fn Bus.set_deaf_count(edit self, serial: Serial, count: DeafCount) fails Rej
   // The clock doesn't move, and scripts and owed replies stay.
   claim identical(@wire, old @wire) and identical(@scripts, old @scripts)
 
-  index =
-    @sensors.find_where(each => each.profile.serial == serial) else fail Rejection.no_such_sensor
+  index = @index_of(serial) else fail Rejection.no_such_sensor
   @sensors[index].set_deaf_count(count)
 }
 
