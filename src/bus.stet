@@ -3,12 +3,14 @@ import ./checksum { max_frame_size }
 import ./fault { Script, Scripts, Step, is_one_step_on, next_step, script_of }
 import ./frame { Address, Reply, Request, Search, Serial }
 import ./sensor { DeafCount, Profile, Sensor, due_reply, has_acted, has_counted, has_obeyed }
-import ./timing { Span, Speed, clock_end, max_time, millisecond }
+import ./timing { Span, Speed, clock_end, max_exchange, max_time, max_wait, millisecond }
 import ./wire {
-  Burst, Responder, Transmission, Wire, events_of, history_bears_out, max_wait, noise_in, overlap,
-  parts_of, sent_by,
+  Burst, Responder, Transmission, Wire, events_of, history_bears_out, noise_in, overlap, parts_of,
+  sent_by,
 }
 
+// The claims spell out these limits and the clock's end as README.md gives them. If they named the
+// constants, a slip in one would change the code and its claim together, and still be proved.
 pub const max_sensors = 247  // There's an address for each.
 const max_waiting_noise = 16
 
@@ -323,9 +325,6 @@ spec fn all_spent(
 }
 
 // ## Using the wire
-
-// An exchange can wait three times: before a broadcast, through a clash, and for replies.
-const max_exchange = 3 * max_wait
 
 // Sends a frame and listens until the timeout. Returns all that was on the wire meanwhile.
 pub fn Bus.exchange(edit self, bytes: [u8], settings: Settings) -> List<Burst> {

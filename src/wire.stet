@@ -4,7 +4,7 @@ import ./checksum { max_frame_size }
 import ./fault { Step }
 import ./frame { Serial }
 import ./signal { Signal }
-import ./timing { Speed, Time, bits_per_byte, hour, max_airtime, max_time }
+import ./timing { Speed, Time, bits_per_byte, max_airtime, max_time, max_wait }
 
 // A reply is late if it starts after the gateway has stopped waiting for it.
 pub data Responder {
@@ -123,10 +123,9 @@ spec fn count_overlaps(events: [Event], transmission: Transmission) -> Int {
   events.count(event => overlap(event.transmission, transmission))
 }
 
-// Nothing that's still to come ends later than this from now. A slowed reply can wait two hours.
-pub const max_wait = 3 * hour
-
 pub type Wire {
+  // It's an Int and not a Time, so that what's proved holds whatever the clock reads, and tests can
+  // start it past `max_time`. A command checks the clock before it adds anything to it.
   pub readonly now: Int = 0,
   pub readonly pending: List<Transmission> = [],  // the owed replies and the waiting noise
   pub readonly history: ProofOnly<List<Event>> = proof_only([]),  // Only proofs have it.
