@@ -1,5 +1,5 @@
 // The string of sensors on its wire. It decides who hears each frame, and when they reply.
-part bus/terms
+part bus/delivery, bus/lemmas, bus/terms
 
 import ./checksum { max_frame_size }
 import ./fault { Script, Scripts, Step, is_one_step_on, next_step, script_of }
@@ -390,112 +390,6 @@ pub fn Bus.assign(edit self, serial: Serial, address: Address?, settings: Settin
   selecting + ordering
 }
 
-// After a search for its whole serial number, a sensor is the lone choice and hears the next frame
-// just if it hears both.
-proof fn ready_for_order(
-  before: Bus,
-  after: Bus,
-  heard: [Transmission],
-  first: Transmission,
-  second: Transmission,
-  timeout: Span,
-  at: Int,
-) {
-  spec waiting = before.wire.pending
-  spec pending = after.wire.pending
-
-  require 0 <= at < before.sensors.size
-  require all_acted(before.sensors, after.sensors, waiting, first)
-  require all_counted(before.sensors, after.sensors, waiting, first)
-  require all_roused(after.sensors, first)
-  require all_answered(
-    before.sensors,
-    after.sensors,
-    before.scripts,
-    waiting,
-    heard + pending,
-    first,
-    timeout,
-  )
-  require noise_in(heard + pending) == noise_in(waiting)
-  require every each in waiting { heard.has(each) or pending.has(each) }
-  require every part in heard { part.end <= second.start }
-  require first.start == before.wire.now and second.start == after.wire.now
-
-  spec sensor = before.sensors[at]
-  spec serial = sensor.profile.serial
-  spec step = next_step(before.scripts, serial)
-  spec seeks_it = frame.parse_request(first.bytes) is some(:search(search))
-    and search.scope is :any_sensor
-    and every each: Serial { search.is_prefix_of(each) == (each == serial) }
-
-  claim if seeks_it {
-    after.sensors[at].address == sensor.address
-      and after.sensors[at].is_selected == (request_heard(sensor, waiting, first) is not none)
-  }
-
-  claim if seeks_it and after.sensors[at].is_selected {
-    is_lone_choice(after.sensors, after.sensors[at])
-      and (request_heard(after.sensors[at], pending, second) is not none)
-        == hears_both(sensor, step, waiting, first, second)
-  }
-
-  if seeks_it and after.sensors[at].is_selected {
-    // No other sensor answered the search, so only this one's reply can have joined what's owed.
-    prove every j, other in after.sensors { other.is_selected == (j == at) }
-    prove every j, other in after.sensors {
-      if j != at {
-        sent_by(heard + pending, other.profile.serial) == sent_by(waiting, other.profile.serial)
-      }
-    }
-
-    prove every each in pending {
-      if each.sender is :noise { noise_in(heard + pending).has(each) }
-    }
-
-    prove every each in pending {
-      every other in after.sensors {
-        if each.is_from(other.profile.serial) {
-          sent_by(heard + pending, other.profile.serial).has(each)
-        }
-      }
-    }
-
-    prove every each in pending { waiting.has(each) or each.is_from(serial) }
-
-    // That reply is still owed unless it was dropped, or started before the second frame.
-    prove sent_by(waiting, serial).is_empty()
-    prove if step is :drop {
-      sent_by(heard + pending, serial).is_empty()
-    } else {
-      sent_by(heard + pending, serial) is [own]
-        and own.start == first.end + step.delay_from(sensor.profile.delay)
-    }
-
-    prove sent_by(pending, serial).is_empty()
-      == (step is :drop or first.end + step.delay_from(sensor.profile.delay) < second.start)
-  }
-}
-
-// On a quiet wire, nothing keeps a sensor from hearing an exchange's frame.
-proof fn frame_is_clear(waiting: [Transmission], bursts: [Burst], bytes: [u8]) {
-  claim if is_quiet_for(waiting, bursts) {
-    every serial: Serial { sent_by(waiting, serial).is_empty() }
-  }
-
-  claim if is_quiet_for(waiting, bursts)
-      and frame_in(bursts, bytes) is some(ours)
-      and ours.sender is :gateway {
-    every each in waiting { each.sender is :noise and not overlap(each, ours) }
-  }
-}
-
-proof fn quiet_for_both(waiting: [Transmission], first: [Burst], second: [Burst]) {
-  claim if is_quiet_for(waiting, first + second) {
-    is_quiet_for(waiting, first) and is_quiet_for(waiting, second)
-  }
-}
-
 pub fn Bus.listen(edit self, span: Span, speed: Speed) -> List<Burst> {
   proved require @wire.now < clock_end
 
@@ -509,187 +403,4 @@ pub fn Bus.listen(edit self, span: Span, speed: Speed) -> List<Burst> {
   }
 
   @wire.listen_until(@wire.now + span, speed)
-}
-
-// Sends a frame, has the sensors that hear it act on it, and schedules their replies.
-fn Bus.transmit(edit self, bytes: [u8], settings: Settings) -> Burst {
-  require not bytes.is_empty()
-  proved require bytes.size <= max_frame_size and @wire.now + 2 * max_wait <= max_time
-
-  claim result.parts[0].end <= @wire.now <= old @wire.now + max_wait
-  claim @wire.history == old @wire.history + result.events()
-  claim result.was_heard_at(settings.speed)
-  claim every part in result.parts {
-    part == result.parts[0] or part.sender is :noise or is_from_one_of(part, @sensors)
-  }
-
-  claim every each in old @wire.pending { result.parts.has(each) or @wire.pending.has(each) }
-  claim result.begins_with_frame(bytes, settings.speed) and result.start == old @wire.now
-  claim all_acted(old @sensors, @sensors, old @wire.pending, result.parts[0])
-  claim all_counted(old @sensors, @sensors, old @wire.pending, result.parts[0])
-  claim all_roused(@sensors, result.parts[0])
-  claim frames_in(result.parts) == [result.parts[0]]
-  claim all_answered(
-    old @sensors,
-    @sensors,
-    old @scripts,
-    old @wire.pending,
-    result.parts + @wire.pending,
-    result.parts[0],
-    settings.timeout,
-  )
-  claim all_spent(
-    old @sensors,
-    @sensors,
-    old @scripts,
-    @scripts,
-    old @wire.pending,
-    result.parts[0],
-  )
-  claim noise_in(result.parts + @wire.pending) == noise_in(old @wire.pending)
-  claim only_lone_choice_moved(old @sensors, @sensors)
-  claim if old @wire.pending.is_empty() and frame.is_broadcast(bytes) {
-    result.fate is :intact and result.heard == bytes and @wire.pending.is_empty()
-  }
-
-  burst = @wire.send(settings.speed, bytes)
-  proof only_first_is_frame(burst.parts, @wire.pending, old @wire.pending)
-  replies = deliver(edit @sensors, edit @scripts, @wire, burst, settings)
-  spec pending = @wire.pending
-
-  // The two ways to say who's reached agree, and a sensor that's reached owed nothing.
-  prove every sensor in old @sensors {
-    request = request_for(sensor, @wire, burst, settings.speed)
-    request == request_reaching(sensor, old @wire.pending, burst.parts[0])
-      and (request is none or sent_by(old @wire.pending, sensor.profile.serial).is_empty())
-  }
-
-  @wire.schedule_all(replies)
-  proof replies_are_added(old @wire.pending, burst.parts, pending, replies, @wire.pending)
-  burst
-}
-
-proof fn only_first_is_frame(
-  parts: [Transmission],
-  pending: [Transmission],
-  before: [Transmission],
-) {
-  require parts.first() is some(first) and first.sender is :gateway
-  require parts + pending == [parts[0]] + before
-  require every each in before { each.sender is not :gateway }
-
-  claim frames_in(parts) == [parts[0]]
-
-  prove parts == [parts[0]] + before[..parts.size - 1]
-}
-
-// Of what was pending `before`, some has been heard and the rest is still `pending`. Then new
-// replies are scheduled. Each sensor's traffic is what it was, or else its one new reply.
-proof fn replies_are_added(
-  before: [Transmission],
-  heard: [Transmission],
-  pending: [Transmission],
-  replies: [Transmission],
-  after: [Transmission],
-) {
-  require is_permutation(after, pending + replies)
-  require every serial: Serial { sent_by(heard + pending, serial) == sent_by(before, serial) }
-  require every serial: Serial {
-    if sent_by(replies, serial).is_empty() { sent_by(after, serial) == sent_by(pending, serial) }
-  }
-
-  claim every serial: Serial {
-    if sent_by(replies, serial).is_empty() {
-      sent_by(heard + after, serial) == sent_by(before, serial)
-    }
-  }
-
-  claim every serial: Serial {
-    if sent_by(replies, serial).size == 1 and sent_by(before, serial).is_empty() {
-      sent_by(heard + after, serial) == sent_by(replies, serial)
-    }
-  }
-
-  prove every serial: Serial {
-    is_permutation(sent_by(after, serial), sent_by(pending, serial) + sent_by(replies, serial))
-  }
-}
-
-// Has each sensor that hears the gateway's frame act on it, and returns their replies.
-fn deliver(
-  edit sensors: [Sensor],
-  edit scripts: Scripts,
-  wire: Wire,
-  burst: Burst,
-  settings: Settings,
-) -> List<Transmission> {
-  proved require have_own_serials(sensors) and burst.parts[0].end + max_wait <= max_time
-
-  claim every reply in result {
-    burst.parts[0].end <= reply.start and reply.end <= burst.parts[0].end + max_wait
-  }
-
-  claim every i, before in old sensors {
-    reaching = request_for(before, wire, burst, settings.speed)
-    has_acted(before, sensors[i], before.unless_deaf(reaching), is_lone_choice(old sensors, before))
-      and has_counted(before, sensors[i], reaching)
-  }
-
-  claim every i, before in old sensors {
-    request = before.unless_deaf(request_for(before, wire, burst, settings.speed))
-    due = due_reply(before, sensors[i], request, is_lone_choice(old sensors, before))
-    step = next_step(old scripts, before.profile.serial)
-    has_answered(before.profile, due, step, [], result, burst.parts[0].end, settings.timeout)
-      and has_spent(before.profile.serial, due, old scripts, scripts)
-  }
-
-  claim every reply in result {
-    any before in old sensors {
-      reply.is_from(before.profile.serial) and before.can_hear(settings.speed, burst.start)
-    }
-  }
-
-  claim all_roused(sensors, burst.parts[0])
-  claim every i, sensor in sensors { sensor.profile == (old sensors)[i].profile }
-  claim only_lone_choice_moved(old sensors, sensors)
-  claim if frame.is_broadcast(burst.heard) { result.is_empty() }
-
-  request = frame.parse_request(burst.heard)
-  frame_end = burst.parts[0].end
-  selected_count = sensors.count(sensor => sensor.is_selected)
-  var replies = List<Transmission>()
-  for at, edit sensor in sensors {
-    // Serial numbers differ, so one sensor's reply or script is never taken for another's.
-    invariant every i in at..sensors.size {
-      later = (old sensors)[i].profile.serial
-      sent_by(replies, later).is_empty() and scripts.get(later) == (old scripts).get(later)
-    }
-
-    invariant every i in 0..at {
-      before = (old sensors)[i]
-      due = due_reply(
-        before,
-        sensors[i],
-        before.unless_deaf(request_for(before, wire, burst, settings.speed)),
-        is_lone_choice(old sensors, before),
-      )
-      spent = next_step(old scripts, before.profile.serial)
-      has_answered(before.profile, due, spent, [], replies, frame_end, settings.timeout)
-        and has_spent(before.profile.serial, due, old scripts, scripts)
-    }
-
-    Profile { serial, speed, .. } = sensor.profile
-    is_reached =
-      sensor.is_listening(settings.speed, burst.start) and not wire.is_owed_reply_by(serial)
-    offered = if is_reached { request } else { none }
-    reply = sensor.receive(offered, frame_end, selected_count) else continue
-    step = fault.spend_step(edit scripts, serial)
-    if step is :drop { continue }
-    delay = sensor.profile.delay + step.added_delay()
-    responder = Responder { serial, delay, is_late: delay >= settings.timeout, step }
-    bytes = step.distort(reply.encode())
-    replies.push(Transmission(:sensor(responder), speed, bytes, frame_end + delay))
-  }
-
-  replies
 }
