@@ -156,41 +156,30 @@ pub fn Bus.exchange(edit self, bytes: [u8], settings: Settings) -> List<Burst> {
   // The caller is told of all that was on the wire, which includes the frame as it was given.
   claim @wire.history == old @wire.history + events_of(result)
 
-  spec outgoing = frame_in(result, bytes)
-  claim outgoing is some(ours) and ours.sender is :gateway and ours.carries(bytes, settings.speed)
-
-  // There's no other frame. It goes out at once unless it's held, and all that's heard has ended.
-  claim outgoing is some(ours) and frames_in(parts_of(result)) == [ours]
-  claim outgoing is some(ours) and (frame.is_broadcast(bytes) or ours.start == old @wire.now)
+  // There's just one frame. It goes out at once unless it's held, and all that's heard has ended.
+  spec sent = frames_in(parts_of(result))[0]
+  spec delivery = (old self).delivery_of(sent, settings.timeout)
+  claim frames_in(parts_of(result)).size == 1 and sent.carries(bytes, settings.speed)
+  claim frame.is_broadcast(bytes) or (parts_of(result)[0] == sent and sent.start == old @wire.now)
   claim every part in parts_of(result) { part.end <= @wire.now }
 
   // Every sensor counts its idle time from the frame's end, whether it heard the frame or not.
-  claim outgoing is some(ours) and all_roused(@sensors, ours)
+  claim all_roused(@sensors, sent)
 
   // **Requests.** Each sensor that hears the frame does what it asks of that sensor. One that
   // doesn't keeps its address and its sample, and isn't selected.
-  claim outgoing is some(ours) and all_acted(old @sensors, @sensors, old @wire.pending, ours)
+  claim delivery.all_acted(@sensors)
 
   // **Replies.** Each sensor that hears a request for it answers once, as its next step has it, and
   // no other does. That reply, and each that was owed before, has either been heard once or is
   // still to come.
-  claim outgoing is some(ours)
-    and all_answered(
-      old @sensors,
-      @sensors,
-      old @scripts,
-      old @wire.pending,
-      parts_of(result) + @wire.pending,
-      ours,
-      settings.timeout,
-    )
+  claim delivery.all_answered(@sensors, parts_of(result) + @wire.pending)
 
   // **Steps.** They're spent in order, one for each reply that's due.
-  claim outgoing is some(ours)
-    and all_spent(old @sensors, @sensors, old @scripts, @scripts, old @wire.pending, ours)
+  claim delivery.all_spent(@sensors, @scripts)
 
   // **Deafness.** A count goes down for just the frames that it makes its sensor miss.
-  claim outgoing is some(ours) and all_counted(old @sensors, @sensors, old @wire.pending, ours)
+  claim delivery.all_counted(@sensors)
 
   // Whatever is sent, short of a broadcast, a sensor with a count left does nothing about it.
   claim every i, before in old @sensors {
@@ -208,12 +197,11 @@ pub fn Bus.exchange(edit self, bytes: [u8], settings: Settings) -> List<Burst> {
   claim noise_in(parts_of(result) + @wire.pending) == noise_in(old @wire.pending)
 
   // Nothing else is on the wire, and all that starts within the timeout has been heard.
-  claim outgoing is some(ours) and every part in parts_of(result) {
-    part == ours or part.sender is :noise or is_from_one_of(part, @sensors)
+  claim every part in parts_of(result) {
+    part == sent or part.sender is :noise or is_from_one_of(part, @sensors)
   }
 
-  claim outgoing is some(ours)
-    and every each in @wire.pending { ours.end + settings.timeout <= each.start }
+  claim every each in @wire.pending { sent.end + settings.timeout <= each.start }
   claim every each in old @wire.pending { parts_of(result).has(each) or @wire.pending.has(each) }
 
   // **Collisions.** Just what's undamaged, overlaps nothing and is at the caller's speed is a
@@ -233,18 +221,19 @@ pub fn Bus.exchange(edit self, bytes: [u8], settings: Settings) -> List<Burst> {
   // **Broadcasts.** One always goes out intact. It draws no reply, either now or later: all that's
   // heard besides it was owed or waiting before.
   claim if frame.is_broadcast(bytes) {
-    result.last() is some(sent)
-      and sent.fate is :intact
-      and sent.heard == bytes
+    result.last() is some(last)
+      and last.fate is :intact
+      and last.heard == bytes
+      and last.start == sent.start
       and parts_of(result[..result.size - 1]) == old @wire.pending
       and @wire.pending.is_empty()
   }
 
   // Every sensor that's awake at that speed obeys it, deaf or not, whatever it says and whatever
   // was owed.
-  claim if frame.parse_request(bytes) is some(:order(:everyone, order)) and outgoing is some(ours) {
+  claim if frame.parse_request(bytes) is some(:order(:everyone, order)) {
     every i, sensor in old @sensors {
-      if sensor.can_hear(settings.speed, ours.start) {
+      if sensor.can_hear(settings.speed, sent.start) {
         has_obeyed(sensor, @sensors[i], order, is_lone_choice(old @sensors, sensor))
       }
     }
@@ -252,18 +241,16 @@ pub fn Bus.exchange(edit self, bytes: [u8], settings: Settings) -> List<Burst> {
 
   // The next two start from the bytes, so they don't rely on the parser. The lone choice takes the
   // address that a broadcast gives, or drops its own for a zero.
-  claim if checksum.body_of(bytes) is some([0xff, 0x04, number])
-      and number <= 247
-      and outgoing is some(ours) {
+  claim if checksum.body_of(bytes) is some([0xff, 0x04, number]) and number <= 247 {
     every i, sensor in old @sensors {
-      if sensor.can_hear(settings.speed, ours.start) and is_lone_choice(old @sensors, sensor) {
+      if sensor.can_hear(settings.speed, sent.start) and is_lone_choice(old @sensors, sensor) {
         @sensors[i].address == Address.of(number)
       }
     }
   }
 
   // Every sensor that's awake at that speed takes the sample that a broadcast asks for.
-  claim if checksum.body_of(bytes) is some([0xff, 0x03, tag]) and result.last() is some(sent) {
+  claim if checksum.body_of(bytes) is some([0xff, 0x03, tag]) {
     all_sampled(old @sensors, @sensors, tag, settings.speed, sent.start)
   }
 
@@ -271,20 +258,19 @@ pub fn Bus.exchange(edit self, bytes: [u8], settings: Settings) -> List<Burst> {
   // holds it until no reply or noise can run into it, and no sensor is busy.
   earlier = if frame.is_broadcast(bytes) { @wire.drain(settings.speed) } else { [] }
   spec pending = @wire.pending
-  sent = @transmit(bytes, settings)
-  spec own_frame = sent.parts[0]
-  spec traffic = parts_of(earlier) + sent.parts + @wire.pending
+  burst = @transmit(bytes, settings)
+  spec own_frame = burst.parts[0]
+  spec traffic = parts_of(earlier) + burst.parts + @wire.pending
   prove frames_in(traffic) == [own_frame] by {
     prove frames_in(parts_of(earlier)).is_empty() and frames_in(@wire.pending).is_empty()
   }
 
   // The timeout counts from the end of the frame itself, even if a clash went on for longer.
-  deadline = sent.parts[0].end + settings.timeout
-  bursts = earlier + [sent] + @wire.listen_until(deadline, settings.speed)
+  deadline = burst.parts[0].end + settings.timeout
+  bursts = earlier + [burst] + @wire.listen_until(deadline, settings.speed)
 
   // Draining and listening only move transmissions from those to come to those heard. One that was
   // drained had ended before the frame, so it kept no sensor from hearing.
-  prove frame_in(bursts, bytes) == own_frame
   prove parts_of(bursts) + @wire.pending == traffic
   prove if frame.is_broadcast(bytes) {
     every serial: Serial {
@@ -348,7 +334,7 @@ pub fn Bus.assign(edit self, serial: Serial, address: Address?, settings: Settin
   search = Search { scope: :any_sensor, bits: 32, prefix: serial }
   proof frame.whole_prefix_is_exact(search)
   selecting = @exchange(search.encode(), settings)
-  proof frame_is_clear(old @wire.pending, selecting, search.encode())
+  proof frame_is_clear(old @wire.pending, selecting)
 
   // The search selects just that sensor, whose reply is over by the second frame.
   prove every i, before in old @sensors {
@@ -385,7 +371,7 @@ pub fn Bus.assign(edit self, serial: Serial, address: Address?, settings: Settin
     ready_for_order(old self, midway, parts_of(selecting), first, second, settings.timeout, i)
   }
 
-  proof frame_is_clear(old @wire.pending, ordering, order)
+  proof frame_is_clear(old @wire.pending, ordering)
   proof quiet_for_both(old @wire.pending, selecting, ordering)
   selecting + ordering
 }

@@ -14,20 +14,12 @@ proof fn ready_for_order(
 ) {
   spec waiting = before.wire.pending
   spec pending = after.wire.pending
+  spec delivery = before.delivery_of(first, timeout)
 
   require 0 <= at < before.sensors.size
-  require all_acted(before.sensors, after.sensors, waiting, first)
-  require all_counted(before.sensors, after.sensors, waiting, first)
+  require delivery.all_acted(after.sensors) and delivery.all_counted(after.sensors)
   require all_roused(after.sensors, first)
-  require all_answered(
-    before.sensors,
-    after.sensors,
-    before.scripts,
-    waiting,
-    heard + pending,
-    first,
-    timeout,
-  )
+  require delivery.all_answered(after.sensors, heard + pending)
   require noise_in(heard + pending) == noise_in(waiting)
   require every each in waiting { heard.has(each) or pending.has(each) }
   require every part in heard { part.end <= second.start }
@@ -89,14 +81,12 @@ proof fn ready_for_order(
 }
 
 // On a quiet wire, nothing keeps a sensor from hearing an exchange's frame.
-proof fn frame_is_clear(waiting: [Transmission], bursts: [Burst], bytes: [u8]) {
+proof fn frame_is_clear(waiting: [Transmission], bursts: [Burst]) {
   claim if is_quiet_for(waiting, bursts) {
     every serial: Serial { sent_by(waiting, serial).is_empty() }
   }
 
-  claim if is_quiet_for(waiting, bursts)
-      and frame_in(bursts, bytes) is some(ours)
-      and ours.sender is :gateway {
+  claim if is_quiet_for(waiting, bursts) and frames_in(parts_of(bursts)) is [ours] {
     every each in waiting { each.sender is :noise and not overlap(each, ours) }
   }
 }
@@ -150,5 +140,50 @@ proof fn replies_are_added(
 
   prove every serial: Serial {
     is_permutation(sent_by(after, serial), sent_by(pending, serial) + sent_by(replies, serial))
+  }
+}
+
+// The burst begins with the gateway's frame, and is intact just if nothing ran into that.
+spec fn is_just_sent(burst: Burst, wire: Wire, speed: Speed) -> Bool {
+  sent = burst.parts[0]
+  pending = burst.parts[1..] + wire.pending
+  sent.speed == speed
+    and sent.start == burst.start
+    and (every each in pending { sent.start <= each.start })
+    and (burst.fate is :intact) == every each in pending { sent.end <= each.start }
+}
+
+// The code tells whom a frame reaches from the wire as the burst has left it. That agrees with the
+// claims, which go by what was pending before.
+proof fn who_is_reached(burst: Burst, wire: Wire, speed: Speed) {
+  require is_just_sent(burst, wire, speed)
+
+  spec pending = burst.parts[1..] + wire.pending
+  claim every sensor: Sensor {
+    serial = sensor.profile.serial
+    request = request_reaching(sensor, pending, burst.parts[0])
+    is_reached = sensor.can_hear(speed, burst.start) and not wire.is_owed_reply_by(serial)
+    request == (if is_reached { frame.parse_request(burst.heard) } else { none })
+      and (request is none or sent_by(pending, serial).is_empty())
+  }
+}
+
+// The sensors before `at` have answered and spent their steps. Serial numbers differ, so none has
+// touched the reply or the script of one that's still to come.
+spec fn Delivery.has_replied_up_to(
+  self,
+  at: Int,
+  after: [Sensor],
+  scripts: Scripts,
+  replies: [Transmission],
+) -> Bool {
+  after.size == @sensors.size and every i, sensor in @sensors {
+    serial = sensor.profile.serial
+    if i < at {
+      @has_answered(sensor, after[i], sent_by(@pending, serial) + sent_by(replies, serial))
+        and @has_spent(sensor, after[i], script_of(scripts, serial))
+    } else {
+      sent_by(replies, serial).is_empty() and scripts.get(serial) == @scripts.get(serial)
+    }
   }
 }

@@ -45,10 +45,30 @@ spec fn only_narrowed(before: [Sensor], after: [Sensor], search: Search) -> Bool
   }
 }
 
-// The gateway's frame comes first in an exchange, except that a broadcast comes last.
-spec fn frame_in(bursts: [Burst], bytes: [u8]) -> Transmission? {
-  burst = try if frame.is_broadcast(bytes) { bursts.last() } else { bursts.first() }
-  burst.parts.first()
+spec fn all_roused(sensors: [Sensor], sent: Transmission) -> Bool {
+  every sensor in sensors { sensor == sensor.after_frame(sent.end) }
+}
+
+spec fn frames_in(traffic: [Transmission]) -> [Transmission] {
+  traffic.filter(each => each.sender is :gateway)
+}
+
+spec fn is_lone_choice(sensors: [Sensor], sensor: Sensor) -> Bool {
+  sensor.is_selected and sensors.count(each => each.is_selected) == 1
+}
+
+// One of the gateway's frames, and the bus as it was before it. The methods say what the frame has
+// to leave behind. Their `traffic` is all that has been heard since, and all that's still to come.
+spec data Delivery {
+  sent: Transmission,
+  timeout: Span,
+  sensors: [Sensor],
+  scripts: Scripts,
+  pending: [Transmission],
+}
+
+spec fn Bus.delivery_of(self, sent: Transmission, timeout: Span) -> Delivery {
+  Delivery { sent, timeout, sensors: @sensors, scripts: @scripts, pending: @wire.pending }
 }
 
 // A frame reaches a sensor if it's awake and at that speed, nothing runs into the frame, and its
@@ -69,117 +89,68 @@ spec fn request_heard(sensor: Sensor, pending: [Transmission], sent: Transmissio
   sensor.unless_deaf(request_reaching(sensor, pending, sent))
 }
 
-spec fn all_counted(
-  before: [Sensor],
-  after: [Sensor],
-  pending: [Transmission],
-  sent: Transmission,
-) -> Bool {
-  after.size == before.size and every i, sensor in before {
-    has_counted(sensor, after[i], request_reaching(sensor, pending, sent))
+spec fn Delivery.all_acted(self, after: [Sensor]) -> Bool {
+  after.size == @sensors.size and every i, sensor in @sensors {
+    request = request_heard(sensor, @pending, @sent)
+    has_acted(sensor, after[i], request, is_lone_choice(@sensors, sensor))
   }
 }
 
-spec fn all_roused(sensors: [Sensor], sent: Transmission) -> Bool {
-  every sensor in sensors { sensor == sensor.after_frame(sent.end) }
+spec fn Delivery.all_counted(self, after: [Sensor]) -> Bool {
+  after.size == @sensors.size and every i, sensor in @sensors {
+    has_counted(sensor, after[i], request_reaching(sensor, @pending, @sent))
+  }
 }
 
-spec fn frames_in(traffic: [Transmission]) -> [Transmission] {
-  traffic.filter(each => each.sender is :gateway)
+spec fn Delivery.reply_due(self, before: Sensor, after: Sensor) -> Reply? {
+  due_reply(before, after, request_heard(before, @pending, @sent), is_lone_choice(@sensors, before))
 }
 
-spec fn is_lone_choice(sensors: [Sensor], sensor: Sensor) -> Bool {
-  sensor.is_selected and sensors.count(each => each.is_selected) == 1
-}
-
-spec fn all_acted(
-  before: [Sensor],
-  after: [Sensor],
-  pending: [Transmission],
-  sent: Transmission,
-) -> Bool {
-  after.size == before.size and every i, sensor in before {
-    has_acted(
-      sensor,
-      after[i],
-      request_heard(sensor, pending, sent),
-      is_lone_choice(before, sensor),
-    )
+spec fn Delivery.all_answered(self, after: [Sensor], traffic: [Transmission]) -> Bool {
+  after.size == @sensors.size and every i, sensor in @sensors {
+    @has_answered(sensor, after[i], sent_by(traffic, sensor.profile.serial))
   }
 }
 
 // If a reply is due, the sensor sends that and nothing else, at its own speed and after its own
 // delay, as its step has it. If none is, or the step drops it, it sends just what it owed before.
-spec fn has_answered(
-  profile: Profile,
-  due: Reply?,
-  step: Step,
-  pending: [Transmission],
-  traffic: [Transmission],
-  frame_end: Int,
-  timeout: Span,
-) -> Bool {
-  own = sent_by(traffic, profile.serial)
-  reply = due else return own == sent_by(pending, profile.serial)
-  if step is :drop { return own == sent_by(pending, profile.serial) }
-  own is [only] and delivers(only, reply, step, profile, frame_end, timeout)
+spec fn Delivery.has_answered(self, before: Sensor, after: Sensor, own: [Transmission]) -> Bool {
+  step = next_step(@scripts, before.profile.serial)
+  if @reply_due(before, after) is some(reply) and step is not :drop {
+    own is [only] and @is_sent_as(reply, only, before.profile, step)
+  } else {
+    own == sent_by(@pending, before.profile.serial)
+  }
 }
 
-spec fn delivers(
-  sent: Transmission,
+spec fn Delivery.is_sent_as(
+  self,
   reply: Reply,
-  step: Step,
+  own: Transmission,
   profile: Profile,
-  frame_end: Int,
-  timeout: Span,
+  step: Step,
 ) -> Bool {
   opaque
-  step.turns_into(reply.encode(), sent.bytes)
-    and (step is :cut(_) | :flip(_) or frame.parse_reply(sent.bytes) == reply)
-    and sent.carries(sent.bytes, profile.speed)
-    and sent.start == frame_end + step.delay_from(profile.delay)
-    and sent.sender is :sensor(responder)
+  step.turns_into(reply.encode(), own.bytes)
+    and (step is :cut(_) | :flip(_) or frame.parse_reply(own.bytes) == reply)
+    and own.carries(own.bytes, profile.speed)
+    and own.start == @sent.end + step.delay_from(profile.delay)
+    and own.sender is :sensor(responder)
     and responder.step == step
     and responder.delay == step.delay_from(profile.delay)
-    and responder.is_late == (sent.start >= frame_end + timeout)
+    and responder.is_late == (own.start >= @sent.end + @timeout)
 }
 
-spec fn all_answered(
-  before: [Sensor],
-  after: [Sensor],
-  scripts: Scripts,
-  pending: [Transmission],
-  traffic: [Transmission],
-  sent: Transmission,
-  timeout: Span,
-) -> Bool {
-  after.size == before.size and every i, sensor in before {
-    request = request_heard(sensor, pending, sent)
-    due = due_reply(sensor, after[i], request, is_lone_choice(before, sensor))
-    step = next_step(scripts, sensor.profile.serial)
-    has_answered(sensor.profile, due, step, pending, traffic, sent.end, timeout)
+spec fn Delivery.all_spent(self, after: [Sensor], scripts: Scripts) -> Bool {
+  after.size == @sensors.size and every i, sensor in @sensors {
+    @has_spent(sensor, after[i], script_of(scripts, sensor.profile.serial))
   }
 }
 
 // The sensor has spent one step if a reply was due, and otherwise none.
-spec fn has_spent(serial: Serial, due: Reply?, before: Scripts, after: Scripts) -> Bool {
-  if due is none { return script_of(after, serial) == script_of(before, serial) }
-  is_one_step_on(script_of(before, serial), script_of(after, serial))
-}
-
-spec fn all_spent(
-  before: [Sensor],
-  after: [Sensor],
-  scripts_before: Scripts,
-  scripts_after: Scripts,
-  pending: [Transmission],
-  sent: Transmission,
-) -> Bool {
-  after.size == before.size and every i, sensor in before {
-    request = request_heard(sensor, pending, sent)
-    due = due_reply(sensor, after[i], request, is_lone_choice(before, sensor))
-    has_spent(sensor.profile.serial, due, scripts_before, scripts_after)
-  }
+spec fn Delivery.has_spent(self, before: Sensor, after: Sensor, left: Script) -> Bool {
+  script = script_of(@scripts, before.profile.serial)
+  if @reply_due(before, after) is none { left == script } else { is_one_step_on(script, left) }
 }
 
 spec fn is_prompt(profile: Profile, scripts: Scripts, settings: Settings) -> Bool {
@@ -210,13 +181,4 @@ spec fn hears_both(
   request_heard(sensor, pending, first) is not none
     and request_heard(sensor.after_frame(first.end), pending, second) is not none
     and (step is :drop or first.end + step.delay_from(sensor.profile.delay) < second.start)
-}
-
-// The same as `request_reaching`, in terms of the wire as the burst has left it.
-spec fn request_for(sensor: Sensor, wire: Wire, burst: Burst, speed: Speed) -> Request? {
-  if not sensor.can_hear(speed, burst.start) or wire.is_owed_reply_by(sensor.profile.serial) {
-    return none
-  }
-
-  frame.parse_request(burst.heard)
 }
