@@ -150,143 +150,48 @@ pub fn Bus.exchange(edit self, bytes: [u8], settings: Settings) -> List<Burst> {
   require not bytes.is_empty()
   proved require bytes.size <= max_frame_size and @wire.now + max_exchange <= max_time
 
-  // The clock stays where no time can overflow.
-  claim @wire.now <= old @wire.now + max_exchange
-
-  // The caller is told of all that was on the wire, which includes the frame as it was given.
-  claim @wire.history == old @wire.history + events_of(result)
-
-  // There's just one frame. It goes out at once unless it's held, and all that's heard has ended.
-  spec sent = frames_in(parts_of(result))[0]
+  spec heard = parts_of(result)
+  spec sent = frames_in(heard)[0]
   spec delivery = (old self).delivery_of(sent, settings.timeout)
-  claim frames_in(parts_of(result)).size == 1 and sent.carries(bytes, settings.speed)
-  claim frame.is_broadcast(bytes) or (parts_of(result)[0] == sent and sent.start == old @wire.now)
-  claim every part in parts_of(result) { part.end <= @wire.now }
 
-  // Every sensor counts its idle time from the frame's end, whether it heard the frame or not.
-  claim all_roused(@sensors, sent)
+  // **The frame.** There's just one, as it was given. It goes out at once unless it's a broadcast.
+  claim frames_in(heard).size == 1 and sent.carries(bytes, settings.speed)
+  claim frame.is_broadcast(bytes) or (heard[0] == sent and sent.start == old @wire.now)
 
-  // **Requests.** Each sensor that hears the frame does what it asks of that sensor. One that
-  // doesn't keeps its address and its sample, and isn't selected.
-  claim delivery.all_acted(@sensors)
-
-  // **Replies.** Each sensor that hears a request for it answers once, as its next step has it, and
-  // no other does. That reply, and each that was owed before, has either been heard once or is
-  // still to come.
-  claim delivery.all_answered(@sensors, parts_of(result) + @wire.pending)
-
-  // **Steps.** They're spent in order, one for each reply that's due.
-  claim delivery.all_spent(@sensors, @scripts)
-
-  // **Deafness.** A count goes down for just the frames that it makes its sensor miss.
-  claim delivery.all_counted(@sensors)
-
-  // Whatever is sent, short of a broadcast, a sensor with a count left does nothing about it.
-  claim every i, before in old @sensors {
-    serial = before.profile.serial
-    if before.deaf_count > 0 and not frame.is_broadcast(bytes) {
-      @sensors[i].address == before.address
-        and @sensors[i].sample == before.sample
-        and not @sensors[i].is_selected
-        and sent_by(parts_of(result) + @wire.pending, serial) == sent_by(old @wire.pending, serial)
-        and script_of(@scripts, serial) == script_of(old @scripts, serial)
-    }
+  // **The sensors.** Each that hears it does what it asks, answers once and spends a step. Each
+  // other keeps its address and sample. Only a lone selected one ever takes an address.
+  claim delivery.all_acted(@sensors) and delivery.all_counted(@sensors)
+  claim delivery.all_answered(@sensors, heard + @wire.pending)
+  claim delivery.all_spent(@sensors, @scripts) and all_roused(@sensors, sent)
+  claim frame.is_broadcast(bytes) or delivery.deaf_did_nothing(self, heard + @wire.pending)
+  claim only_lone_choice_moved(old @sensors, @sensors)
+  claim if frame.parse_request(bytes) is some(:search(search)) {
+    only_narrowed(old @sensors, @sensors, search)
   }
 
-  // **Noise.** What was waiting has been heard once or is still to come, and there's no other.
-  claim noise_in(parts_of(result) + @wire.pending) == noise_in(old @wire.pending)
+  // **Broadcasts.** One goes out intact, draws no reply, and reaches every sensor that's awake.
+  claim if frame.is_broadcast(bytes) { delivery.went_out_last(result, @wire.pending) }
+  claim delivery.all_obeyed_broadcast(@sensors) and delivery.all_obeyed_bytes(@sensors)
 
-  // Nothing else is on the wire, and all that starts within the timeout has been heard.
-  claim every part in parts_of(result) {
-    part == sent or part.sender is :noise or is_from_one_of(part, @sensors)
-  }
-
-  claim every each in @wire.pending { sent.end + settings.timeout <= each.start }
-  claim every each in old @wire.pending { parts_of(result).has(each) or @wire.pending.has(each) }
-
-  // **Collisions.** Just what's undamaged, overlaps nothing and is at the caller's speed is a
-  // frame.
+  // **The wire.** The caller hears all that starts within the timeout, and nothing is lost or made
+  // up. Just what's undamaged, overlaps nothing and is at the caller's speed is a frame.
+  claim sent.end + settings.timeout <= @wire.now <= old @wire.now + max_exchange
+  claim delivery.is_all_accounted_for(heard, self)
+  claim @wire.history == old @wire.history + events_of(result)
   claim every burst in result { burst.was_heard_at(settings.speed) }
   claim @wire.bears_out(result, settings.speed) by {
     history_bears_out(@wire, old @wire.history, result, settings.speed)
   }
 
-  // **Addresses.** Whatever is sent, a sensor only takes an address while it alone is selected.
-  claim only_lone_choice_moved(old @sensors, @sensors)
-
-  claim if frame.parse_request(bytes) is some(:search(search)) {
-    only_narrowed(old @sensors, @sensors, search)
-  }
-
-  // **Broadcasts.** One always goes out intact. It draws no reply, either now or later: all that's
-  // heard besides it was owed or waiting before.
-  claim if frame.is_broadcast(bytes) {
-    result.last() is some(last)
-      and last.fate is :intact
-      and last.heard == bytes
-      and last.start == sent.start
-      and parts_of(result[..result.size - 1]) == old @wire.pending
-      and @wire.pending.is_empty()
-  }
-
-  // Every sensor that's awake at that speed obeys it, deaf or not, whatever it says and whatever
-  // was owed.
-  claim if frame.parse_request(bytes) is some(:order(:everyone, order)) {
-    every i, sensor in old @sensors {
-      if sensor.can_hear(settings.speed, sent.start) {
-        has_obeyed(sensor, @sensors[i], order, is_lone_choice(old @sensors, sensor))
-      }
-    }
-  }
-
-  // The next two start from the bytes, so they don't rely on the parser. The lone choice takes the
-  // address that a broadcast gives, or drops its own for a zero.
-  claim if checksum.body_of(bytes) is some([0xff, 0x04, number]) and number <= 247 {
-    every i, sensor in old @sensors {
-      if sensor.can_hear(settings.speed, sent.start) and is_lone_choice(old @sensors, sensor) {
-        @sensors[i].address == Address.of(number)
-      }
-    }
-  }
-
-  // Every sensor that's awake at that speed takes the sample that a broadcast asks for.
-  claim if checksum.body_of(bytes) is some([0xff, 0x03, tag]) {
-    all_sampled(old @sensors, @sensors, tag, settings.speed, sent.start)
-  }
-
   // Nothing acknowledges a broadcast, so a caller couldn't tell who had missed one. The gateway
   // holds it until no reply or noise can run into it, and no sensor is busy.
   earlier = if frame.is_broadcast(bytes) { @wire.drain(settings.speed) } else { [] }
-  spec pending = @wire.pending
   burst = @transmit(bytes, settings)
-  spec own_frame = burst.parts[0]
-  spec traffic = parts_of(earlier) + burst.parts + @wire.pending
-  prove frames_in(traffic) == [own_frame] by {
-    prove frames_in(parts_of(earlier)).is_empty() and frames_in(@wire.pending).is_empty()
-  }
 
   // The timeout counts from the end of the frame itself, even if a clash went on for longer.
-  deadline = burst.parts[0].end + settings.timeout
-  bursts = earlier + [burst] + @wire.listen_until(deadline, settings.speed)
-
-  // Draining and listening only move transmissions from those to come to those heard. One that was
-  // drained had ended before the frame, so it kept no sensor from hearing.
-  prove parts_of(bursts) + @wire.pending == traffic
-  prove if frame.is_broadcast(bytes) {
-    every serial: Serial {
-      sent_by(traffic, serial) == sent_by(old @wire.pending, serial)
-    }
-  } by {
-    prove traffic == old @wire.pending + [own_frame]
-  }
-
-  prove frames_in(parts_of(bursts)) == [own_frame] by { prove frames_in(@wire.pending).is_empty() }
-  prove every sensor in old @sensors {
-    request_reaching(sensor, old @wire.pending, own_frame)
-      == request_reaching(sensor, pending, own_frame)
-  }
-
-  bursts
+  later = @wire.listen_until(burst.parts[0].end + settings.timeout, settings.speed)
+  proof waiting_adds_nothing(old self, earlier, burst, later, @wire.pending)
+  earlier + [burst] + later
 }
 
 // Selects one sensor by its whole serial number, and tells it to take the address.

@@ -97,6 +97,39 @@ proof fn quiet_for_both(waiting: [Transmission], first: [Burst], second: [Burst]
   }
 }
 
+// Holding a broadcast and listening only move transmissions from those to come to those heard. One
+// that was waited for had ended before the frame, so it kept no sensor from hearing.
+proof fn waiting_adds_nothing(
+  before: Bus,
+  earlier: [Burst],
+  burst: Burst,
+  later: [Burst],
+  pending: [Transmission],
+) {
+  spec sent = burst.parts[0]
+  spec heard = parts_of(earlier + [burst] + later)
+  spec traffic = burst.parts + parts_of(later) + pending
+
+  require frames_in(burst.parts) == [sent]
+  require every each in parts_of(later) + pending { each.sender is not :gateway }
+  require earlier.is_empty() or (parts_of(earlier) == before.wire.pending and traffic == [sent])
+  require every each in parts_of(earlier) { each.end <= sent.start }
+
+  claim frames_in(heard) == [sent]
+  claim heard + pending == parts_of(earlier) + traffic
+  claim if not earlier.is_empty() {
+    every serial: Serial {
+      sent_by(heard + pending, serial) == sent_by(before.wire.pending, serial)
+    }
+  }
+
+  claim every sensor: Sensor {
+    request_reaching(sensor, parts_of(earlier), sent) == request_reaching(sensor, [], sent)
+  }
+
+  prove frames_in(parts_of(earlier)).is_empty() and frames_in(parts_of(later)).is_empty()
+}
+
 proof fn only_first_is_frame(
   parts: [Transmission],
   pending: [Transmission],

@@ -22,12 +22,6 @@ spec fn Bus.differs_only_in_pending(self, before: Bus) -> Bool {
     and @wire.history == before.wire.history
 }
 
-spec fn all_sampled(before: [Sensor], after: [Sensor], tag: u8, speed: Speed, now: Int) -> Bool {
-  after.size == before.size and every i, sensor in before {
-    if sensor.can_hear(speed, now) { after[i].sample?.tag == tag }
-  }
-}
-
 // Any sensor whose address changed was selected, and no other was.
 spec fn only_lone_choice_moved(before: [Sensor], after: [Sensor]) -> Bool {
   after.size == before.size and every i, sensor in before {
@@ -151,6 +145,67 @@ spec fn Delivery.all_spent(self, after: [Sensor], scripts: Scripts) -> Bool {
 spec fn Delivery.has_spent(self, before: Sensor, after: Sensor, left: Script) -> Bool {
   script = script_of(@scripts, before.profile.serial)
   if @reply_due(before, after) is none { left == script } else { is_one_step_on(script, left) }
+}
+
+// A sensor with a count left has done nothing about the frame.
+spec fn Delivery.deaf_did_nothing(self, after: Bus, traffic: [Transmission]) -> Bool {
+  after.sensors.size == @sensors.size and every i, before in @sensors {
+    serial = before.profile.serial
+    if before.deaf_count > 0 {
+      after.sensors[i].address == before.address
+        and after.sensors[i].sample == before.sample
+        and not after.sensors[i].is_selected
+        and sent_by(traffic, serial) == sent_by(@pending, serial)
+        and script_of(after.scripts, serial) == script_of(@scripts, serial)
+    }
+  }
+}
+
+// All that was pending has been heard or is still to come, and noise just once. What's heard has
+// ended, and is the frame, noise or a plugged-in sensor's reply.
+spec fn Delivery.is_all_accounted_for(self, heard: [Transmission], after: Bus) -> Bool {
+  (every each in @pending { heard.has(each) or after.wire.pending.has(each) })
+    and noise_in(heard + after.wire.pending) == noise_in(@pending)
+    and every part in heard {
+      part.end <= after.wire.now
+        and (part == @sent or part.sender is :noise or is_from_one_of(part, after.sensors))
+    }
+}
+
+// The frame went out intact after all that was pending, and nothing follows it, now or later.
+spec fn Delivery.went_out_last(self, bursts: [Burst], still_pending: [Transmission]) -> Bool {
+  bursts.last() is some(last)
+    and last.fate is :intact
+    and last.start == @sent.start
+    and last.heard == @sent.bytes
+    and parts_of(bursts[..bursts.size - 1]) == @pending
+    and still_pending.is_empty()
+}
+
+// If the frame is a broadcast, every sensor that's awake at its speed has obeyed it, deaf or not,
+// whatever it says and whatever was pending.
+spec fn Delivery.all_obeyed_broadcast(self, after: [Sensor]) -> Bool {
+  request = frame.parse_request(@sent.bytes)
+  after.size == @sensors.size and every i, sensor in @sensors {
+    if request is some(:order(:everyone, order)) and sensor.can_hear(@sent.speed, @sent.start) {
+      has_obeyed(sensor, after[i], order, is_lone_choice(@sensors, sensor))
+    }
+  }
+}
+
+// The same for the two broadcasts that change a sensor, but from their bytes, which checks the
+// parser. Each takes the sample, and the lone choice takes the address or drops its own for a zero.
+spec fn Delivery.all_obeyed_bytes(self, after: [Sensor]) -> Bool {
+  after.size == @sensors.size and every i, sensor in @sensors {
+    if sensor.can_hear(@sent.speed, @sent.start) {
+      match checksum.body_of(@sent.bytes) {
+        some([0xff, 0x03, tag]) => after[i].sample?.tag == tag
+        some([0xff, 0x04, number]) if number <= 247 and is_lone_choice(@sensors, sensor) =>
+          after[i].address == Address.of(number)
+        else => true
+      }
+    }
+  }
 }
 
 spec fn is_prompt(profile: Profile, scripts: Scripts, settings: Settings) -> Bool {
