@@ -198,29 +198,19 @@ pub fn Bus.exchange(edit self, bytes: [u8], settings: Settings) -> List<Burst> {
 pub fn Bus.assign(edit self, serial: Serial, address: Address?, settings: Settings) -> List<Burst> {
   proved require @wire.now < clock_end
 
-  claim @wire.history == old @wire.history + events_of(result)
+  spec frames = frames_in(parts_of(result))
+  spec step = next_step(old @scripts, serial)
+  claim frames.size == 2
 
-  claim @wire.bears_out(result, settings.speed) by {
-    history_bears_out(@wire, old @wire.history, result, settings.speed)
-  }
-
-  claim every each in old @wire.pending { parts_of(result).has(each) or @wire.pending.has(each) }
-
-  // The sensor takes the address just when it hears both frames, and otherwise keeps its own.
-  claim frames_in(parts_of(result)) is [one, two] and every i, before in old @sensors {
-    step = next_step(old @scripts, serial)
-    has_heard = hears_both(before, step, old @wire.pending, one, two)
-    if before.profile.serial == serial {
-      @sensors[i].address == if has_heard { address } else { before.address }
-    }
-  }
-
-  // No other sensor's address changes, whatever was selected before and whatever is lost.
+  // The sensor takes the address just when it hears both frames. Otherwise it keeps its own, as
+  // every other sensor does, whatever was selected before and whatever is lost.
   claim every i, before in old @sensors {
-    if before.profile.serial != serial { @sensors[i].address == before.address }
+    takes_it = before.profile.serial == serial
+      and hears_both(before, step, old @wire.pending, frames[0], frames[1])
+    @sensors[i].address == if takes_it { address } else { before.address }
   }
 
-  // Nor does a deaf sensor's, even if it was selected and its count runs out at the search.
+  // A deaf sensor keeps its own, even if it was selected and its count runs out at the search.
   claim every i, before in old @sensors {
     if before.deaf_count > 0 { @sensors[i].address == before.address }
   }
@@ -228,56 +218,22 @@ pub fn Bus.assign(edit self, serial: Serial, address: Address?, settings: Settin
   // On a quiet wire, a sensor that isn't deaf, stays awake and replies in time does take the
   // address, even if its replies are dropped, cut, flipped or run into.
   claim every i, before in old @sensors {
-    if before.profile.serial == serial
-        and before.deaf_count == 0
-        and is_quiet_for(old @wire.pending, result)
-        and is_prompt(before.profile, old @scripts, settings) {
-      @sensors[i].address == address
-    }
+    is_easy = is_prompt(before, step, settings) and is_quiet_for(old @wire.pending, frames)
+    if before.profile.serial == serial and is_easy { @sensors[i].address == address }
+  }
+
+  // Nothing that was pending is lost, and collisions are heard as in an exchange.
+  claim every each in old @wire.pending { parts_of(result).has(each) or @wire.pending.has(each) }
+  claim @wire.history == old @wire.history + events_of(result)
+  claim @wire.bears_out(result, settings.speed) by {
+    history_bears_out(@wire, old @wire.history, result, settings.speed)
   }
 
   search = Search { scope: :any_sensor, bits: 32, prefix: serial }
-  proof frame.whole_prefix_is_exact(search)
   selecting = @exchange(search.encode(), settings)
-  proof frame_is_clear(old @wire.pending, selecting)
-
-  // The search selects just that sensor, whose reply is over by the second frame.
-  prove every i, before in old @sensors {
-    if before.profile.serial == serial
-        and before.deaf_count == 0
-        and is_quiet_for(old @wire.pending, selecting)
-        and is_prompt(before.profile, old @scripts, settings) {
-      is_lone_choice(@sensors, @sensors[i])
-        and every each in @wire.pending { (old @wire.pending).has(each) }
-    }
-  } by {
-    prove every j, sensor in @sensors { sensor.is_selected == (j == i) }
-    prove every each in @wire.pending {
-      each.sender is :noise or sent_by(parts_of(selecting) + @wire.pending, serial).has(each)
-    }
-
-    prove every each in @wire.pending { each.sender is :noise }
-    prove every each in @wire.pending { noise_in(parts_of(selecting) + @wire.pending).has(each) }
-  }
-
   spec midway = self
-  order = frame.set_address_request(address)
-  ordering = @exchange(order, settings)
-  spec first = frames_in(parts_of(selecting))[0]
-  spec second = frames_in(parts_of(ordering))[0]
-  prove frames_in(parts_of(selecting + ordering)) == [first, second]
-  prove every i, before in old @sensors {
-    step = next_step(old @scripts, serial)
-    has_heard = hears_both(before, step, old @wire.pending, first, second)
-    if before.profile.serial == serial {
-      @sensors[i].address == if has_heard { address } else { before.address }
-    }
-  } by {
-    ready_for_order(old self, midway, parts_of(selecting), first, second, settings.timeout, i)
-  }
-
-  proof frame_is_clear(old @wire.pending, ordering)
-  proof quiet_for_both(old @wire.pending, selecting, ordering)
+  ordering = @exchange(frame.set_address_request(address), settings)
+  proof order_follows_search(old self, midway, self, selecting, ordering, search, address, settings)
   selecting + ordering
 }
 

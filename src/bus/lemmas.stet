@@ -1,6 +1,58 @@
 // The reasons why the bus's claims hold. Only the prover needs them.
 part of bus
 
+// After a search for a whole serial number, an order to the selected sensor moves just that one's
+// address, and only if it hears both.
+proof fn order_follows_search(
+  before: Bus,
+  midway: Bus,
+  after: Bus,
+  selecting: [Burst],
+  ordering: [Burst],
+  search: Search,
+  address: Address?,
+  settings: Settings,
+) {
+  spec first = frames_in(parts_of(selecting))[0]
+  spec second = frames_in(parts_of(ordering))[0]
+
+  require frames_in(parts_of(selecting)).size == 1 and frames_in(parts_of(ordering)).size == 1
+  require search.scope is :any_sensor and search.bits == 32
+  require frame.parse_request(first.bytes) == :search(search)
+  require frame.parse_request(second.bytes) is some(:order(:selected, :set_address(given)))
+    and given == address
+  require is_exchange(before, midway, parts_of(selecting), first, settings.timeout)
+  require is_exchange(midway, after, parts_of(ordering), second, settings.timeout)
+
+  spec step = next_step(before.scripts, search.prefix)
+  claim frames_in(parts_of(selecting + ordering)) == [first, second]
+  claim every i, sensor in before.sensors {
+    takes_it = sensor.profile.serial == search.prefix
+      and hears_both(sensor, step, before.wire.pending, first, second)
+    after.sensors[i].address == if takes_it { address } else { sensor.address }
+  } by {
+    frame.whole_prefix_is_exact(search)
+    ready_for_order(before, midway, parts_of(selecting), first, second, settings.timeout, i)
+  }
+}
+
+// What `Bus.exchange` claims of a frame that isn't a broadcast, as far as ASSIGN relies on it.
+spec fn is_exchange(
+  before: Bus,
+  after: Bus,
+  heard: [Transmission],
+  sent: Transmission,
+  timeout: Span,
+) -> Bool {
+  delivery = before.delivery_of(sent, timeout)
+  sent.start == before.wire.now
+    and delivery.all_acted(after.sensors)
+    and delivery.all_counted(after.sensors)
+    and delivery.all_answered(after.sensors, heard + after.wire.pending)
+    and delivery.is_all_accounted_for(heard, after)
+    and all_roused(after.sensors, sent)
+}
+
 // After a search for its whole serial number, a sensor is the lone choice and hears the next frame
 // just if it hears both.
 proof fn ready_for_order(
@@ -14,16 +66,9 @@ proof fn ready_for_order(
 ) {
   spec waiting = before.wire.pending
   spec pending = after.wire.pending
-  spec delivery = before.delivery_of(first, timeout)
 
   require 0 <= at < before.sensors.size
-  require delivery.all_acted(after.sensors) and delivery.all_counted(after.sensors)
-  require all_roused(after.sensors, first)
-  require delivery.all_answered(after.sensors, heard + pending)
-  require noise_in(heard + pending) == noise_in(waiting)
-  require every each in waiting { heard.has(each) or pending.has(each) }
-  require every part in heard { part.end <= second.start }
-  require first.start == before.wire.now and second.start == after.wire.now
+  require is_exchange(before, after, heard, first, timeout) and second.start == after.wire.now
 
   spec sensor = before.sensors[at]
   spec serial = sensor.profile.serial
@@ -77,23 +122,6 @@ proof fn ready_for_order(
 
     prove sent_by(pending, serial).is_empty()
       == (step is :drop or first.end + step.delay_from(sensor.profile.delay) < second.start)
-  }
-}
-
-// On a quiet wire, nothing keeps a sensor from hearing an exchange's frame.
-proof fn frame_is_clear(waiting: [Transmission], bursts: [Burst]) {
-  claim if is_quiet_for(waiting, bursts) {
-    every serial: Serial { sent_by(waiting, serial).is_empty() }
-  }
-
-  claim if is_quiet_for(waiting, bursts) and frames_in(parts_of(bursts)) is [ours] {
-    every each in waiting { each.sender is :noise and not overlap(each, ours) }
-  }
-}
-
-proof fn quiet_for_both(waiting: [Transmission], first: [Burst], second: [Burst]) {
-  claim if is_quiet_for(waiting, first + second) {
-    is_quiet_for(waiting, first) and is_quiet_for(waiting, second)
   }
 }
 

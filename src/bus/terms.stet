@@ -208,19 +208,18 @@ spec fn Delivery.all_obeyed_bytes(self, after: [Sensor]) -> Bool {
   }
 }
 
-spec fn is_prompt(profile: Profile, scripts: Scripts, settings: Settings) -> Bool {
-  profile.habit is :always_awake
-    and profile.speed == settings.speed
-    and next_step(scripts, profile.serial).delay_from(profile.delay) < settings.timeout
+// The sensor isn't deaf, is always awake at that speed, and starts its next reply in time.
+spec fn is_prompt(sensor: Sensor, step: Step, settings: Settings) -> Bool {
+  sensor.deaf_count == 0
+    and sensor.profile.habit is :always_awake
+    and sensor.profile.speed == settings.speed
+    and step.delay_from(sensor.profile.delay) < settings.timeout
 }
 
 // No reply was owed, and any noise that was waiting missed the gateway's frames.
-spec fn is_quiet_for(waiting: [Transmission], bursts: [Burst]) -> Bool {
-  opaque
-  every each in waiting {
-    each.sender is :noise and every part in parts_of(bursts) {
-      if part.sender is :gateway { not overlap(each, part) }
-    }
+spec fn is_quiet_for(pending: [Transmission], frames: [Transmission]) -> Bool {
+  every each in pending {
+    each.sender is :noise and every sent in frames { not overlap(each, sent) }
   }
 }
 
