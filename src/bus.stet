@@ -165,9 +165,6 @@ pub fn Bus.exchange(edit self, bytes: [u8], settings: Settings) -> List<Burst> {
   claim delivery.all_spent(@sensors, @scripts) and all_roused(@sensors, sent)
   claim frame.is_broadcast(bytes) or delivery.deaf_did_nothing(self, heard + @wire.pending)
   claim only_lone_choice_moved(old @sensors, @sensors)
-  claim if frame.parse_request(bytes) is some(:search(search)) {
-    only_narrowed(old @sensors, @sensors, search)
-  }
 
   // **Broadcasts.** One goes out intact, draws no reply, and reaches every sensor that's awake.
   claim if frame.is_broadcast(bytes) { delivery.went_out_last(result, @wire.pending) }

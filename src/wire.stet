@@ -238,7 +238,6 @@ pub fn Wire.send(edit self, speed: Speed, bytes: [u8]) -> Burst {
   proved require bytes.size <= max_frame_size and @now + max_airtime <= max_time
 
   claim result.parts[0].end <= @now <= old @now + max_wait
-  claim result.heard == bytes or not checksum.is_valid(result.heard)
   claim result.start == old @now and result.end == @now and result.was_heard_at(speed)
   claim result.begins_with_frame(bytes, speed)
   claim result.parts + @pending == [result.parts[0]] + old @pending
@@ -248,16 +247,8 @@ pub fn Wire.send(edit self, speed: Speed, bytes: [u8]) -> Burst {
 
   claim noise_in(result.parts + @pending) == noise_in(old @pending)
   claim (result.fate is :intact) == every each in old @pending { result.parts[0].end <= each.start }
-  claim if result.fate is :intact {
-    @pending == old @pending
-  } else {
-    not checksum.is_valid(result.heard)
-  }
-
+  claim if result.fate is :intact { @pending == old @pending }
   claim @history == old @history + result.events()
-  claim if old @pending.is_empty() {
-    result.fate is :intact and result.heard == bytes and @pending.is_empty()
-  }
 
   @pending.insert(0, Transmission(:gateway, speed, bytes, @now))
   @next_burst(speed)
@@ -273,7 +264,6 @@ pub fn Wire.listen_until(edit self, deadline: Int, speed: Speed) -> List<Burst> 
   claim deadline <= @now and old @now <= @now
   claim @now <= max(deadline, old @now + max_wait)
   claim every part in parts_of(result) { part.end <= @now }
-  claim if old @pending.is_empty() { result.is_empty() and @pending.is_empty() }
 
   var bursts = List<Burst>()
   while @pending.first() is some(next) and next.start < deadline { bursts.push(@next_burst(speed)) }

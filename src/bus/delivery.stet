@@ -28,11 +28,15 @@ fn Bus.transmit(edit self, bytes: [u8], settings: Settings) -> Burst {
   }
 
   burst = @wire.send(settings.speed, bytes)
-  proof only_first_is_frame(burst.parts, @wire.pending, old @wire.pending)
-  replies = deliver(edit @sensors, edit @scripts, @wire, burst, settings)
   spec pending = @wire.pending
+  replies = deliver(edit @sensors, edit @scripts, @wire, burst, settings)
   @wire.schedule_all(replies)
-  proof replies_are_added(old @wire.pending, burst.parts, pending, replies, @wire.pending)
+  proof {
+    only_first_is_frame(burst.parts, pending, old @wire.pending)
+    replies_are_added(old @wire.pending, burst.parts, pending, replies, @wire.pending)
+    senders_stay_known(old @sensors, @sensors, pending, replies, @wire.pending)
+  }
+
   burst
 }
 
@@ -58,7 +62,7 @@ fn deliver(
   proved require is_just_sent(burst, wire, settings.speed)
 
   claim every reply in result { sent.end <= reply.start and reply.end <= sent.end + max_wait }
-  claim every reply in result { is_from_one_of(reply, old sensors) }
+  claim noise_in(result).is_empty() and every reply in result { is_from_one_of(reply, old sensors) }
   claim every i, sensor in sensors { sensor.profile == (old sensors)[i].profile }
   claim delivery.all_acted(sensors) and delivery.all_counted(sensors)
   claim delivery.all_answered(sensors, pending + result)

@@ -204,6 +204,23 @@ proof fn replies_are_added(
   }
 }
 
+// Scheduling replies leaves nothing pending from a sensor that isn't plugged in.
+proof fn senders_stay_known(
+  before: [Sensor],
+  after: [Sensor],
+  pending: [Transmission],
+  replies: [Transmission],
+  scheduled: [Transmission],
+) {
+  require after.size == before.size
+  require every i, sensor in after { sensor.profile == before[i].profile }
+  require every each in pending { each.sender is :noise or is_from_one_of(each, before) }
+  require every reply in replies { is_from_one_of(reply, before) }
+  require is_permutation(scheduled, pending + replies)
+
+  claim every each in scheduled { each.sender is :noise or is_from_one_of(each, after) }
+}
+
 // The burst begins with the gateway's frame, and is intact just if nothing ran into that.
 spec fn is_just_sent(burst: Burst, wire: Wire, speed: Speed) -> Bool {
   sent = burst.parts[0]

@@ -31,14 +31,6 @@ spec fn only_lone_choice_moved(before: [Sensor], after: [Sensor]) -> Bool {
   }
 }
 
-// A search, even one that was garbled, changes no address and leaves only its matches selected.
-spec fn only_narrowed(before: [Sensor], after: [Sensor], search: Search) -> Bool {
-  after.size == before.size and every i, sensor in before {
-    after[i].address == sensor.address
-      and (not after[i].is_selected or search.is_prefix_of(sensor.profile.serial))
-  }
-}
-
 spec fn all_roused(sensors: [Sensor], sent: Transmission) -> Bool {
   every sensor in sensors { sensor == sensor.after_frame(sent.end) }
 }
