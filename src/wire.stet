@@ -237,7 +237,7 @@ pub fn Wire.send(edit self, speed: Speed, bytes: [u8]) -> Burst {
   require not bytes.is_empty()
   proved require bytes.size <= max_frame_size and @now + max_airtime <= max_time
 
-  claim result.parts[0].end <= @now <= old @now + max_wait
+  claim @now <= old @now + max_wait and every part in result.parts { part.end <= @now }
   claim result.start == old @now and result.end == @now and result.was_heard_at(speed)
   claim result.begins_with_frame(bytes, speed)
   claim result.parts + @pending == [result.parts[0]] + old @pending

@@ -8,21 +8,16 @@ fn Bus.transmit(edit self, bytes: [u8], settings: Settings) -> Burst {
 
   spec sent = result.parts[0]
   spec delivery = (old self).delivery_of(sent, settings.timeout)
-  claim sent.end <= @wire.now <= old @wire.now + max_wait
-  claim @wire.history == old @wire.history + result.events()
-  claim result.was_heard_at(settings.speed)
-  claim every part in result.parts {
-    part == sent or part.sender is :noise or is_from_one_of(part, @sensors)
-  }
 
-  claim every each in old @wire.pending { result.parts.has(each) or @wire.pending.has(each) }
+  // These are the claims of `Bus.exchange`, for just the burst that holds the frame.
   claim result.begins_with_frame(bytes, settings.speed) and result.start == old @wire.now
-  claim frames_in(result.parts) == [sent]
+  claim frames_in(result.parts) == [sent] and @wire.now <= old @wire.now + max_wait
   claim delivery.all_acted(@sensors) and delivery.all_counted(@sensors)
   claim delivery.all_answered(@sensors, result.parts + @wire.pending)
   claim delivery.all_spent(@sensors, @scripts) and all_roused(@sensors, sent)
-  claim noise_in(result.parts + @wire.pending) == noise_in(old @wire.pending)
   claim only_lone_choice_moved(old @sensors, @sensors)
+  claim delivery.is_all_accounted_for(result.parts, self)
+  claim @wire.history == old @wire.history + result.events() and result.was_heard_at(settings.speed)
   claim if old @wire.pending.is_empty() and frame.is_broadcast(bytes) {
     result.fate is :intact and result.heard == bytes and @wire.pending.is_empty()
   }
@@ -78,18 +73,30 @@ fn deliver(
   for at, edit sensor in sensors {
     invariant delivery.has_replied_up_to(at, sensors, scripts, replies)
 
-    Profile { serial, speed, .. } = sensor.profile
+    serial = sensor.profile.serial
     is_reached =
       sensor.is_listening(settings.speed, burst.start) and not wire.is_owed_reply_by(serial)
     offered = if is_reached { request } else { none }
     reply = sensor.receive(offered, frame_end, selected_count) else continue
     step = fault.spend_step(edit scripts, serial)
     if step is :drop { continue }
-    delay = sensor.profile.delay + step.added_delay()
-    responder = Responder { serial, delay, is_late: delay >= settings.timeout, step }
-    bytes = step.distort(reply.encode())
-    replies.push(Transmission(:sensor(responder), speed, bytes, frame_end + delay))
+    replies.push(transmission_of(reply, sensor.profile, step, frame_end, settings.timeout))
   }
 
   replies
+}
+
+// The reply as it goes on the wire, once its step has slowed, cut or flipped it.
+fn transmission_of(
+  reply: Reply,
+  profile: Profile,
+  step: Step,
+  frame_end: Int,
+  timeout: Span,
+) -> Transmission {
+  proved require frame_end + max_wait <= max_time
+
+  delay = profile.delay + step.added_delay()
+  responder = Responder { serial: profile.serial, delay, is_late: delay >= timeout, step }
+  Transmission(:sensor(responder), profile.speed, step.distort(reply.encode()), frame_end + delay)
 }

@@ -145,6 +145,8 @@ proof fn waiting_adds_nothing(
 
   claim frames_in(heard) == [sent]
   claim heard + pending == parts_of(earlier) + traffic
+  claim noise_in(heard + pending) == noise_in(parts_of(earlier)) + noise_in(traffic)
+  claim every each in parts_of(earlier) + traffic { heard.has(each) or pending.has(each) }
   claim if not earlier.is_empty() {
     every serial: Serial {
       sent_by(heard + pending, serial) == sent_by(before.wire.pending, serial)
@@ -188,16 +190,11 @@ proof fn replies_are_added(
   }
 
   claim every serial: Serial {
-    if sent_by(replies, serial).is_empty() {
-      sent_by(heard + after, serial) == sent_by(before, serial)
-    }
+    own = sent_by(before + replies, serial)
+    if own.size == 1 or own == sent_by(before, serial) { sent_by(heard + after, serial) == own }
   }
 
-  claim every serial: Serial {
-    if sent_by(replies, serial).size == 1 and sent_by(before, serial).is_empty() {
-      sent_by(heard + after, serial) == sent_by(replies, serial)
-    }
-  }
+  claim every each in pending { after.has(each) }
 
   prove every serial: Serial {
     is_permutation(sent_by(after, serial), sent_by(pending, serial) + sent_by(replies, serial))
