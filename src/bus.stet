@@ -1,4 +1,5 @@
-// The string of sensors on its wire. It decides who hears each frame, and when they reply.
+// The string of sensors on its wire, and the commands that change it. The terms that their claims
+// use are in bus/terms.stet.
 part bus/delivery, bus/lemmas, bus/terms
 
 import ./checksum { max_frame_size }
@@ -55,7 +56,7 @@ pub fn Bus.unplug(edit self, serial: Serial) fails Rejection {
   claim succeeds == (old self).has(serial)
   claim if fails { identical(self, old self) }
 
-  // The sensor takes its own reply with it, and every other sensor and reply stays as it was.
+  // The sensor takes its own reply with it, and every other sensor, reply and noise stays.
   claim if succeeds {
     @sensors == (old @sensors).filter(sensor => sensor.profile.serial != serial)
       and @wire.pending == (old @wire.pending).filter(each => not each.is_from(serial))
@@ -215,8 +216,11 @@ pub fn Bus.assign(edit self, serial: Serial, address: Address?, settings: Settin
   // On a quiet wire, a sensor that isn't deaf, stays awake and replies in time does take the
   // address, even if its replies are dropped, cut, flipped or run into.
   claim every i, before in old @sensors {
-    is_easy = is_prompt(before, step, settings) and is_quiet_for(old @wire.pending, frames)
-    if before.profile.serial == serial and is_easy { @sensors[i].address == address }
+    if before.profile.serial == serial
+        and is_prompt(before, step, settings)
+        and is_quiet_for(old @wire.pending, frames) {
+      @sensors[i].address == address
+    }
   }
 
   // Nothing that was pending is lost, and collisions are heard as in an exchange.

@@ -529,12 +529,8 @@ test "the gateway agrees with the model while replies are owed" (actions: List<A
   plan = Plan { is_fast: false, delay: :instant, sleeper: :never_sleeps, number: 1 }
   plans = Pause.all.map(delay => Plan { ..plan, delay })
   everyone: Action = :send(:seek(0, 0, false), :instant)
-  expect_agreement(plans, actions.flat_map(action => [
-    everyone,
-    action,
-    :wait(:long),
-    :wait(:long),
-  ]))
+  rounds = actions.flat_map(action => [everyone, action, :wait(:long), :wait(:long)])
+  expect_agreement(plans, rounds)
 }
 
 // Nor do they often spend a whole script, so here every sensor has one, and is asked often.

@@ -1,6 +1,8 @@
 // The terms that the bus's claims use. None of this is built into the program.
 part of bus
 
+// ## The bus
+
 spec fn is_from_one_of(part: Transmission, sensors: [Sensor]) -> Bool {
   any sensor in sensors { part.is_from(sensor.profile.serial) }
 }
@@ -11,6 +13,7 @@ spec fn have_own_serials(sensors: [Sensor]) -> Bool {
   }
 }
 
+// Claims use this, and not `index_of`, so that a slip in the code can't change what they say.
 spec fn Bus.has(self, serial: Serial) -> Bool {
   any sensor in @sensors { sensor.profile.serial == serial }
 }
@@ -22,25 +25,10 @@ spec fn Bus.differs_only_in_pending(self, before: Bus) -> Bool {
     and @wire.history == before.wire.history
 }
 
-// Any sensor whose address changed was selected, and no other was.
-spec fn only_lone_choice_moved(before: [Sensor], after: [Sensor]) -> Bool {
-  after.size == before.size and every i, sensor in before {
-    if after[i].address != sensor.address {
-      every j, other in before { other.is_selected == (j == i) }
-    }
-  }
-}
-
-spec fn all_roused(sensors: [Sensor], sent: Transmission) -> Bool {
-  every sensor in sensors { sensor == sensor.after_frame(sent.end) }
-}
+// ## An exchange
 
 spec fn frames_in(traffic: [Transmission]) -> [Transmission] {
   traffic.filter(each => each.sender is :gateway)
-}
-
-spec fn is_lone_choice(sensors: [Sensor], sensor: Sensor) -> Bool {
-  sensor.is_selected and sensors.count(each => each.is_selected) == 1
 }
 
 // One of the gateway's frames, and the bus as it was before it. The methods say what the frame has
@@ -56,6 +44,19 @@ spec data Delivery {
 spec fn Bus.delivery_of(self, sent: Transmission, timeout: Span) -> Delivery {
   Delivery { sent, timeout, sensors: @sensors, scripts: @scripts, pending: @wire.pending }
 }
+
+// All that was pending has been heard or is still to come, and noise just once. What's heard has
+// ended, and is the frame, noise or a plugged-in sensor's reply.
+spec fn Delivery.is_all_accounted_for(self, heard: [Transmission], after: Bus) -> Bool {
+  (every each in @pending { heard.has(each) or after.wire.pending.has(each) })
+    and noise_in(heard + after.wire.pending) == noise_in(@pending)
+    and every part in heard {
+      part.end <= after.wire.now
+        and (part == @sent or part.sender is :noise or is_from_one_of(part, after.sensors))
+    }
+}
+
+// ## What the sensors do
 
 // A frame reaches a sensor if it's awake and at that speed, nothing runs into the frame, and its
 // own reply isn't still to come. This is what it makes of it, unless it's deaf.
@@ -75,6 +76,21 @@ spec fn request_heard(sensor: Sensor, pending: [Transmission], sent: Transmissio
   sensor.unless_deaf(request_reaching(sensor, pending, sent))
 }
 
+spec fn is_lone_choice(sensors: [Sensor], sensor: Sensor) -> Bool {
+  sensor.is_selected and sensors.count(each => each.is_selected) == 1
+}
+
+// Any sensor whose address changed was selected, and no other was.
+spec fn only_lone_choice_moved(before: [Sensor], after: [Sensor]) -> Bool {
+  after.size == before.size and every i, sensor in before {
+    if after[i].address != sensor.address {
+      every j, other in before { other.is_selected == (j == i) }
+    }
+  }
+}
+
+// Each sensor that hears the frame has done what it asks of that sensor. One that doesn't keeps its
+// address and its sample, and isn't selected.
 spec fn Delivery.all_acted(self, after: [Sensor]) -> Bool {
   after.size == @sensors.size and every i, sensor in @sensors {
     request = request_heard(sensor, @pending, @sent)
@@ -82,11 +98,33 @@ spec fn Delivery.all_acted(self, after: [Sensor]) -> Bool {
   }
 }
 
+// A deaf count goes down for just the frames that it makes its sensor miss.
 spec fn Delivery.all_counted(self, after: [Sensor]) -> Bool {
   after.size == @sensors.size and every i, sensor in @sensors {
     has_counted(sensor, after[i], request_reaching(sensor, @pending, @sent))
   }
 }
+
+// A sensor with a count left has done nothing about the frame.
+spec fn Delivery.deaf_did_nothing(self, after: Bus, traffic: [Transmission]) -> Bool {
+  after.sensors.size == @sensors.size and every i, before in @sensors {
+    serial = before.profile.serial
+    if before.deaf_count > 0 {
+      after.sensors[i].address == before.address
+        and after.sensors[i].sample == before.sample
+        and not after.sensors[i].is_selected
+        and sent_by(traffic, serial) == sent_by(@pending, serial)
+        and script_of(after.scripts, serial) == script_of(@scripts, serial)
+    }
+  }
+}
+
+// Every sensor counts its idle time from the frame's end, whether it heard the frame or not.
+spec fn all_roused(sensors: [Sensor], sent: Transmission) -> Bool {
+  every sensor in sensors { sensor == sensor.after_frame(sent.end) }
+}
+
+// ## Their replies
 
 spec fn Delivery.reply_due(self, before: Sensor, after: Sensor) -> Reply? {
   due_reply(before, after, request_heard(before, @pending, @sent), is_lone_choice(@sensors, before))
@@ -139,30 +177,7 @@ spec fn Delivery.has_spent(self, before: Sensor, after: Sensor, left: Script) ->
   if @reply_due(before, after) is none { left == script } else { is_one_step_on(script, left) }
 }
 
-// A sensor with a count left has done nothing about the frame.
-spec fn Delivery.deaf_did_nothing(self, after: Bus, traffic: [Transmission]) -> Bool {
-  after.sensors.size == @sensors.size and every i, before in @sensors {
-    serial = before.profile.serial
-    if before.deaf_count > 0 {
-      after.sensors[i].address == before.address
-        and after.sensors[i].sample == before.sample
-        and not after.sensors[i].is_selected
-        and sent_by(traffic, serial) == sent_by(@pending, serial)
-        and script_of(after.scripts, serial) == script_of(@scripts, serial)
-    }
-  }
-}
-
-// All that was pending has been heard or is still to come, and noise just once. What's heard has
-// ended, and is the frame, noise or a plugged-in sensor's reply.
-spec fn Delivery.is_all_accounted_for(self, heard: [Transmission], after: Bus) -> Bool {
-  (every each in @pending { heard.has(each) or after.wire.pending.has(each) })
-    and noise_in(heard + after.wire.pending) == noise_in(@pending)
-    and every part in heard {
-      part.end <= after.wire.now
-        and (part == @sent or part.sender is :noise or is_from_one_of(part, after.sensors))
-    }
-}
+// ## Broadcasts
 
 // The frame went out intact after all that was pending, and nothing follows it, now or later.
 spec fn Delivery.went_out_last(self, bursts: [Burst], still_pending: [Transmission]) -> Bool {
@@ -199,6 +214,8 @@ spec fn Delivery.all_obeyed_bytes(self, after: [Sensor]) -> Bool {
     }
   }
 }
+
+// ## ASSIGN
 
 // The sensor isn't deaf, is always awake at that speed, and starts its next reply in time.
 spec fn is_prompt(sensor: Sensor, step: Step, settings: Settings) -> Bool {
