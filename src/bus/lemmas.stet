@@ -120,7 +120,8 @@ proof fn waiting_adds_nothing(
   pending: [Transmission],
 ) {
   spec sent = burst.parts[0]
-  spec heard = parts_of(earlier + [burst] + later)
+  spec bursts = earlier + [burst] + later
+  spec heard = parts_of(bursts)
   spec traffic = burst.parts + parts_of(later) + pending
 
   require frames_in(burst.parts) == [sent]
@@ -132,6 +133,10 @@ proof fn waiting_adds_nothing(
   claim heard + pending == parts_of(earlier) + traffic
   claim noise_in(heard + pending) == noise_in(parts_of(earlier)) + noise_in(traffic)
   claim every each in parts_of(earlier) + traffic { heard.has(each) or pending.has(each) }
+  claim if parts_of(later).is_empty() {
+    bursts.last() == burst and parts_of(bursts[..bursts.size - 1]) == parts_of(earlier)
+  }
+
   claim if not earlier.is_empty() {
     every serial: Serial {
       sent_by(heard + pending, serial) == sent_by(before.wire.pending, serial)
