@@ -13,34 +13,20 @@
 10. However far the clock has run, no command loses its connection because of it.
 
 ## Other rules
+These are the ones that neither SPEC.md nor README.md gives.
+
 - The gateway listens for the whole timeout, counted from the end of its own frame, even once a reply has come. A burst that has started by then is heard to its end.
 - Transmissions that only touch don't overlap. No gap is needed between frames.
 - Sensors don't listen before they talk, and ignore each other's replies, which don't wake them either.
-- A late answer goes to whichever caller is using the wire when it arrives.
-- Selection belongs to the wire, not to a caller, so another caller's search changes it.
-- A frame that's damaged, a malformed search, or a frame to `00` or `f8` to `fc`, counts as missed: it gets no reply, and deselects everybody.
-- A selected sensor that has since fallen asleep, or been made deaf, still counts against another being alone, for the one frame that it then misses.
-- A sensor that heard a request replies even if it falls asleep first. One that's unplugged doesn't.
+- Two sensors may have one address, and both answer. The owner wants that, as a fault for a driver to cope with.
+- The simulation knows who alone is selected, by the owner's choice, though a real sensor couldn't. It counts over the whole wire, so a selected sensor that has since fallen asleep, or been made deaf, still counts against another being alone, for the one frame that it then misses.
+- A sensor that heard a request replies even if it falls asleep first.
 - Cycles count from time zero, and a dozer is asleep when it's plugged in. Any frame from the gateway wakes a dozer, at any speed, even a garbled one.
-- `ASSIGN` always sends both its frames, and doesn't retry. The second follows the timeout, or a burst that runs past it.
-- An `ASSIGN` that isn't confirmed may still have worked, since the confirmation can be late, garbled or dropped.
-- Each of `ASSIGN`'s two replies spends a step.
-- Each of `ASSIGN`'s two frames counts for a deaf sensor. Even a count of 1 makes it fail, since the sensor misses the search.
 - A sensor that drops a reply is free at once, however long its delay. `slow:0us` changes nothing but the trace line, which ends `fault=slow`.
 - Noise may be ordered for a time past the clock's end. It's only heard if a command that began before the end runs that far.
 - The limit of 16 counts `NOISE` commands, not bytes. Noise is waiting until it has been on the wire, even if it's due right now, and keeps the speed that it was ordered at.
-- A frame that noise runs into is missed like any other: it deselects everybody, wakes dozers and spends no step.
 - A transmission enters the trace once it has been on the wire, so an owed reply or waiting noise isn't there yet.
 - Temperatures are made up. Each sensor starts at its own level, from 18 to 25 degrees, and drifts up by three and back every ten minutes.
 - A blank line is ignored, and a line with no ending isn't run.
 - A connection is closed if it's idle for 30 minutes, or stops for a minute inside a line or with replies backed up. One that begins as HTTP or TLS does is closed with no error.
 - The server lets in two callers for each MB of its memory limit (`STET_MEMORY`, or else the machine's), if it has the file descriptors. The rest get `too_many_callers`. So may a `TRACE` that there's no memory for. While memory is short, a caller that stops reading a long `TRACE` or `FAULTS` for 2s may lose its connection.
-
-### Decided by the owner
-- **Time is simulated.** The wire has its own clock, which only moves while a caller sends or listens. So the same commands always give the same results, and an hour's wait costs nothing.
-- **Callers share one wire,** with no sign-in. Commands take turns on it, each one whole. They share selection and late answers too.
-- **A broadcast waits for owed replies and waiting noise.** It has to reach every awake device, so the gateway holds it until they have all ended. Any other frame goes out at once, and can be garbled.
-- **The simulation knows who alone is selected,** which a real device couldn't. It counts over the whole wire, and a device that isn't alone refuses the address.
-- **Two devices may have one address.** It's a fault that a driver has to cope with, so both answer.
-- **A deaf sensor obeys a broadcast, and keeps its count,** since a broadcast reaches every awake device at that speed. So `DEAF` can't be used to try a lost broadcast.
-- **Three limits stay,** as README.md gives them: spoiling covers one line, a broadcast reaches those awake as it goes out, and a clock that has ended needs a restart.
