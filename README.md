@@ -53,18 +53,18 @@ All callers share the one wire, and their commands take turns on it, each one wh
 ## What's proved
 The three main promises are proved for any bytes, sensors, timings and ordered faults.
 
-1. **Replies that overlap never arrive as a valid frame.** Nor does a cut or flipped reply, noise, or a reply at another speed, wherever in its line you start and stop reading. Every other reply arrives unchanged.
+1. **Replies that overlap never arrive as a valid frame.** Nor does a reply that runs into a frame or noise, one that's cut, flipped or at another speed, or noise itself, wherever in its line you start and stop reading. Every other reply that's sent arrives unchanged.
 2. **A sensor takes a new address only while it alone is selected.** If it is, and it hears the order, it does take the address.
-3. **A broadcast reaches every awake sensor at its speed, and draws no reply.** It goes out intact, and each sensor that's awake at that moment obeys it.
+3. **A broadcast reaches every awake sensor at its speed, and draws no reply.** It goes out intact, and each of those that's awake at that moment obeys it, within the promise above.
 
 These are proved too. The sections below give their rules in full.
 
-- **Requests.** A sensor hears just the frames that [Who hears a frame](#who-hears-a-frame) says, and sleeps and wakes by its habit. It obeys a request that's for it, and answers once, at its own speed and after its own delay. The answer is marked late just when it starts at or after the timeout.
+- **Requests.** A sensor hears just the frames that [Who hears a frame](#who-hears-a-frame) says, and sleeps and wakes by its habit. It obeys a request that's for it. Unless that's a broadcast or its reply is ordered dropped, it answers once, at its own speed and after its own delay. The answer is marked late just when it starts at or after the timeout.
 - **Nothing is lost.** After a frame or a `LISTEN`, each noise, and each reply that wasn't dropped, has been heard once or is still to come. None that starts within the time listened is left over. Only a broadcast is ever held back.
 - **Searches.** A search selects just the sensors that hear it and match it. The empty prefix matches every serial number, each further bit sends a match to just one of two searches, and all 32 bits match just one.
 - **`ASSIGN`** keeps the promises that are listed in [Giving an address](#giving-an-address).
-- **Faults.** A sensor spends one step for each reply that's due, in order, and the step changes just that reply, as ordered. A deaf count goes down for just the frames that it makes its sensor miss. Spoiling keeps the number of bytes, and changes nothing where there's no frame.
-- **No side effects.** `PLUG`, `UNPLUG`, `FAULT`, `DEAF` and `NOISE` change only what they're for, and `LISTEN` changes no sensor or script. Those five are refused only for a full bus, a serial number that's in use or unknown, 16 waiting noises or an ended clock, and a refusal changes nothing. No two sensors have the same serial number.
+- **Faults.** A sensor spends one step for each reply that's due, in order, and the step changes just that reply, as ordered. A deaf count goes down for just the frames that it makes its sensor miss. Just a cut reply, a flipped reply or noise that's alone and at your speed is `damaged`. Spoiling never panics, keeps the number of bytes, and changes nothing in a line that holds no frame.
+- **No side effects.** `PLUG`, `UNPLUG`, `FAULT`, `DEAF` and `NOISE` change only what they're for, and `LISTEN` changes no sensor or script. Unless they're misused, those five are refused only for a full bus, a serial number that's in use or unknown, 16 waiting noises or an ended clock, and a refusal changes nothing. No two sensors have the same serial number.
 - **The trace** holds the last 10,000 transmissions as they were sent, in the order in which they started, and marks just those that overlapped as `collided`. `TRACE` skips none of them.
 - **No time overflows,** whatever the clock reads. Nor does any other sum or index in src/ go out of range, apart from the trace's count, which has room for 9 billion billion.
 
@@ -74,7 +74,7 @@ Apart from the rule on overflow, the proofs begin after a command's line is read
 The rest is tested, much of it by comparing the gateway's lines with a plain model's.
 
 - **The lines.** Tests cover how they're read and written, and that each command gets its own caller's arguments, speed and timeout.
-- **The bytes.** The proofs take the CRC, the speeds and the frame layouts from the code, and so would miss a mistake in them. Only the layouts of a broadcast's sample and address are proved. What the UART reads of a garbled burst, which bytes are spoiled, and the temperatures are also only tested.
+- **The bytes.** The proofs take the CRC, the speeds, the frame layouts and which frames are unreadable from the code, and so would miss a mistake in them. Only the layouts of a broadcast's sample and address are proved. What the UART reads of a garbled burst, which bytes are spoiled, and the temperatures are also only tested.
 - **Exact timing.** Tests check that a held broadcast and `ASSIGN`'s second frame go out as soon as they may, that the clock runs no further than it should, and the order of transmissions that start together.
 - **The clock's end.** Its value is proved, and so is that `NOISE` is refused from then on. Which other commands are refused, that they change nothing, and the order of the errors are tested, with a clock that starts late.
 - **The server.** Tests check that commands take turns, the limits on a line's length, on idle time and on the number of callers, and that a whole driver finds every newcomer.
